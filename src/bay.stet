@@ -1,10 +1,35 @@
 // All that the association supplies. It's checked once, when the server starts, and never changes.
 import json { Json }
 import ./chart { CellMeters, Chart }
+import ./sites { SiteSurvey, Sites }
+
+pub const max_days = 366
+
+pub type AgeHours = Int where 0 <= it <= max_days * 24
+
+// A larva can settle at either of these ages, and at any between.
+pub data SettlingAges is Json { from: AgeHours, until: AgeHours }
+  where from <= until and until > 0, "until must be above 0, and can't be before from"
 
 // The bay as its file has it.
-pub data Survey is Json { cell_meters: CellMeters, coast: List<Text> }
+pub data Survey is Json {
+  cell_meters: CellMeters,
+  coast: List<Text>,
+  settling_age_hours: SettlingAges,
+  beds: List<SiteSurvey>,
+  rafts: List<SiteSurvey>,
+}
 
-pub type Bay { pub readonly chart: Chart }
+pub type Bay {
+  pub readonly chart: Chart,
+  pub readonly settling_ages: SettlingAges,
+  pub readonly beds: Sites,
+  pub readonly rafts: Sites,
+}
 
-pub fn Bay.new(survey: Survey) -> Bay { Bay { chart: Chart.new(survey.cell_meters, survey.coast) } }
+pub fn Bay.new(survey: Survey) -> Bay {
+  chart = Chart.new(survey.cell_meters, survey.coast)
+  beds = Sites.new(chart, survey.beds)
+  rafts = Sites.new(chart, survey.rafts)
+  Bay { chart, settling_ages: survey.settling_age_hours, beds, rafts }
+}

@@ -53,3 +53,10 @@ pub fn Chart.index_of(self, cell: Cell) -> Int {
 }
 
 pub fn Chart.is_land(self, cell: Cell) -> Bool { @has(cell) and @land[@index_of(cell)] }
+
+pub fn Chart.is_water(self, cell: Cell) -> Bool { @has(cell) and not @is_land(cell) }
+
+// Returns the cell that's this many meters from the chart's south-west corner.
+pub fn Chart.cell_at_meters(self, east: Int, north: Int) -> Cell {
+  Cell { column: east.floor_div(@cell_meters), row: north.floor_div(@cell_meters) }
+}

@@ -1,12 +1,7 @@
 // These tests run the real main on a simulated network and clock.
 import server/scenarios { checkpoint, run_command, send_sigterm, wait, write_bytes }
 
-const strait = """
-  \{
-    "cell_meters": 1000,
-    "coast": ["########", "........", "########"]
-  }
-  """
+const strait: Str = embed "strait.json"
 
 fn with_server(scenario: fn()) {
   scenarios.run(
@@ -29,8 +24,11 @@ fn goodbye(reason: Str) -> Text { `{"type":"goodbye","reason":"` + reason + `"}`
 
 test "the server describes its bay" with scenarios {
   with_server(() => {
-    expect send("a", [`{"type":"describe","call":7}`])
-      == [`{"type":"bay","call":7,"cell_meters":1000,"width_meters":8000,"height_meters":3000}`]
+    expect send("a", [`{"type":"describe","call":7}`]) == [
+      `{"type":"bay","call":7,"cell_meters":1000,"width_meters":12000,"height_meters":3000,`
+        + `"settling_age_hours":{"from":36,"until":96},"beds":["West","Middle"],`
+        + `"rafts":["Near","Far"]}`,
+    ]
   })
 }
 
@@ -74,10 +72,20 @@ test "a shutdown doesn't wait for an idle client" with scenarios {
 }
 
 test "the server doesn't start with a bad bay, and says why" with scenarios {
-  ragged = strait.replace("........", "...")
-  scenarios.run(main, autostart: false, files: [("bay.json", ragged.bytes)], () => {
-    result = run_command("--listen 127.0.0.1:8090 --bay bay.json")
-    expect result.exit_code == 2
-    expect result.stderr.contains("coast[1] must be as long as the first line")
-  })
+  (good, bad, reason) = each(
+    ("............", "...", "coast[1] must be as long as the first line"),
+    ("[500, 1500]", "[500, 500]", "has a point that's on land"),
+    (`"until": 96`, `"until": 35`, "can't be before from"),
+    (`"rafts"`, `"raft"`, "raft"),
+  )
+  scenarios.run(
+    main,
+    autostart: false,
+    files: [("bay.json", strait.replace(good, bad).bytes)],
+    () => {
+      result = run_command("--listen 127.0.0.1:8090 --bay bay.json")
+      expect result.exit_code == 2
+      expect result.stderr.contains(reason)
+    },
+  )
 }

@@ -1,6 +1,6 @@
 // The messages. Each is one line of JSON, whose "type" says which it is.
 import json { Json }
-import ./bay { Bay }
+import ./bay { Bay, SettlingAges }
 
 // The client numbers its calls. The limit is the largest integer that any JSON reader keeps exact.
 pub type CallId = Int where 0 <= it < 1 << 53
@@ -13,7 +13,15 @@ pub Request is Json { tag = :member("type") }
 pub type Reply = bay(Description) | refused(Refusal) | goodbye(Goodbye)
 pub Reply is Json { tag = :member("type") }
 
-pub data Description { call: CallId, cell_meters: Int, width_meters: Int, height_meters: Int }
+pub data Description {
+  call: CallId,
+  cell_meters: Int,
+  width_meters: Int,
+  height_meters: Int,
+  settling_age_hours: SettlingAges,
+  beds: List<Text>,
+  rafts: List<Text>,
+}
 
 // A request that's refused has no effect.
 pub data Refusal { call: CallId, reason: Text }
@@ -41,5 +49,8 @@ pub fn describe(call: CallId, bay: Bay) -> Reply {
     cell_meters: chart.cell_meters,
     width_meters: chart.columns * chart.cell_meters,
     height_meters: chart.rows * chart.cell_meters,
+    settling_age_hours: bay.settling_ages,
+    beds: bay.beds.names(),
+    rafts: bay.rafts.names(),
   })
 }

@@ -5,10 +5,12 @@ import io
 import net
 import settings
 
+const strait: Str = embed "../src/strait.json"
+
 fn main() {
   program = Env.get("PROGRAM") else panic("PROGRAM isn't set")
   port = settings.port("PORT") else panic("PORT isn't set")
-  io.save("bay.json", `{"cell_meters":100,"coast":["#.","#."]}`)
+  io.save("bay.json", strait)
   command = exec.any_program(program, ["--listen", "127.0.0.1:{port}", "--bay", "bay.json"])
   :started(server) = exec.start(command, exec.Start { output: :pipe, error: :inherit })
     else panic("the server didn't start")
