@@ -7,6 +7,19 @@ pub type CellCount = Int where 1 <= it <= 100_000
 // Columns count from the west edge, and rows from the south edge. A cell may be off the chart.
 pub data Cell { column: Int, row: Int }
 
+// Positions are whole numbers of units, so that a study comes out the same on every machine.
+pub const units_per_cell = 1 << 20
+
+// A place, in units east and north of the chart's south-west corner.
+pub data Point { x: Int, y: Int }
+
+// How far something is carried, in units.
+pub data Shift { east: Int, north: Int }
+
+pub fn Point.cell(self) -> Cell {
+  Cell { column: @x.floor_div(units_per_cell), row: @y.floor_div(units_per_cell) }
+}
+
 pub type Chart {
   pub readonly cell_meters: CellMeters,
   pub readonly columns: CellCount,
@@ -59,4 +72,82 @@ pub fn Chart.is_water(self, cell: Cell) -> Bool { @has(cell) and not @is_land(ce
 // Returns the cell that's this many meters from the chart's south-west corner.
 pub fn Chart.cell_at_meters(self, east: Int, north: Int) -> Cell {
   Cell { column: east.floor_div(@cell_meters), row: north.floor_div(@cell_meters) }
+}
+
+// Returns a point's meters east and north. They're rounded down, since rounding up could show a
+// particle that's beside the shore as being on it.
+pub fn Chart.meters(self, point: Point) -> (Int, Int) {
+  claim @cell_at_meters(result.0, result.1) == point.cell()
+
+  (
+    (point.x * @cell_meters).floor_div(units_per_cell),
+    (point.y * @cell_meters).floor_div(units_per_cell),
+  )
+}
+
+// There's no land anywhere in the rectangle that has these opposite corners. So there's none on the
+// straight line between them, and that line can't slip between two cells of land that touch only at
+// their corners.
+pub spec fn Chart.no_land_between(self, a: Point, b: Point) -> Bool {
+  every p: Point {
+    if min(a.x, b.x) <= p.x <= max(a.x, b.x) and min(a.y, b.y) <= p.y <= max(a.y, b.y) {
+      not @is_land(p.cell())
+    }
+  }
+}
+
+// Returns where a shift carries something that floats. If land is in the way, it slides along the
+// shore by one part of the shift, the larger if it can, or else it stays where it is.
+pub fn Chart.carry(self, from: Point, shift: Shift) -> Point {
+  claim if not @is_land(from.cell()) { @no_land_between(from, result) }
+
+  // Only land holds anything back.
+  claim every to: Point {
+    if to.x == from.x + shift.east and to.y == from.y + shift.north and @no_land_between(from, to) {
+      result == to
+    }
+  }
+
+  to = Point { x: from.x + shift.east, y: from.y + shift.north }
+  if @is_clear(from, to) { return to }
+
+  eastward = Point { x: to.x, y: from.y }
+  northward = Point { x: from.x, y: to.y }
+  (first, second) = if shift.east.abs() >= shift.north.abs() {
+    (eastward, northward)
+  } else {
+    (northward, eastward)
+  }
+
+  if @is_clear(from, first) { first } else if @is_clear(from, second) { second } else { from }
+}
+
+fn Chart.is_clear(self, a: Point, b: Point) -> Bool {
+  claim result == @no_land_between(a, b)
+
+  low = Point { x: min(a.x, b.x), y: min(a.y, b.y) }.cell()
+  high = Point { x: max(a.x, b.x), y: max(a.y, b.y) }.cell()
+  for row in low.row..high.row + 1 {
+    invariant every c: Cell {
+      if low.row <= c.row < row and low.column <= c.column <= high.column { not @is_land(c) }
+    }
+
+    for column in low.column..high.column + 1 {
+      invariant every c: Cell {
+        if c.row == row and low.column <= c.column < column { not @is_land(c) }
+      }
+
+      if @is_land(Cell { column, row }) {
+        spec ashore = Point {
+          x: max(column * units_per_cell, min(a.x, b.x)),
+          y: max(row * units_per_cell, min(a.y, b.y)),
+        }
+
+        prove @is_land(ashore.cell())
+        return false
+      }
+    }
+  }
+
+  true
 }
