@@ -2,6 +2,7 @@
 import json { Json }
 import ./chart { CellMeters, Chart }
 import ./sites { SiteSurvey, Sites }
+import ./tide { Tide, TideSurvey }
 
 pub const max_days = 366
 
@@ -15,6 +16,7 @@ pub data SettlingAges is Json { from: AgeHours, until: AgeHours }
 pub data Survey is Json {
   cell_meters: CellMeters,
   coast: List<Text>,
+  tide: TideSurvey,
   settling_age_hours: SettlingAges,
   beds: List<SiteSurvey>,
   rafts: List<SiteSurvey>,
@@ -22,6 +24,7 @@ pub data Survey is Json {
 
 pub type Bay {
   pub readonly chart: Chart,
+  pub readonly tide: Tide,
   pub readonly settling_ages: SettlingAges,
   pub readonly beds: Sites,
   pub readonly rafts: Sites,
@@ -29,7 +32,8 @@ pub type Bay {
 
 pub fn Bay.new(survey: Survey) -> Bay {
   chart = Chart.new(survey.cell_meters, survey.coast)
+  tide = Tide.new(chart, survey.tide)
   beds = Sites.new(chart, survey.beds)
   rafts = Sites.new(chart, survey.rafts)
-  Bay { chart, settling_ages: survey.settling_age_hours, beds, rafts }
+  Bay { chart, tide, settling_ages: survey.settling_age_hours, beds, rafts }
 }

@@ -75,6 +75,8 @@ test "the server doesn't start with a bad bay, and says why" with scenarios {
   (good, bad, reason) = each(
     ("............", "...", "coast[1] must be as long as the first line"),
     ("[500, 1500]", "[500, 500]", "has a point that's on land"),
+    ("[40, 40,", "[40,", "tide.frames[0] must have grids of the same shape"),
+    ("[40, 40,", "[40, 20001,", "east must be -20000 to 20000"),
     (`"until": 96`, `"until": 35`, "can't be before from"),
     (`"rafts"`, `"raft"`, "raft"),
   )

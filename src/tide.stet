@@ -1,0 +1,180 @@
+// How the water moves: the supplied currents, and the mixing by eddies that are too small for them
+// to show.
+import json { Json }
+import random { Rng }
+import ./chart { Cell, Chart, Point, Shift, units_per_cell }
+
+const max_step_seconds = 600
+
+// In millimeters a second. The fastest tidal race on Earth runs at about half of the limit.
+pub type Speed = Int where -20_000 <= it <= 20_000
+
+pub type FrameSeconds = Int where 1 <= it <= 366 * 86_400
+pub type Mixing = F64 where 0.0 <= it <= 10_000.0
+
+// The current at the center of each cell at one time, in grids that are laid out like the coast.
+pub data FrameSurvey is Json { east: List<List<Speed>>, north: List<List<Speed>> }
+
+// The frames are evenly spaced in time, and after the last one they start again.
+pub data TideSurvey is Json {
+  frame_seconds: FrameSeconds,
+  frames: List<FrameSurvey>,
+  mixing_m2_per_s: Mixing,
+}
+
+// A step divides an hour, so every day and every settling age ends exactly on one.
+pub type StepSeconds = Int where 1 <= it <= max_step_seconds and 3600 % it == 0
+
+pub table Direction | sign: Int {
+  forward           | 1
+  backward          | -1
+}
+
+// A frame holds how far each cell's current goes in one step.
+pub type Tide {
+  pub readonly step_seconds: StepSeconds,
+  frame_seconds: FrameSeconds,
+  frames: List<List<Shift>>,
+  mixing_reach: Int,
+} where not frames.is_empty()
+
+pub type BadTide = no_frames | wrong_shape(frame: Int) | too_fast
+
+pub BadTide is Shown {
+  fn text(self) -> LogLine {
+    match self {
+      :no_frames => "tide.frames can't be empty"
+      :wrong_shape(frame) => "tide.frames[{frame}] must have grids of the same shape as the coast"
+      :too_fast => "the currents and the mixing can't go over half a cell in one second"
+    }
+  }
+}
+
+pub fn Tide.new(chart: Chart, survey: TideSurvey) -> Tide fails BadTide {
+  if survey.frames.is_empty() { fail BadTide.no_frames }
+  var speeds = List<List<(Speed, Speed)>>()
+  for at, frame in survey.frames {
+    speeds.push(speeds_in_water(chart, frame) else fail BadTide.wrong_shape(at))
+  }
+
+  step_seconds = longest_step(chart, survey, fastest(speeds)) else fail BadTide.too_fast
+  frames = speeds.map(frame => frame.map(((east, north)) => Shift {
+    east: to_units(chart, east * step_seconds),
+    north: to_units(chart, north * step_seconds),
+  }))
+
+  mixing_reach = to_units(chart, mixing_millimeters(survey.mixing_m2_per_s, step_seconds))
+  Tide { step_seconds, frame_seconds: survey.frame_seconds, frames, mixing_reach }
+}
+
+// Returns each cell's speeds east and north, which are 0 on land whatever the frame says. Returns
+// none if the frame doesn't fit the chart.
+fn speeds_in_water(chart: Chart, frame: FrameSurvey) -> List<(Speed, Speed)>? {
+  if not (fits(chart, frame.east) and fits(chart, frame.north)) { return none }
+  var speeds = List<(Speed, Speed)>()
+  for line in 0..chart.rows {
+    for column in 0..chart.columns {
+      is_land = chart.is_land(Cell { column, row: chart.rows - 1 - line })
+      speeds.push(
+        if is_land { (0, 0) } else { (frame.east[line][column], frame.north[line][column]) }
+      )
+    }
+  }
+
+  speeds
+}
+
+fn fits(chart: Chart, grid: [List<Speed>]) -> Bool {
+  grid.size == chart.rows and grid.all(line => line.size == chart.columns)
+}
+
+fn fastest(frames: [List<(Speed, Speed)>]) -> Int {
+  var speed = 0
+  for frame in frames {
+    for (east, north) in frame { speed = max(speed, max(east.abs(), north.abs())) }
+  }
+
+  speed
+}
+
+// In one step, neither the current nor the mixing may go over half a cell. So a particle can't skip
+// a raft's cell. Nor may a step skip a frame.
+fn longest_step(chart: Chart, survey: TideSurvey, top_speed: Int) -> StepSeconds? {
+  half_cell_millimeters = chart.cell_meters * 500
+  for seconds in reverse 1..=min(survey.frame_seconds, max_step_seconds) {
+    step = StepSeconds.of(seconds) else continue
+    farthest = max(top_speed * step, mixing_millimeters(survey.mixing_m2_per_s, step))
+    if farthest <= half_cell_millimeters { return step }
+  }
+
+  none
+}
+
+// A diffusivity K adds 2Kt to the variance along each axis, and an even spread from -a to a has a
+// variance of a²/3. This returns the a that matches.
+fn mixing_millimeters(mixing: Mixing, step: StepSeconds) -> Int {
+  (1000.0 * (6.0 * mixing * F64(step)).sqrt()).round().to_int() else panic("mixing is bounded")
+}
+
+fn to_units(chart: Chart, millimeters: Int) -> Int {
+  millimeters * units_per_cell / (chart.cell_meters * 1000)
+}
+
+// Returns how far the water carries a particle in the step that begins `seconds` after the first
+// frame. It uses the current halfway through the step, since the one at the start would fling
+// particles out of every eddy.
+pub fn Tide.shift(
+  self,
+  chart: Chart,
+  from: Point,
+  seconds: Int,
+  direction: Direction,
+  edit rng: Rng,
+) -> Shift {
+  sign = direction.sign
+  at_start = @current(chart, from, seconds * 1000)
+  halfway = Point { x: from.x + sign * at_start.east / 2, y: from.y + sign * at_start.north / 2 }
+  current = @current(chart, halfway, seconds * 1000 + sign * @step_seconds * 500)
+  Shift {
+    east: sign * current.east + rng.between(-@mixing_reach, @mixing_reach),
+    north: sign * current.north + rng.between(-@mixing_reach, @mixing_reach),
+  }
+}
+
+// Blends the two frames around a time. The tide repeats both ways, so the time may be negative.
+fn Tide.current(self, chart: Chart, at: Point, milliseconds: Int) -> Shift {
+  in_frames = (milliseconds * whole).floor_div(@frame_seconds * 1000)
+  earlier = in_frames.floor_div(whole).floor_mod(@frames.size)
+  later = if earlier + 1 == @frames.size { 0 } else { earlier + 1 }
+  blend(
+    sample(chart, @frames[earlier], at),
+    sample(chart, @frames[later], at),
+    in_frames.floor_mod(whole),
+  )
+}
+
+// Blends the four cells whose centers are around a point. The cells at the chart's edge also stand
+// for the sea beyond them.
+fn sample(chart: Chart, frame: [Shift], at: Point) -> Shift {
+  offset = Point { x: at.x - units_per_cell / 2, y: at.y - units_per_cell / 2 }
+  Cell { column, row } = offset.cell()
+  (west, east) = (column.clamp(0, chart.columns - 1), (column + 1).clamp(0, chart.columns - 1))
+  south = chart.index_of(Cell { column: 0, row: row.clamp(0, chart.rows - 1) })
+  north = chart.index_of(Cell { column: 0, row: (row + 1).clamp(0, chart.rows - 1) })
+  eastness = offset.x.floor_mod(units_per_cell)
+  blend(
+    blend(frame[south + west], frame[south + east], eastness),
+    blend(frame[north + west], frame[north + east], eastness),
+    offset.y.floor_mod(units_per_cell),
+  )
+}
+
+// A weight of 0 gives all of `a`, and one of `whole` would give all of `b`.
+const whole = units_per_cell
+
+fn blend(a: Shift, b: Shift, weight: Int) -> Shift {
+  Shift {
+    east: a.east + (b.east - a.east) * weight / whole,
+    north: a.north + (b.north - a.north) * weight / whole,
+  }
+}
