@@ -2,7 +2,7 @@
 import json { Json }
 import ./chart { CellMeters, Chart }
 import ./sites { SiteSurvey, Sites }
-import ./tide { Tide, TideSurvey }
+import ./tide { Direction, Tide, TideSurvey }
 
 pub const max_days = 366
 
@@ -29,6 +29,7 @@ pub type Bay {
   pub readonly beds: Sites,
   pub readonly rafts: Sites,
 }
+  claim @beds.fit(@chart) and @rafts.fit(@chart)
 
 pub fn Bay.new(survey: Survey) -> Bay {
   chart = Chart.new(survey.cell_meters, survey.coast)
@@ -36,4 +37,20 @@ pub fn Bay.new(survey: Survey) -> Bay {
   beds = Sites.new(chart, survey.beds)
   rafts = Sites.new(chart, survey.rafts)
   Bay { chart, tide, settling_ages: survey.settling_age_hours, beds, rafts }
+}
+
+// Where particles are released.
+pub fn Bay.sources(self, direction: Direction) -> read Sites {
+  match direction {
+    :forward => @beds
+    :backward => @rafts
+  }
+}
+
+// Where particles can settle.
+pub fn Bay.targets(self, direction: Direction) -> read Sites {
+  match direction {
+    :forward => @rafts
+    :backward => @beds
+  }
 }

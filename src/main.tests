@@ -1,13 +1,12 @@
 // These tests run the real main on a simulated network and clock.
 import server/scenarios { checkpoint, run_command, send_sigterm, wait, write_bytes }
-
-const strait: Str = embed "strait.json"
+import ./samples { strait_file }
 
 fn with_server(scenario: fn()) {
   scenarios.run(
     main,
     settings: ["--listen", "127.0.0.1:8090", "--bay", "bay.json"],
-    files: [("bay.json", strait.bytes)],
+    files: [("bay.json", strait_file.bytes)],
     scenario,
   )
 }
@@ -83,7 +82,7 @@ test "the server doesn't start with a bad bay, and says why" with scenarios {
   scenarios.run(
     main,
     autostart: false,
-    files: [("bay.json", strait.replace(good, bad).bytes)],
+    files: [("bay.json", strait_file.replace(good, bad).bytes)],
     () => {
       result = run_command("--listen 127.0.0.1:8090 --bay bay.json")
       expect result.exit_code == 2

@@ -34,7 +34,16 @@ pub BadSites is Shown {
   }
 }
 
+// These sites were made for a chart of this size, and are all in its water.
+pub spec fn Sites.fit(self, chart: Chart) -> Bool {
+  @by_cell.size == chart.columns * chart.rows and every site in @all {
+    every cell in site.cells { chart.is_water(cell) }
+  }
+}
+
 pub fn Sites.new(chart: Chart, surveys: [SiteSurvey]) -> Sites fails BadSites {
+  claim if succeeds { result.fit(chart) }
+
   if not 1 <= surveys.size <= max_sites { fail BadSites.wrong_count }
   var all = List<Site>(), ids = Map<Text, SiteId>()
   var by_cell = List<SiteId?>.filled(chart.columns * chart.rows, none)
@@ -56,6 +65,10 @@ pub fn Sites.new(chart: Chart, surveys: [SiteSurvey]) -> Sites fails BadSites {
 }
 
 fn locate(chart: Chart, survey: SiteSurvey) -> Site fails BadSites {
+  claim if succeeds {
+    every cell in result.cells { chart.is_water(cell) }
+  }
+
   var cells = Set<Cell>()
   for (east, north) in survey.at {
     cell = chart.cell_at_meters(east, north)

@@ -1,0 +1,108 @@
+// One larva, and the rules for what becomes of it.
+import random { Rng }
+import ./bay { Bay }
+import ./chart { Point, units_per_cell }
+import ./sites { SiteId }
+import ./tide { Direction }
+
+pub const day_seconds = 86_400
+
+// Which way time runs for a study's particles, and from how long after the tide's first frame.
+pub data Course { direction: Direction, start_seconds: Int }
+
+pub type Fate = drifting | settled(SiteId) | expired | at_sea
+
+// Going backward, a particle starts at a raft and settles on a bed. Its age is then how long ago it
+// was there, which is the age at which a larva from that bed would have reached the raft.
+//
+// Each particle has its own generator, so its track doesn't depend on when any other is moved.
+pub type Particle {
+  pub readonly source: SiteId,
+  pub readonly position: Point,
+  pub readonly age_seconds: Int = 0,
+  pub readonly fate: Fate = :drifting,
+  rng: Rng,
+}
+
+// The particle isn't on land, and its place and age bear out its fate.
+pub spec fn Particle.is_lawful(self, bay: Bay, direction: Direction) -> Bool {
+  cell = @position.cell()
+  (youngest, oldest) = (bay.settling_ages.from * 3600, bay.settling_ages.until * 3600)
+  site_here = bay.targets(direction).covering(bay.chart, cell)
+  match @fate {
+    :drifting => bay.chart.is_water(cell) and @age_seconds < oldest
+    :settled(site) =>
+      bay.chart.is_water(cell) and site_here == site and youngest <= @age_seconds <= oldest
+    :expired => bay.chart.is_water(cell) and @age_seconds >= oldest
+    :at_sea => not bay.chart.has(cell)
+  }
+}
+
+// Releases a particle anywhere in its source's cells, with equal chance.
+pub fn Particle.new(bay: Bay, direction: Direction, source: SiteId, take rng: Rng) -> Particle {
+  require source < bay.sources(direction).all.size
+  claim result.is_lawful(bay, direction)
+  claim result.source == source and result.fate == :drifting and result.age_seconds == 0
+  claim bay.sources(direction).all[source].cells.has(result.position.cell())
+
+  cells = bay.sources(direction).all[source].cells
+  cell = cells[rng.below(cells.size)]
+  position = Point {
+    x: cell.column * units_per_cell + rng.below(units_per_cell),
+    y: cell.row * units_per_cell + rng.below(units_per_cell),
+  }
+
+  Particle { source, position, rng }
+}
+
+pub fn Particle.drift_for_a_day(edit self, bay: Bay, course: Course) {
+  proved require @is_lawful(bay, course.direction)
+  claim @is_lawful(bay, course.direction) and @source == old @source
+  claim @age_seconds <= old @age_seconds + day_seconds
+  claim if @fate is :drifting { @age_seconds == old @age_seconds + day_seconds }
+
+  // A fate is final.
+  claim if old @fate is not :drifting { identical(self, old self) }
+
+  step_seconds = bay.tide.step_seconds
+  prove day_seconds / step_seconds * step_seconds == day_seconds
+  for steps in 0..day_seconds / step_seconds {
+    invariant @age_seconds == old @age_seconds + steps * step_seconds
+
+    if @fate is not :drifting { return }
+    @step(bay, course)
+  }
+}
+
+// This is the only function that moves a particle.
+fn Particle.step(edit self, bay: Bay, course: Course) {
+  proved require @is_lawful(bay, course.direction) and @fate is :drifting
+  claim bay.chart.no_land_between(old @position, @position)
+  claim @is_lawful(bay, course.direction) and @source == old @source
+  claim @age_seconds == old @age_seconds + bay.tide.step_seconds
+
+  // A particle of the right age doesn't miss a site that it has reached.
+  claim if bay.targets(course.direction).covering(bay.chart, @position.cell()) is some(site)
+      and bay.settling_ages.from * 3600 <= @age_seconds <= bay.settling_ages.until * 3600 {
+    @fate == :settled(site)
+  }
+
+  now = course.start_seconds + course.direction.sign * @age_seconds
+  shift = bay.tide.shift(bay.chart, @position, now, course.direction, edit @rng)
+  @position = bay.chart.carry(@position, shift)
+  @age_seconds += bay.tide.step_seconds
+  @fate = fate_at(bay, course.direction, @position, @age_seconds)
+}
+
+fn fate_at(bay: Bay, direction: Direction, position: Point, age_seconds: Int) -> Fate {
+  cell = position.cell()
+  if not bay.chart.has(cell) { return :at_sea }
+
+  ages = bay.settling_ages
+  can_settle = ages.from * 3600 <= age_seconds <= ages.until * 3600
+  if can_settle and bay.targets(direction).covering(bay.chart, cell) is some(site) {
+    return :settled(site)
+  }
+
+  if age_seconds >= ages.until * 3600 { :expired } else { :drifting }
+}

@@ -1,0 +1,38 @@
+import ./samples { conveyor }
+
+// Follows one particle until it has a fate.
+fn follow(bay: Bay, direction: Direction, source: SiteId, seed: Int) -> Particle {
+  var particle = Particle.new(bay, direction, source, random.new(seed))
+  while particle.fate is :drifting {
+    particle.drift_for_a_day(bay, Course { direction, start_seconds: 0 })
+  }
+
+  particle
+}
+
+// From West, a particle gets to Near at 10 to 20 hours old, and leaves it 10 hours later. It gets
+// to Far at 70 to 80 hours.
+test "a particle settles at the first raft that it meets when it's old enough" (seed: Int) {
+  expect follow(conveyor(0, 200), :forward, 0, seed).fate == :settled(0)
+  expect follow(conveyor(31, 200), :forward, 0, seed).fate == :settled(1)
+}
+
+test "a particle can settle at the youngest age and at the oldest" {
+  particle = follow(conveyor(20, 20), :forward, 0, each(0..20))
+  expect particle.fate == :settled(0) and particle.age_seconds == 20 * 3600
+}
+
+test "a particle expires at the oldest age, or goes to sea before then" (seed: Int) {
+  too_old = follow(conveyor(31, 69), :forward, 0, seed)
+  expect too_old.fate == :expired and too_old.age_seconds == 69 * 3600
+
+  gone = follow(conveyor(91, 200), :forward, 0, seed)
+  expect gone.fate == :at_sea and gone.position.cell().column == 12
+}
+
+// Going back from Far, a particle leaves Middle by 30 hours, and gets to West at 70 to 80.
+test "going backward, a particle stops at a bed that's the right age away" (seed: Int) {
+  expect follow(conveyor(0, 200), :backward, 1, seed).fate == :settled(1)
+  expect follow(conveyor(31, 200), :backward, 1, seed).fate == :settled(0)
+  expect follow(conveyor(31, 69), :backward, 1, seed).fate == :expired
+}

@@ -1,0 +1,23 @@
+// Bays for the tests of several modules.
+import json
+import ./bay { Bay, SettlingAges, Survey }
+
+// A channel 12 km long, whose water runs east. From the west it has the bed West, the raft Near,
+// the bed Middle and the raft Far, in the cells 0, 2, 6 and 8.
+pub const strait_file: Str = embed "strait.json"
+
+pub fn strait() -> Bay { Bay.new(json.decode<Survey>(strait_file)) }
+
+// The strait with no mixing, and with water on both sides, so that every particle goes east by
+// one cell in 10 hours.
+pub fn conveyor(from: Int, until: Int) -> Bay {
+  var survey = json.decode<Survey>(strait_file)
+  survey.cell_meters = 900
+  survey.coast = List.filled(3, ".".repeat(12))
+  survey.tide.mixing_m2_per_s = 0.0
+  survey.tide.frames[0].east = List.filled(3, List.filled(12, 25))
+  survey.settling_age_hours = SettlingAges { from, until }
+  survey.beds[1].at = [(5500, 1500)]
+  survey.rafts[1].at = [(7500, 1500)]
+  Bay.new(survey)
+}
