@@ -1,0 +1,141 @@
+// A study: the particles of one call, which are moved a batch at a time so that other work can run
+// in between. Nothing here reads a clock or shares state, so what a study reports depends only on
+// its bay and its plan.
+import json { Json }
+import random
+import ./bay { Bay, max_days }
+import ./counts { Counts }
+import ./particle { Course, Particle, day_seconds }
+import ./sites { SiteId }
+
+pub const max_particles = 100_000
+
+// A batch takes a few milliseconds, and fits in a line of about 30 KB.
+const max_batch_steps = 100_000
+const max_batch_size = 1000
+
+pub type ParticleCount = Int where 1 <= it <= max_particles
+pub type Day = Int where 0 <= it <= max_days
+
+pub data Plan {
+  course: Course,
+  seed: Int,
+  sources: List<SiteId>,
+  particles_each: ParticleCount,
+  last_day: Day,
+}
+
+pub fn Plan.particle_count(self) -> Int { @sources.size * @particles_each }
+
+pub type State = drifting | settled | expired | at_sea
+
+// A particle's meters east and north, and its state.
+pub type Sighting = (Int, Int, State)
+
+// Some of the particles at the end of a day, from the one numbered `first`. Day 0 is the release.
+pub data Positions is Json { day: Int, first: Int, particles: List<Sighting> }
+
+pub data DayEnd is Json { day: Int, counts: Counts }
+
+// The first `moved` particles have got to the end of `day`, and the rest are a day behind.
+pub type Study {
+  pub readonly bay: Frozen<Bay>,
+  pub readonly plan: Plan,
+  pub readonly particles: List<Particle>,
+  pub readonly day: Size = 0,
+  pub readonly moved: Size = 0,
+  pub readonly is_over: Bool = false,
+}
+  claim @particles.size == @plan.particle_count() and @moved <= @particles.size
+  claim every particle in @particles { particle.is_lawful(@bay.value, @plan.course.direction) }
+
+  // A particle's age keeps to the study's calendar.
+  claim every at, particle in @particles {
+    days = if at < @moved { @day } else { max(@day - 1, 0) }
+    particle.age_seconds <= days * day_seconds
+      and (particle.fate is not :drifting or particle.age_seconds == days * day_seconds)
+  }
+
+pub fn Study.new(take bay: Frozen<Bay>, take plan: Plan) -> Study uses nothing {
+  claim result.plan == plan and result.day == 0 and result.moved == 0 and not result.is_over
+
+  particles = List.filled_by(plan.particle_count(), at => {
+    // The generator is chosen by the source and the number within it, so that adding sources or
+    // particles to a plan leaves the others' tracks as they were.
+    source = plan.sources[at / plan.particles_each]
+    rng = random.stream(plan.seed, source * max_particles + at % plan.particles_each)
+    Particle.new(bay.value, plan.course.direction, source, rng)
+  })
+
+  Study { bay, plan, particles }
+}
+
+pub fn Study.is_day_done(self) -> Bool { @moved == @particles.size }
+
+// Moves the next batch of particles to the end of the day, and returns where they are.
+pub fn Study.move_batch(edit self) -> Positions uses nothing {
+  require not @is_day_done()
+  claim identical(self, Study { ..old self, particles: @particles, moved: @moved })
+
+  // The batch begins where the last one ended, and shows its particles as they are.
+  claim result.day == @day and result.first == old @moved
+  claim result.particles.size > 0 and @moved == result.first + result.particles.size
+  claim every at, shown in result.particles {
+    shown == sighting(@bay.value, @particles[result.first + at])
+  }
+
+  // Nothing is shown on land, or as settled on a day when it's too young.
+  claim every shown in result.particles {
+    not @bay.chart.is_land(@bay.chart.cell_at_meters(shown.0, shown.1))
+      and (shown.2 is not :settled or result.day * 24 >= @bay.settling_ages.from)
+  }
+
+  // A fate is final.
+  claim every at, before in old @particles {
+    before.fate is :drifting or identical(@particles[at], before)
+  }
+
+  first = @moved
+  end = min(first + batch_size(@bay.value), @particles.size)
+  if @day > 0 {
+    for at in first..end { @particles[at].drift_for_a_day(@bay.value, @plan.course) }
+  }
+
+  @moved = end
+  particles = @particles[first..end].map(particle => sighting(@bay.value, particle))
+  Positions { day: @day, first, particles }
+}
+
+fn batch_size(bay: Bay) -> Int {
+  claim result >= 1
+
+  min(max_batch_steps * bay.tide.step_seconds / day_seconds, max_batch_size)
+}
+
+fn sighting(bay: Bay, particle: Particle) -> Sighting {
+  (east, north) = bay.chart.meters(particle.position)
+  state: State = match particle.fate {
+    :drifting => :drifting
+    :settled(_) => :settled
+    :expired => :expired
+    :at_sea => :at_sea
+  }
+
+  (east, north, state)
+}
+
+// Counts the particles, and goes on to the next day. The study is over after its plan's last day,
+// or once no particle is drifting.
+pub fn Study.end_day(edit self) -> DayEnd uses nothing {
+  require @is_day_done()
+  claim result.day == old @day and result.counts.are_of(@particles)
+  claim result.counts.total() == @plan.particle_count()
+  claim @is_over == (result.day >= @plan.last_day or result.counts.drifting == 0)
+  claim identical(self, Study { ..old self, day: old @day + 1, moved: 0, is_over: @is_over })
+
+  report = DayEnd { day: @day, counts: Counts.of(@particles) }
+  @is_over = @day >= @plan.last_day or report.counts.drifting == 0
+  @day += 1
+  @moved = 0
+  report
+}
