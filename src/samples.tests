@@ -10,14 +10,14 @@ pub fn strait() -> Bay { Bay.new(json.decode<Survey>(strait_file)) }
 
 // The strait with no mixing, and with water on both sides, so that every particle goes east by
 // one cell in 10 hours.
-pub fn conveyor(from: Int, until: Int) -> Bay {
+pub fn conveyor(from: Int, until: Int, middle_column: Int = 6) -> Bay {
   var survey = json.decode<Survey>(strait_file)
   survey.cell_meters = 900
   survey.coast = List.filled(3, ".".repeat(12))
   survey.tide.mixing_m2_per_s = 0.0
   survey.tide.frames[0].east = List.filled(3, List.filled(12, 25))
   survey.settling_age_hours = SettlingAges { from, until }
-  survey.beds[1].at = [(5500, 1500)]
-  survey.rafts[1].at = [(7500, 1500)]
+  survey.beds[1].at = [(middle_column * 900, 1500)]
+  survey.rafts[1].at = [(8 * 900, 1500)]
   Bay.new(survey)
 }

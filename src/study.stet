@@ -4,6 +4,7 @@
 import json { Json }
 import random
 import ./bay { Bay, max_days }
+import ./connections { Table }
 import ./counts { Counts }
 import ./particle { Course, Particle, day_seconds }
 import ./sites { SiteId }
@@ -138,4 +139,11 @@ pub fn Study.end_day(edit self) -> DayEnd uses nothing {
   @day += 1
   @moved = 0
   report
+}
+
+pub fn Study.table(self) -> Table uses nothing {
+  require @is_over
+  claim result.counts.are_of(@particles) and result.counts.total() == @plan.particle_count()
+
+  Table.of(@bay.value, @plan.course.direction, @particles)
 }
