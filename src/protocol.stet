@@ -1,9 +1,7 @@
 // The messages. Each is one line of JSON, whose "type" says which it is.
 import json { Json }
 import ./bay { Bay, SettlingAges }
-
-// The client numbers its calls. The limit is the largest integer that any JSON reader keeps exact.
-pub type CallId = Int where 0 <= it < 1 << 53
+import ./session { CallId }
 
 pub data Call is Json { call: CallId }
 

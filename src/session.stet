@@ -1,0 +1,76 @@
+// The open calls of one connection, which take turns to work.
+import ./bay { Bay }
+import ./stream { Credit, Stream, Update }
+import ./study { Plan, Study }
+
+// The client numbers its calls. The limit is the largest integer that any JSON reader keeps exact.
+pub type CallId = Int where 0 <= it < 1 << 53
+
+pub type Session {
+  pub readonly bay: Frozen<Bay>,
+  pub readonly calls: Map<CallId, Stream> = Map(),
+  next_turn: Size = 0,
+}
+
+pub type CannotOpen = call_in_use
+
+pub fn Session.new(take bay: Frozen<Bay>) -> Session { Session { bay } }
+
+// No call but this one has been opened, closed or changed in any way.
+spec fn Session.differs_only_in(self, before: Session, call: CallId) -> Bool {
+  every other: CallId {
+    other == call or identical(@calls.get(other), before.calls.get(other))
+  }
+}
+
+pub fn Session.open(edit self, call: CallId, take plan: Plan, credit: Credit) fails CannotOpen {
+  claim @differs_only_in(old self, call)
+  claim if fails { identical(self, old self) }
+  claim if succeeds {
+    not (old @calls).has(call) and @calls[call].credit == credit and @calls[call].study.plan == plan
+  }
+
+  if @calls.has(call) { fail CannotOpen.call_in_use }
+  @calls[call] = Stream.new(Study.new(@bay, plan), credit)
+}
+
+// Credit for a call that isn't open is ignored, since it may have crossed with that call's table.
+pub fn Session.grant(edit self, call: CallId, credit: Credit) {
+  claim @differs_only_in(old self, call) and @calls.has(call) == (old @calls).has(call)
+  claim if (old @calls).get(call) is some(before) {
+    identical(@calls[call].study, before.study) and @calls[call].credit == before.credit + credit
+  }
+
+  if edit @calls.get(call) is some(stream) { stream.grant(credit) }
+}
+
+pub fn Session.has_work(self) -> Bool { @calls.any((_, stream) => stream.is_ready()) }
+
+// Lets the next call that has credit do one piece of its work. A call closes with its table.
+pub fn Session.take_turn(edit self) -> (CallId, Update)? {
+  claim (result is not none) == (old self).has_work()
+  claim if result is some((call, update)) {
+    @differs_only_in(old self, call)
+      and update.is_paid_for((old @calls)[call].credit)
+      and @calls.has(call) == (update is not :table(_))
+  } else {
+    identical(self, old self)
+  }
+
+  at = try (@first_ready(@next_turn) else @first_ready(0))
+  @next_turn = at + 1
+
+  call = @calls.key_at(at)
+  update = @calls[call].advance()
+  if update is :table(_) { @calls.swap_remove(call) }
+  (call, update)
+}
+
+// Returns the position of the first call that's ready, from `start` on.
+fn Session.first_ready(self, start: Size) -> Size? {
+  for at in start..@calls.size {
+    if @calls.value_at(at).is_ready() { return at }
+  }
+
+  none
+}

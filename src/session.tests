@@ -1,0 +1,80 @@
+import ./particle { Course }
+import ./samples { conveyor, strait }
+
+fn plan_for(seed: Int, particles_each: Int = 2) -> Plan {
+  course = Course { direction: :forward, start_seconds: 0 }
+  Plan { course, seed, sources: [0, 1], particles_each, last_day: 2 }
+}
+
+// Takes every turn that has credit, and returns a word for each.
+fn Session.work(edit self) -> Text {
+  var words = List<Text>()
+  while @take_turn() is some((call, update)) {
+    words.push(match update {
+      :positions(positions) => "{call}:p{positions.day}"
+      :day(end) => "{call}:d{end.day}"
+      :table(_) => "{call}:table"
+    })
+  }
+
+  words.join(" ")
+}
+
+test "each credit pays for one day, and the table is free" {
+  var session = Session.new(Frozen.of(conveyor(60, 96)))
+  session.open(1, plan_for(1), 0)
+  expect session.work() == ""
+
+  session.grant(1, 2)
+  expect session.work() == "1:p0 1:d0 1:p1 1:d1"
+
+  session.grant(1, 1)
+  expect session.work() == "1:p2 1:d2 1:table"
+
+  session.grant(1, 1)
+  expect session.work() == "" and session.calls.is_empty()
+}
+
+test "calls take turns by the batch, and one that's paused holds up no other" {
+  var session = Session.new(Frozen.of(strait()))
+  session.open(1, plan_for(1), 0)
+  session.open(2, plan_for(1, particles_each: 1000), 1)
+  session.open(3, plan_for(1), 1)
+  expect session.work() == "2:p0 3:p0 2:p0 3:d0 2:p0 2:d0"
+}
+
+test "an open call's number can't be used again until it ends" {
+  var session = Session.new(Frozen.of(strait()))
+  session.open(1, plan_for(1), 3)
+  expect session.open(1, plan_for(2), 0) fails :call_in_use
+
+  _ = session.work()
+  session.open(1, plan_for(2), 0)
+}
+
+type FewCalls = Int where 0 <= it <= 2
+type Action = grant(FewCalls, FewCalls) | turn
+
+test "a study's updates are the same however it's paced, and whatever runs beside it" (
+  actions: List<Action>,
+) {
+  bay = Frozen.of(strait())
+  var session = Session.new(bay), seen = List.filled(3, List<Update>())
+  for call in 0..3 { session.open(call, plan_for(call), 0) }
+  for action in actions {
+    match action {
+      :grant(call, credit) => session.grant(call, credit)
+      :turn => if session.take_turn() is some((call, update)) { seen[call].push(update) }
+    }
+  }
+
+  for call in 0..3 { session.grant(call, 3) }
+  while session.take_turn() is some((call, update)) { seen[call].push(update) }
+
+  for call in 0..3 {
+    var alone = Session.new(bay), expected = List<Update>()
+    alone.open(0, plan_for(call), 3)
+    while alone.take_turn() is some((_, update)) { expected.push(update) }
+    expect seen[call] == expected and expected.last() is some(:table(_))
+  }
+}
