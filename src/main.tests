@@ -1,4 +1,6 @@
 // These tests run the real main on a simulated network and clock.
+import json
+import tasks
 import server/scenarios { checkpoint, run_command, send_sigterm, wait, write_bytes }
 import ./samples { strait_file }
 
@@ -28,6 +30,93 @@ test "the server describes its bay" with scenarios {
         + `"settling_age_hours":{"from":36,"until":96},"beds":["West","Middle"],`
         + `"rafts":["Near","Far"]}`,
     ]
+  })
+}
+
+// Builds a request from its type, its call and the JSON of its other fields.
+fn request(type_name: Str, call: Int, fields: Str) -> Text {
+  "\{\"type\":\"{type_name}\",\"call\":{call},{fields}}"
+}
+
+fn credit(call: Int, days: Int) -> Text { request("credit", call, "\"days\":{days}") }
+
+fn types(lines: [Text]) -> Text {
+  lines.map(line => json.parse(line).at("type").text()).join(" ")
+}
+
+fn for_call(call: Int, lines: [Text]) -> List<Text> {
+  lines.filter(line => json.parse(line).at("call").int() == call)
+}
+
+const small_release = `"seed":1,"particles_per_bed":20`
+
+test "a release is streamed as its credit allows, and ends with a table" with scenarios {
+  with_server(() => {
+    release = request("release", 1, `"seed":3,"beds":["Middle","West"],"particles_per_bed":1`)
+    expect send("a", [release])
+      == [`{"type":"started","call":1,"sources":["Middle","West"],"particles":2}`]
+    expect send("a", [credit(1, 1)]) == [
+      `{"type":"positions","call":1,"day":0,"first":0,`
+        + `"particles":[[6921,1172,"drifting"],[640,1218,"drifting"]]}`,
+      `{"type":"day","call":1,"day":0,"counts":{"drifting":2,"settled":0,"expired":0,"at_sea":0}}`,
+    ]
+    expect receive("a") == []
+
+    // At about 3 km a day, both pass a raft too young. West's gets to another on day 3.
+    rest = send("a", [credit(1, 100)])
+    expect types(rest) == "positions day positions day positions day table"
+    expect rest[6]
+      == `{"type":"table","call":1,"counts":{"drifting":0,"settled":1,"expired":0,"at_sea":1},`
+        + `"links":[{"bed":"West","raft":"Far","particles":1}],`
+        + `"ranking":[{"name":"Far","particles":1},{"name":"Near","particles":0}]}`
+  })
+}
+
+test "a study that's paused for a day, among others, comes out as it does alone" with scenarios {
+  with_server(() => {
+    alone = send("a", [request("release", 1, small_release + `,"credit":100`)])
+    expect types(alone).ends_with("day table")
+
+    var paced = send("b", [request("release", 1, small_release), credit(1, 2)])
+    expect types(paced) == "started positions day positions day"
+    wait(24h)
+    other = request("release", 2, `"seed":2,"particles_per_bed":5,"credit":3`)
+    paced.append(send("b", [other, credit(1, 1), request("release", 1, small_release)]))
+    paced.append(send("b", [credit(1, 100)]))
+
+    refusal = `{"type":"refused","call":1,"reason":"that call is already open"}`
+    expect paced.has(refusal)
+    expect for_call(1, paced).filter(line => line != refusal) == alone
+  })
+}
+
+// With `only: []` there are no faults, and just the order of the server's tasks changes.
+test "clients that run studies at the same time each get what they would alone" with scenarios {
+  with_server(() => {
+    releases = List.filled_by(3, seed => {
+      request("release", 1, "\"seed\":{seed},\"particles_per_bed\":2,\"credit\":9")
+    })
+
+    alone = releases.map(release => send("alone", [release]))
+    together = simulate(only: [], () => tasks.map_index(3, i => send("client-{i}", [releases[i]])))
+    expect together == alone and alone[0] != alone[1]
+  })
+}
+
+test "a release that can't be run is refused, with the reason" with scenarios {
+  with_server(() => {
+    (fields, reason) = each(
+      (`"particles_per_bed":1,"beds":[]`, "beds can't be empty"),
+      (`"particles_per_bed":1,"beds":["Near"]`, "there's no bed named Near"),
+      (`"particles_per_bed":1,"beds":["West","West"]`, "West is listed twice"),
+      (`"particles_per_bed":50001`, "a study can have at most 100000 particles"),
+      (`"particles_per_bed":0`, "particles_per_bed"),
+      (`"particles_per_bed":1,"days":367`, "days"),
+      (`"particles_per_bed":1,"credit":-1`, "credit"),
+    )
+    replies = send("a", [request("release", 1, `"seed":1,` + fields), credit(1, 1)])
+    expect types(replies) == "refused"
+    expect json.parse(replies[0]).at("reason").text().contains(reason)
   })
 }
 

@@ -1,15 +1,45 @@
 // The messages. Each is one line of JSON, whose "type" says which it is.
+import format { Flat }
 import json { Json }
-import ./bay { Bay, SettlingAges }
+import ./bay { SettlingAges, max_days }
+import ./connections { Table }
 import ./session { CallId }
+import ./stream { Credit, Update }
+import ./study { Day, DayEnd, ParticleCount, Positions }
+
+pub type Request = describe(Call) | release(Release) | credit(Grant)
+pub Request is Json { tag = :member("type") }
 
 pub data Call is Json { call: CallId }
 
-pub type Request = describe(Call)
-pub Request is Json { tag = :member("type") }
+// How long after the tide's first frame a study starts. The limit is over a thousand years.
+pub type StartMinute = Int where 0 <= it <= 1_000_000_000
 
-pub type Reply = bay(Description) | refused(Refusal) | goodbye(Goodbye)
+// Without `beds`, every bed spawns.
+pub data Release {
+  call: CallId,
+  seed: Int,
+  beds: List<Text>? = none,
+  particles_per_bed: ParticleCount,
+  start_minute: StartMinute = 0,
+  days: Day = max_days,
+  credit: Credit = 0,
+}
+
+pub data Grant { call: CallId, days: Credit }
+
+pub type Reply =
+  | bay(Description)
+  | started(Started)
+  | positions(ForCall<Positions>)
+  | day(ForCall<DayEnd>)
+  | table(ForCall<Table>)
+  | refused(Refusal)
+  | goodbye(Goodbye)
+
 pub Reply is Json { tag = :member("type") }
+
+pub data ForCall<T> { call: CallId, body: Flat<T> }
 
 pub data Description {
   call: CallId,
@@ -20,6 +50,9 @@ pub data Description {
   beds: List<Text>,
   rafts: List<Text>,
 }
+
+// The particles are numbered from 0, and each source has an equal run of them, in this order.
+pub data Started { call: CallId, sources: List<Text>, particles: Int }
 
 // A request that's refused has no effect.
 pub data Refusal { call: CallId, reason: Text }
@@ -38,17 +71,12 @@ pub fn parse_request(line: [u8]) -> Request fails BadLine {
   }
 }
 
-pub fn Reply.line(self) -> Text { json.encode(self) + "\n" }
-
-pub fn describe(call: CallId, bay: Bay) -> Reply {
-  chart = bay.chart
-  :bay(Description {
-    call,
-    cell_meters: chart.cell_meters,
-    width_meters: chart.columns * chart.cell_meters,
-    height_meters: chart.rows * chart.cell_meters,
-    settling_age_hours: bay.settling_ages,
-    beds: bay.beds.names(),
-    rafts: bay.rafts.names(),
-  })
+pub fn Reply.of_update(call: CallId, take update: Update) -> Reply {
+  match take update {
+    :positions(positions) => :positions(ForCall { call, body: Flat(positions) })
+    :day(end) => :day(ForCall { call, body: Flat(end) })
+    :table(table) => :table(ForCall { call, body: Flat(table) })
+  }
 }
+
+pub fn Reply.line(self) -> Text { json.encode(self) + "\n" }

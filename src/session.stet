@@ -14,6 +14,14 @@ pub type Session {
 
 pub type CannotOpen = call_in_use
 
+pub CannotOpen is Shown {
+  fn text(self) -> Text {
+    match self {
+      :call_in_use => "that call is already open"
+    }
+  }
+}
+
 pub fn Session.new(take bay: Frozen<Bay>) -> Session { Session { bay } }
 
 // No call but this one has been opened, closed or changed in any way.

@@ -1,34 +1,75 @@
-// Handles one connection: it reads each request, and sends the replies.
+// Handles one connection. It reads requests and does its studies' work by turns, so that neither
+// waits long for the other.
 import net
 import tasks
-import server/listener
+import server/listener { Connection }
 import ./bay { Bay }
 import ./protocol { Goodbye, Reply }
+import ./requests
+import ./session { Session }
 
 const max_line_size = 64 << 10
+const max_silence = 60s
+
+// No other task ever has news for a connection, but a read that mustn't wait has to name a Notify.
+const never_woken = tasks.Notify.new()
 
 pub const options: listener.Options = listener.Options {
+  idle_timeout: max_silence,
+  read_timeout: max_silence,
   shutdown_timeout: 4s,
-  limits: tasks.Limits { cpu: :per_slice(10s), memory: 4 << 20 },
+  limits: tasks.Limits { cpu: :per_slice(10s) },
 }
 
-pub fn handle_connection(edit connection: listener.Connection, bay: Frozen<Bay>) {
+pub fn handle_connection(edit connection: Connection, bay: Frozen<Bay>) {
+  var session = Session.new(bay)
   loop {
-    connection.mark_idle()  // A shutdown doesn't wait for a connection that is between requests.
-    line = connection.read_line(max_line_size)
-    request = protocol.parse_request(line) catch e {
-      :bad_request(refusal) = e else return connection.send(goodbye("that isn't a request"))
-      connection.send(Reply.refused(refusal).line())
-      continue
+    line = next_line(edit connection, session) catch :closed { break }
+    if line is some(bytes) {
+      reply = reply_to(edit session, bytes)
+      if reply is some(message) { connection.send(message.line()) }
+      if reply is some(:goodbye(_)) { return }
     }
 
-    match request {
-      :describe(asked) => connection.send(protocol.describe(asked.call, bay.value).line())
+    work(edit connection, edit session)
+  }
+
+  // A client that has closed only its sending side still gets all that it gave credit for.
+  while session.has_work() { work(edit connection, edit session) }
+}
+
+// Returns none, without waiting, if there's work to do and no line has arrived.
+fn next_line(edit connection: Connection, session: Session) -> List<u8>? {
+  connection.mark_idle()  // Between messages, a shutdown doesn't wait for the connection.
+  if session.has_work() {
+    return connection.read_line_or(max_line_size, never_woken, () => true)
+  }
+
+  // A reader may pause a study for as long as it likes. TCP keepalive drops one that has died.
+  connection.idle_timeout = if session.calls.is_empty() { max_silence } else { forever }
+  connection.read_line(max_line_size)
+}
+
+fn reply_to(edit session: Session, line: [u8]) -> Reply? {
+  request = protocol.parse_request(line) catch e {
+    return match e {
+      :bad_request(refusal) => Reply.refused(refusal)
+      :not_a_request => Reply.goodbye(Goodbye { reason: "that isn't a request" })
     }
   }
+
+  requests.answer(edit session, request)
 }
 
-fn goodbye(reason: Str) -> Text { Reply.goodbye(Goodbye { reason }).line() }
+// Does one piece of work, if there is any, and then lets other connections run.
+fn work(edit connection: Connection, edit session: Session) {
+  (call, update) = session.take_turn() else return
+  connection.send(Reply.of_update(call, update).line())
+  connection.flush()
+  connection.mark_idle()
+  if listener.is_draining() { fail listener.EndReason.draining }
+  if not tasks.yield_now() { fail listener.EndReason.aborted }
+}
 
 // The listener calls this whenever a connection ends, unless handle_connection returned normally.
 pub fn send_goodbye(socket: net.Conn, why: listener.EndReason) {
@@ -40,5 +81,5 @@ pub fn send_goodbye(socket: net.Conn, why: listener.EndReason) {
     :stopped(_) | :closed | :aborted => return
   }
 
-  _ = Net.write(socket, goodbye(reason))
+  _ = Net.write(socket, Reply.goodbye(Goodbye { reason }).line())
 }
