@@ -2,13 +2,13 @@
 import json
 import tasks
 import server/scenarios { checkpoint, run_command, send_sigterm, wait, write_bytes }
-import ./samples { strait_file }
+import ./samples { strait_file, turning_strait_file }
 
-fn with_server(scenario: fn()) {
+fn with_server(bay_file: Str = strait_file, scenario: fn()) {
   scenarios.run(
     main,
     settings: ["--listen", "127.0.0.1:8090", "--bay", "bay.json"],
-    files: [("bay.json", strait_file.bytes)],
+    files: [("bay.json", bay_file.bytes)],
     scenario,
   )
 }
@@ -69,6 +69,43 @@ test "a release is streamed as its credit allows, and ends with a table" with sc
       == `{"type":"table","call":1,"counts":{"drifting":0,"settled":1,"expired":0,"at_sea":1},`
         + `"links":[{"bed":"West","raft":"Far","particles":1}],`
         + `"ranking":[{"name":"Far","particles":1},{"name":"Near","particles":0}]}`
+  })
+}
+
+test "a trace goes back from a raft to the beds that could have stocked it" with scenarios {
+  with_server(() => {
+    lines = send("a", [request("trace", 4, `"seed":1,"raft":"Far","particles":50,"credit":9`)])
+    expect lines[0] == `{"type":"started","call":4,"sources":["Far"],"particles":50}`
+
+    // Middle is nearer, but most larvae from there would be too young.
+    table = json.parse(lines[lines.size - 1])
+    expect table.at("links").item(0).at("bed").text() == "West"
+    expect table.at("links").item(0).at("raft").text() == "Far"
+    expect table.at("ranking").item(0).at("name").text() == "West"
+    expect table.at("ranking").item(0).at("particles").int() > 35
+
+    expect send("a", [request("trace", 4, `"seed":1,"raft":"West","particles":1`)])
+      == [`{"type":"refused","call":4,"reason":"there's no raft named West"}`]
+  })
+}
+
+// Returns how many meters a study's first particle goes east in its first day.
+fn first_day_east(start: Str) -> Int {
+  [_, released, _, moved, _, _] = send("a", [start]) else panic("expected two days and a table")
+  east_in(moved) - east_in(released)
+}
+
+fn east_in(positions: Str) -> Int { json.parse(positions).at("particles").item(0).item(0).int() }
+
+test "a study starts at its minute of the tide, and a trace runs back from it" with scenarios {
+  with_server(turning_strait_file(), () => {
+    // The water runs east in the day before and after minute 0, and west around minute 2880.
+    (minute, sign) = each((0, 1), (2880, -1), (5760, 1))
+    fields = "\"seed\":1,\"start_minute\":{minute},\"days\":1,\"credit\":2,"
+    release = request("release", 1, fields + `"beds":["Middle"],"particles_per_bed":1`)
+    expect first_day_east(release).sign() == sign
+    expect first_day_east(request("trace", 1, fields + `"raft":"Far","particles":1`)).sign()
+      == -sign
   })
 }
 

@@ -1,4 +1,6 @@
-import ./samples { conveyor }
+import json
+import ./bay { Survey }
+import ./samples { conveyor, turning_strait_file }
 
 // Follows one particle until it has a fate.
 fn follow(bay: Bay, direction: Direction, source: SiteId, seed: Int) -> Particle {
@@ -35,4 +37,17 @@ test "going backward, a particle stops at a bed that's the right age away" (seed
   expect follow(conveyor(0, 200), :backward, 1, seed).fate == :settled(1)
   expect follow(conveyor(31, 200), :backward, 1, seed).fate == :settled(0)
   expect follow(conveyor(31, 69), :backward, 1, seed).fate == :expired
+}
+
+test "going backward retraces a changing tide" {
+  bay = Bay.new(json.decode<Survey>(turning_strait_file()))
+  start_seconds = each(0, 50_000, 200_000)
+  released = Particle.new(bay, :forward, 1, random.new(1))
+  var there = copy released
+  there.drift_for_a_day(bay, Course { direction: :forward, start_seconds })
+  expect (there.position.x - released.position.x).abs() > units_per_cell / 10
+
+  var back = Particle { ..there, age_seconds: 0 }
+  back.drift_for_a_day(bay, Course { direction: :backward, start_seconds: start_seconds + 86_400 })
+  expect back.position == released.position
 }

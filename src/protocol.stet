@@ -7,7 +7,7 @@ import ./session { CallId }
 import ./stream { Credit, Update }
 import ./study { Day, DayEnd, ParticleCount, Positions }
 
-pub type Request = describe(Call) | release(Release) | credit(Grant)
+pub type Request = describe(Call) | release(Release) | trace(Trace) | credit(Grant)
 pub Request is Json { tag = :member("type") }
 
 pub data Call is Json { call: CallId }
@@ -21,6 +21,17 @@ pub data Release {
   seed: Int,
   beds: List<Text>? = none,
   particles_per_bed: ParticleCount,
+  start_minute: StartMinute = 0,
+  days: Day = max_days,
+  credit: Credit = 0,
+}
+
+// `start_minute` is when the larvae reach the raft, and time runs back from there.
+pub data Trace {
+  call: CallId,
+  seed: Int,
+  raft: Text,
+  particles: ParticleCount,
   start_minute: StartMinute = 0,
   days: Day = max_days,
   credit: Credit = 0,

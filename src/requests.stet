@@ -1,7 +1,7 @@
 // What each request does, and when it's refused.
 import ./bay { Bay }
 import ./particle { Course }
-import ./protocol { Description, Refusal, Release, Reply, Request, Started }
+import ./protocol { Description, Refusal, Release, Reply, Request, Started, Trace }
 import ./session { CallId, Session }
 import ./sites { SiteId, Sites }
 import ./stream { Credit }
@@ -13,6 +13,7 @@ pub fn answer(edit session: Session, request: Request) -> Reply? {
     :describe(asked) => describe(asked.call, session.bay.value)
     :release(asked) =>
       start(edit session, asked.call, asked.credit, bay => plan_release(bay, asked))
+    :trace(asked) => start(edit session, asked.call, asked.credit, bay => plan_trace(bay, asked))
     :credit(grant) => {
       session.grant(grant.call, grant.days)
       none
@@ -33,7 +34,12 @@ fn describe(call: CallId, bay: Bay) -> Reply {
   })
 }
 
-type BadPlan = no_beds | unknown_bed(Text) | repeated_bed(Text) | too_many_particles
+type BadPlan =
+  | no_beds
+  | unknown_bed(Text)
+  | repeated_bed(Text)
+  | unknown_raft(Text)
+  | too_many_particles
 
 BadPlan is Shown {
   fn text(self) -> Text {
@@ -41,6 +47,7 @@ BadPlan is Shown {
       :no_beds => "beds can't be empty"
       :unknown_bed(name) => "there's no bed named {name}"
       :repeated_bed(name) => "{name} is listed twice"
+      :unknown_raft(name) => "there's no raft named {name}"
       :too_many_particles => "a study can have at most {max_particles} particles"
     }
   }
@@ -85,4 +92,15 @@ fn find_beds(beds: Sites, names: [Text]) -> List<SiteId> fails BadPlan {
   }
 
   found.keys()
+}
+
+fn plan_trace(bay: Bay, asked: Trace) -> Plan fails BadPlan {
+  raft = bay.rafts.find(asked.raft) else fail BadPlan.unknown_raft(asked.raft)
+  Plan {
+    course: Course { direction: :backward, start_seconds: asked.start_minute * 60 },
+    seed: asked.seed,
+    sources: [raft],
+    particles_each: asked.particles,
+    last_day: asked.days,
+  }
 }

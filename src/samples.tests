@@ -8,6 +8,16 @@ pub const strait_file: Str = embed "strait.json"
 
 pub fn strait() -> Bay { Bay.new(json.decode<Survey>(strait_file)) }
 
+// The strait with no mixing, and a tide that turns every two days.
+pub fn turning_strait_file() -> Text {
+  var survey = json.decode<Survey>(strait_file)
+  survey.tide.mixing_m2_per_s = 0.0
+  survey.tide.frame_seconds = 2 * 86_400
+  survey.tide.frames.push(survey.tide.frames[0])
+  survey.tide.frames[1].east[1] = List.filled(12, -40)
+  json.encode(survey)
+}
+
 // The strait with no mixing, and with water on both sides, so that every particle goes east by
 // one cell in 10 hours.
 pub fn conveyor(from: Int, until: Int, middle_column: Int = 6) -> Bay {
