@@ -140,6 +140,37 @@ test "clients that run studies at the same time each get what they would alone" 
   })
 }
 
+test "canceling ends one call, and frees its number" with scenarios {
+  with_server(() => {
+    _ = send("a", [request("release", 1, small_release), request("release", 2, small_release)])
+    cancel = `{"type":"cancel","call":1}`
+    expect send("a", [cancel, credit(1, 5)]) == [`{"type":"canceled","call":1}`]
+    expect send("a", [cancel]) == [`{"type":"canceled","call":1}`]
+    expect types(send("a", [credit(2, 1)])) == "positions day"
+    expect types(send("a", [request("release", 1, small_release)])) == "started"
+  })
+}
+
+test "a connection can't touch another's calls" with scenarios {
+  with_server(() => {
+    _ = send("a", [request("release", 1, small_release)])
+    expect types(send("b", [credit(1, 5), `{"type":"cancel","call":1}`])) == "canceled"
+    expect types(send("a", [credit(1, 1)])) == "positions day"
+  })
+}
+
+test "the silence that closes a connection is counted from its last call's end" with scenarios {
+  with_server(() => {
+    _ = send("a", [request("release", 1, small_release)])
+    wait(5m)
+    expect types(send("a", [credit(1, 100)])).ends_with("table")
+    wait(55s)
+    expect receive("a") == []
+    wait(5s)
+    expect receive("a") == [goodbye("the connection was silent for too long")]
+  })
+}
+
 test "a release that can't be run is refused, with the reason" with scenarios {
   with_server(() => {
     (fields, reason) = each(
@@ -185,14 +216,16 @@ test "a client is told when its line is too long, or it has been silent" with sc
   })
 }
 
-test "a shutdown doesn't wait for an idle client" with scenarios {
+test "a shutdown doesn't wait for an idle client, or for a paused study" with scenarios {
   with_server(() => {
     expect send("a", [`{"type":"describe","call":1}`]).size == 1
+    expect types(send("b", [request("release", 1, small_release)])) == "started"
     since = checkpoint()
     send_sigterm()
     expect since.exit_codes() == [0]
     expect checkpoint().at - since.at < 1000
     expect receive("a") == [goodbye("the server is shutting down")]
+    expect receive("b") == [goodbye("the server is shutting down")]
   })
 }
 

@@ -7,7 +7,7 @@ import ./session { CallId }
 import ./stream { Credit, Update }
 import ./study { Day, DayEnd, ParticleCount, Positions }
 
-pub type Request = describe(Call) | release(Release) | trace(Trace) | credit(Grant)
+pub type Request = describe(Call) | release(Release) | trace(Trace) | credit(Grant) | cancel(Call)
 pub Request is Json { tag = :member("type") }
 
 pub data Call is Json { call: CallId }
@@ -45,6 +45,7 @@ pub type Reply =
   | positions(ForCall<Positions>)
   | day(ForCall<DayEnd>)
   | table(ForCall<Table>)
+  | canceled(Call)
   | refused(Refusal)
   | goodbye(Goodbye)
 

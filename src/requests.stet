@@ -18,6 +18,10 @@ pub fn answer(edit session: Session, request: Request) -> Reply? {
       session.grant(grant.call, grant.days)
       none
     }
+    :cancel(asked) => {
+      session.cancel(asked.call)
+      :canceled(asked)
+    }
   }
 }
 

@@ -6,18 +6,27 @@ import ./study { Plan, Study }
 // The client numbers its calls. The limit is the largest integer that any JSON reader keeps exact.
 pub type CallId = Int where 0 <= it < 1 << 53
 
+const max_calls = 64
+const max_open_particles = 200_000
+
 pub type Session {
   pub readonly bay: Frozen<Bay>,
   pub readonly calls: Map<CallId, Stream> = Map(),
   next_turn: Size = 0,
 }
+  // A client can't make the server hold more than this, whatever it sends.
+  claim @calls.size <= max_calls
+  claim @calls.values().sum(stream => stream.study.particles.size) <= max_open_particles
 
-pub type CannotOpen = call_in_use
+pub type CannotOpen = call_in_use | too_many_calls | too_many_particles
 
 pub CannotOpen is Shown {
   fn text(self) -> Text {
     match self {
       :call_in_use => "that call is already open"
+      :too_many_calls => "a connection can have at most {max_calls} calls open"
+      :too_many_particles =>
+        "a connection's open calls can have at most {max_open_particles} particles"
     }
   }
 }
@@ -39,6 +48,12 @@ pub fn Session.open(edit self, call: CallId, take plan: Plan, credit: Credit) fa
   }
 
   if @calls.has(call) { fail CannotOpen.call_in_use }
+  if @calls.size >= max_calls { fail CannotOpen.too_many_calls }
+  open_particles = @calls.map((_, stream) => stream.study.particles.size).sum()
+  if open_particles + plan.particle_count() > max_open_particles {
+    fail CannotOpen.too_many_particles
+  }
+
   @calls[call] = Stream.new(Study.new(@bay, plan), credit)
 }
 
@@ -50,6 +65,12 @@ pub fn Session.grant(edit self, call: CallId, credit: Credit) {
   }
 
   if edit @calls.get(call) is some(stream) { stream.grant(credit) }
+}
+
+pub fn Session.cancel(edit self, call: CallId) {
+  claim @differs_only_in(old self, call) and not @calls.has(call)
+
+  @calls.swap_remove(call)
 }
 
 pub fn Session.has_work(self) -> Bool { @calls.any((_, stream) => stream.is_ready()) }

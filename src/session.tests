@@ -52,19 +52,34 @@ test "an open call's number can't be used again until it ends" {
   session.open(1, plan_for(2), 0)
 }
 
+test "a session has room for 64 calls and 200,000 particles, and canceling frees it" {
+  var session = Session.new(Frozen.of(strait()))
+  for call in 0..64 { session.open(call, plan_for(1), 0) }
+  expect session.open(64, plan_for(1), 0) fails :too_many_calls
+
+  for call in 0..64 { session.cancel(call) }
+  for call in 0..2 { session.open(call, plan_for(1, particles_each: 50_000), 0) }
+  expect session.open(2, plan_for(1, particles_each: 1), 0) fails :too_many_particles
+
+  session.cancel(0)
+  session.open(2, plan_for(1, particles_each: 1), 0)
+}
+
 type FewCalls = Int where 0 <= it <= 2
-type Action = grant(FewCalls, FewCalls) | turn
+type Action = grant(FewCalls, FewCalls) | turn | open_another | cancel_another
 
 test "a study's updates are the same however it's paced, and whatever runs beside it" (
   actions: List<Action>,
 ) {
   bay = Frozen.of(strait())
-  var session = Session.new(bay), seen = List.filled(3, List<Update>())
+  var session = Session.new(bay), seen = List.filled(4, List<Update>())
   for call in 0..3 { session.open(call, plan_for(call), 0) }
   for action in actions {
     match action {
       :grant(call, credit) => session.grant(call, credit)
       :turn => if session.take_turn() is some((call, update)) { seen[call].push(update) }
+      :open_another => if not session.calls.has(3) { session.open(3, plan_for(3), 2) }
+      :cancel_another => session.cancel(3)
     }
   }
 

@@ -29,7 +29,7 @@ pub fn Stream.is_ready(self) -> Bool { @study.is_over or @study.day < @credit }
 // Does the study's next piece of work. After the table, the stream has nothing more to say.
 pub fn Stream.advance(edit self) -> Update uses nothing {
   require @is_ready()
-  claim @credit == old @credit
+  claim @credit == old @credit and @study.particles.size == old @study.particles.size
   claim result.is_paid_for(@credit)
 
   if @study.is_over {

@@ -18,7 +18,11 @@ pub const options: listener.Options = listener.Options {
   idle_timeout: max_silence,
   read_timeout: max_silence,
   shutdown_timeout: 4s,
-  limits: tasks.Limits { cpu: :per_slice(10s) },
+
+  // The listener admits only as many connections as could each hold a full quota of particles and
+  // the longest table, so one client's studies aren't ended to make room for another's.
+  memory_per_connection: 40 << 20,
+  limits: tasks.Limits { cpu: :per_slice(10s), memory: 256 << 20 },
 }
 
 pub fn handle_connection(edit connection: Connection, bay: Frozen<Bay>) {
