@@ -4,6 +4,7 @@
 // the bay's file.
 
 import cli
+import cores
 import net
 import settings
 import tasks
@@ -21,15 +22,20 @@ data Options is cli.Cli {
 fn main() {
   Options { listen: address, bay: file } = cli.read<Options>("drift")
   the_bay = Frozen.of(load_bay(file))
-  has_listened = listener.serve(
-    address.host,
-    address.port,
-    talk.options,
-    port => Console.line("listening on {address.line_with_port(port)}"),
-    connection => talk.handle_connection(edit connection, the_bay),
-    talk.send_goodbye,
-  )
-  if not has_listened { tasks.quit(1) }
+
+  // Connections share only the bay, so each core serves its own. With port 0, every core would be
+  // given a different port.
+  cores.each(if address.port == 0 { 1 } else { cores.count() }, _ => {
+    has_listened = listener.serve(
+      address.host,
+      address.port,
+      talk.options,
+      port => Console.line("listening on {address.line_with_port(port)}"),
+      connection => talk.handle_connection(edit connection, the_bay),
+      talk.send_goodbye,
+    )
+    if not has_listened { tasks.quit(1) }
+  })
 }
 
 fn load_bay(file: cli.File) -> Bay {

@@ -1,7 +1,9 @@
-// Checks the built server for what a simulation can't show: real sockets, speed and memory.
-// It runs in an empty folder, with the program's path in PROGRAM and a free port in PORT.
+// Checks the built server for what a simulation can't show: real sockets, several cores, and work
+// that takes time. It runs in an empty folder, with the program's path in PROGRAM and a free port
+// in PORT.
 import exec
 import io
+import json
 import net
 import settings
 
@@ -16,9 +18,86 @@ fn main() {
     else panic("the server didn't start")
   if Exec.stream(server, :output)?.next() is none { panic("the server didn't start") }
 
-  client = net.connect("127.0.0.1", port)
-  client.add((`{"type":"describe","call":1}` + "\n").bytes)
-  if not (client.next() else []).starts_with(`{"type":"bay",`) { panic("no description") }
+  check_largest_study(port)
+  check_many_clients(port)
+  check_cancel(port)
 
+  var busy = Client.new(port)
+  busy.send(release(1, 50_000))
+  _ = busy.read_through("day")
   if exec.stop(server, :term, 10s) is not :exited(0) { panic("the server didn't stop cleanly") }
+}
+
+// A small study that starts beside the largest one doesn't wait for it.
+fn check_largest_study(port: net.Port) {
+  var client = Client.new(port)
+  client.send(release(1, 50_000))
+  _ = client.read_through("day")
+  client.send(release(2, 10))
+  if client.next_table().at("call").int() != 2 { panic("the small study was held up") }
+
+  table = client.next_table()
+  fates = ["drifting", "settled", "expired", "at_sea"]
+  if fates.map(fate => table.at("counts").at(fate).int()).sum() != 100_000 { panic("wrong counts") }
+}
+
+fn check_many_clients(port: net.Port) {
+  var first = Client.new(port)
+  first.send(release(1, 500))
+  alone = first.read_through("table")
+
+  var clients = List.filled_by(20, _ => Client.new(port))
+  for edit client in clients { client.send(release(1, 500)) }
+  for edit client in clients {
+    if client.read_through("table") != alone { panic("a study came out differently") }
+  }
+}
+
+// The server still reads requests while a study has work to do.
+fn check_cancel(port: net.Port) {
+  var client = Client.new(port)
+  client.send(release(1, 50_000))
+  _ = client.read_through("day")
+  client.send(`{"type":"cancel","call":1}`)
+  if client.read_through("canceled").any(line => is_of_type(line, "table")) {
+    panic("the cancel was held up")
+  }
+}
+
+fn release(call: Int, per_bed: Int) -> Text {
+  `{"type":"release","seed":1,"credit":9,"call":` + "{call},\"particles_per_bed\":{per_bed}}"
+}
+
+fn is_of_type(line: Str, type_name: Str) -> Bool { line.starts_with("\{\"type\":\"{type_name}\"") }
+
+type Client { socket: net.Conn, unread: List<u8> = [] }
+
+fn Client.new(port: net.Port) -> Client { Client { socket: net.connect("127.0.0.1", port) } }
+
+fn Client.send(edit self, line: Str) { @socket.add("{line}\n".bytes) }
+
+fn Client.read_line(edit self) -> Text {
+  loop {
+    if @unread.find('\n') is some(end) {
+      line = @unread[..end].utf8_lossy()
+      @unread.remove_range(0, end + 1)
+      return line
+    }
+
+    @unread.extend(@socket.next() else panic("the server closed the connection"))
+  }
+}
+
+// Returns the lines up to and including the next one of this type.
+fn Client.read_through(edit self, type_name: Str) -> List<Text> {
+  var lines = List<Text>()
+  loop {
+    lines.push(@read_line())
+    if is_of_type(lines[lines.size - 1], type_name) { return lines }
+  }
+}
+
+fn Client.next_table(edit self) -> json.Doc {
+  lines = @read_through("table")
+  json.parse(lines[lines.size - 1])
 }
