@@ -109,6 +109,14 @@ test "a study starts at its minute of the tide, and a trace runs back from it" w
   })
 }
 
+test "a study can start at the latest minute, with any seed" with scenarios {
+  with_server(() => {
+    seed = each(Int.min_value(), Int.max_value())
+    fields = "\"seed\":{seed},\"start_minute\":1000000000,\"particles_per_bed\":1,\"credit\":9"
+    expect types(send("a", [request("release", 1, fields)])).ends_with("table")
+  })
+}
+
 test "a study that's paused for a day, among others, comes out as it does alone" with scenarios {
   with_server(() => {
     alone = send("a", [request("release", 1, small_release + `,"credit":100`)])

@@ -143,14 +143,11 @@ pub fn Tide.shift(
 
 // Blends the two frames around a time. The tide repeats both ways, so the time may be negative.
 fn Tide.current(self, chart: Chart, at: Point, milliseconds: Int) -> Shift {
-  in_frames = (milliseconds * whole).floor_div(@frame_seconds * 1000)
-  earlier = in_frames.floor_div(whole).floor_mod(@frames.size)
+  frame_milliseconds = @frame_seconds * 1000
+  earlier = milliseconds.floor_div(frame_milliseconds).floor_mod(@frames.size)
   later = if earlier + 1 == @frames.size { 0 } else { earlier + 1 }
-  blend(
-    sample(chart, @frames[earlier], at),
-    sample(chart, @frames[later], at),
-    in_frames.floor_mod(whole),
-  )
+  lateness = milliseconds.floor_mod(frame_milliseconds) * whole / frame_milliseconds
+  blend(sample(chart, @frames[earlier], at), sample(chart, @frames[later], at), lateness)
 }
 
 // Blends the four cells whose centers are around a point. The cells at the chart's edge also stand
