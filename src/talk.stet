@@ -21,7 +21,7 @@ pub const options: listener.Options = listener.Options {
 
   // The listener admits only as many connections as could each hold a full quota of particles and
   // the longest table, so one client's studies aren't ended to make room for another's.
-  memory_per_connection: 40 << 20,
+  memory_per_connection: 64 << 20,
   limits: tasks.Limits { cpu: :per_slice(10s), memory: 256 << 20 },
 }
 
