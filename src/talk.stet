@@ -45,12 +45,14 @@ pub fn handle_connection(edit connection: Connection, bay: Frozen<Bay>) {
 // Returns none, without waiting, if there's work to do and no line has arrived.
 fn next_line(edit connection: Connection, session: Session) -> List<u8>? {
   connection.mark_idle()  // Between messages, a shutdown doesn't wait for the connection.
+
+  // While it has a call open, a client may only read, or pause for as long as it likes. TCP
+  // keepalive drops one that has died.
+  connection.idle_timeout = if session.calls.is_empty() { max_silence } else { forever }
   if session.has_work() {
     return connection.read_line_or(max_line_size, never_woken, () => true)
   }
 
-  // A reader may pause a study for as long as it likes. TCP keepalive drops one that has died.
-  connection.idle_timeout = if session.calls.is_empty() { max_silence } else { forever }
   connection.read_line(max_line_size)
 }
 
