@@ -21,6 +21,7 @@ fn main() {
   check_largest_study(port)
   check_many_clients(port)
   check_cancel(port)
+  check_half_close(port)
 
   var busy = Client.new(port)
   busy.send(release(1, 50_000))
@@ -62,6 +63,15 @@ fn check_cancel(port: net.Port) {
   if client.read_through("canceled").any(line => is_of_type(line, "table")) {
     panic("the cancel was held up")
   }
+}
+
+// A client may send all of its requests, close its sending side, and then read.
+fn check_half_close(port: net.Port) {
+  var client = Client.new(port)
+  for call in 0..3 { client.send(release(call, 1000)) }
+  Net.shutdown(client.socket)
+  for _ in 0..3 { _ = client.next_table() }
+  if client.socket.next() is not none { panic("the server didn't close the connection") }
 }
 
 fn release(call: Int, per_bed: Int) -> Text {
