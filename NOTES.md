@@ -19,3 +19,31 @@
 4. My study comes out the same however I pause it, and whatever other studies run beside it.
 5. I'm never sent a day that I haven't given credit for.
 6. The table says where the particles that I watched really settled.
+
+## Other rules
+- The water is one flat layer. Larvae don't swim, and die only of age.
+- All of a study's particles are released at once, anywhere in their source's cells. Every bed
+  releases the same number, whatever its size.
+- A particle's track depends on the bay, the seed, the start, its source and its number within that
+  source. Releasing more particles, or from more beds, doesn't change it.
+- Currents are blended between cell centers and between frames. Any that are given on land count
+  as 0.
+- The server picks the step: the longest, up to 10 minutes and one frame, that divides an hour and
+  in which neither the current nor the mixing goes over half a cell. A bay in which one second is
+  too long is refused.
+- A particle that meets the shore slides along it, or waits. It's never stranded.
+- A particle that leaves the chart is gone for good, even if the next flood would have brought it
+  back. So the chart should reach well out to sea.
+- A particle can settle at exactly the youngest or the oldest age, but not before its first step.
+  The oldest age is at most 366 days.
+- A particle that has a fate is still listed each day, at the place where it met it.
+- A bay has 1 to 10,000 beds and as many rafts, with names of up to 64 bytes. Two rafts can't share
+  a cell, and nor can two beds, but a raft may be over a bed. A bad file stops the server from
+  starting, with exit code 2.
+- `links` leaves out pairs with no particles. Ties there and in `ranking` keep the file's order.
+- Credit for a call that isn't open is ignored, and canceling one is still answered `canceled`.
+- Calls belong to their connection, and end with it. A client that closes only its sending side
+  still gets the days that it gave credit for.
+- To pause, withhold credit. A connection is closed after 60 seconds of not reading what it was
+  sent, of silence partway through a line, or of silence with no call open.
+- A shutdown ends open studies with a `goodbye`, and without a table.
