@@ -41,6 +41,7 @@
   a cell, and nor can two beds, but a raft may be over a bed. A bad file stops the server from
   starting, with exit code 2.
 - `links` leaves out pairs with no particles. Ties there and in `ranking` keep the file's order.
+- One request can give up to 1,000,000 days of credit, and credit adds up.
 - Credit for a call that isn't open is ignored, and canceling one is still answered `canceled`.
 - Calls belong to their connection, and end with it. A client that closes only its sending side
   still gets the days that it gave credit for.

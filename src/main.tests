@@ -179,6 +179,15 @@ test "the silence that closes a connection is counted from its last call's end" 
   })
 }
 
+test "an unfinished line times out, even beside a paused study" with scenarios {
+  with_server(() => {
+    _ = send("a", [request("release", 1, small_release)])
+    _ = write_bytes("a", `{"type":"cre`, 1s)
+    wait(61s)
+    expect receive("a") == [goodbye("the connection was silent for too long")]
+  })
+}
+
 test "a release that can't be run is refused, with the reason" with scenarios {
   with_server(() => {
     (fields, reason) = each(
