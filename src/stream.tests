@@ -1,21 +1,187 @@
 // These tests check the rules from a reader's side, in generated bays. They look only at what's
 // streamed, and work out what's right from the survey.
+import random
 import ./bay { Bay, SettlingAges, Survey, max_days }
+import ./connections { Link, Score }
 import ./counts { Counts }
 import ./particle { Course }
-import ./sites { SiteSurvey }
+import ./random_bays { is_on_chart, random_survey, reachable, site_in, square_at }
+import ./sites { SiteId, SiteSurvey }
 import ./study { Plan, Sighting }
 import ./tide { Direction, FrameSurvey, TideSurvey }
 
+// Each day's particles, and the table.
+data Watched { days: List<List<Sighting>>, table: Table }
+
+fn watch(survey: Survey, plan: Plan) -> Watched {
+  var stream = Stream.new(Study.new(Frozen.of(Bay.new(survey)), plan), max_days + 1)
+  var days = List<List<Sighting>>(), today = List<Sighting>()
+  loop {
+    match stream.advance() {
+      :positions(positions) => {
+        expect (positions.day, positions.first) == (days.size, today.size)
+        today.append(positions.particles)
+      }
+      :day(end) => {
+        expect end.day == days.size and end.counts == counts_of(today)
+        expect today.size == plan.sources.size * plan.particles_each
+        days.push(replace(edit today, []))
+      }
+      :table(table) => return Watched { days, table }
+    }
+  }
+}
+
+fn counts_of(day: [Sighting]) -> Counts {
+  Counts {
+    drifting: day.count(shown => shown.2 is :drifting),
+    settled: day.count(shown => shown.2 is :settled),
+    expired: day.count(shown => shown.2 is :expired),
+    at_sea: day.count(shown => shown.2 is :at_sea),
+  }
+}
+
+fn sources_and_targets(survey: Survey, plan: Plan) -> (List<SiteSurvey>, List<SiteSurvey>) {
+  match plan.course.direction {
+    :forward => (survey.beds, survey.rafts)
+    :backward => (survey.rafts, survey.beds)
+  }
+}
+
+fn check_tracks(survey: Survey, plan: Plan, days: [List<Sighting>]) {
+  (sources, _) = sources_and_targets(survey, plan)
+  ages = survey.settling_age_hours
+  for at, released in days[0] {
+    start = square_at(survey, released.0, released.1)
+    expect site_in(survey, sources, start) == plan.sources[at / plan.particles_each]
+    expect released.2 is :drifting
+
+    within_reach = reachable(survey.coast, start)
+    for day in 1..days.size {
+      (before, now) = (days[day - 1][at], days[day][at])
+      square = square_at(survey, now.0, now.1)
+      expect within_reach.has(square)
+      expect (now.2 is :at_sea) == not is_on_chart(survey.coast, square)
+      expect before.2 is :drifting or now == before
+      expect now.2 is not :settled or day * 24 >= ages.from
+      expect now.2 is not :expired or day * 24 >= ages.until
+      expect now.2 is not :drifting or day * 24 < ages.until
+    }
+  }
+
+  // A study ends on its last day, or on the first with nothing drifting.
+  for day, particles in days {
+    is_last = day == plan.last_day or counts_of(particles).drifting == 0
+    expect is_last == (day == days.size - 1)
+  }
+}
+
+fn check_table(survey: Survey, plan: Plan, last_day: [Sighting], table: Table) {
+  (sources, targets) = sources_and_targets(survey, plan)
+  var journeys = List<(Int, Int)>()
+  for at, shown in last_day {
+    if shown.2 is not :settled { continue }
+    target = site_in(survey, targets, square_at(survey, shown.0, shown.1))
+      else panic("settled away from any site")
+    journeys.push((plan.sources[at / plan.particles_each], target))
+  }
+
+  var links = List<Link>()
+  for from, source in sources {
+    for to, target in targets {
+      particles = journeys.count(journey => journey == (from, to))
+      (bed, raft) = if source.name.contains("bed") { (source, target) } else { (target, source) }
+      if particles > 0 {
+        links.push(Link { bed: bed.name, raft: raft.name, particles })
+      }
+    }
+  }
+
+  scores = List.filled_by(targets.size, to => {
+    Score { name: targets[to].name, particles: journeys.count(journey => journey.1 == to) }
+  })
+
+  expect table.counts == counts_of(last_day)
+  expect table.links == links.sorted_by(link => -link.particles)
+  expect table.ranking == scores.sorted_by(score => -score.particles)
+}
+
+fn watch_and_check(survey: Survey, plan: Plan) -> Watched {
+  watched = watch(survey, plan)
+  check_tracks(survey, plan, watched.days)
+  check_table(survey, plan, watched.days[watched.days.size - 1], watched.table)
+  watched
+}
+
+// Releases up to 12 particles from each of some sources, in any order and at any minute.
+fn random_plan(survey: Survey, direction: Direction, seed: Int) -> Plan {
+  var rng = random.stream(seed, 1)
+  site_count = if direction is :forward { survey.beds.size } else { survey.rafts.size }
+  var sources = List.filled_by(site_count, id => SiteId(id))
+  rng.shuffle(edit sources)
+  sources.truncate(rng.between(1, site_count))
+  Plan {
+    course: Course { direction, start_seconds: 60 * rng.between(0, 1_000_000_000) },
+    seed,
+    sources,
+    particles_each: rng.between(1, 12),
+    last_day: if rng.chance(0.25) { rng.below(3) } else { max_days },
+  }
+}
+
+test "the rules hold in a bay of any shape, with any currents and start" (
+  seed: Int,
+  direction: Direction,
+) {
+  survey = random_survey(seed)
+  _ = watch_and_check(survey, random_plan(survey, direction, seed))
+}
+
+// The test above would show little if nearly every particle went straight out to sea.
+test "the random bays give every fate, and tables with many links" {
+  direction = each(Direction.all)
+  tables = List.filled_by(60, seed => {
+    survey = random_survey(seed)
+    watch_and_check(survey, random_plan(survey, direction, seed)).table
+  })
+
+  expect tables.count(table => table.counts.drifting > 0) >= 5
+  expect tables.count(table => table.counts.settled > 0) >= 20
+  expect tables.count(table => table.counts.expired > 0) >= 20
+  expect tables.count(table => table.counts.at_sea > 0) >= 20
+  expect tables.count(table => table.links.size >= 3) >= 5
+}
+
+test "the rules hold when a day takes several batches" {
+  seed = each(0..4)
+  survey = random_survey(seed)
+  plan = random_plan(survey, each(Direction.all), seed)
+  _ = watch_and_check(survey, Plan { ..plan, particles_each: 1500 / plan.sources.size })
+}
+
+test "starting some frames later is like starting with a later frame" (
+  seed: Int,
+  direction: Direction,
+  frames_later: u8,
+) {
+  survey = random_survey(seed)
+  plan = random_plan(survey, direction, seed)
+  var later = copy plan, turned = copy survey
+  later.course.start_seconds += Int(frames_later) * survey.tide.frame_seconds
+  frames = survey.tide.frames
+  turned.tide.frames = List.filled_by(frames.size, at => frames[(at + frames_later) % frames.size])
+  expect watch(survey, later) == watch(turned, plan)
+}
+
 const side = 5
-const particles_each = 4
 
 type Column = Int where 0 <= it < side
 type Hours = Int where 1 <= it <= 50
 type Current = Int where -20_000 <= it <= 20_000
 
-// A bay of 5 by 5 cells. The first and last columns of its middle row are beds, and the ones beside
-// them are rafts. Those four cells are always water.
+// A bay of 5 by 5 cells, whose current is the same everywhere, and so drives particles against the
+// shore. The first and last columns of its middle row are beds, and the ones beside them are rafts.
+// Those four cells are always water.
 data Sketch {
   land: List<(Column, Column)>,
   is_coarse: Bool,
@@ -30,31 +196,9 @@ fn Sketch.cell_meters(self) -> Int {
   if @is_coarse { 100_000 } else { 5000 }
 }
 
-fn Sketch.site_in(self, cell: (Int, Int)) -> Str? {
-  if cell.1 == 2 and cell.0 is 0 | 1 | 3 | 4 { site_names[cell.0] } else { none }
-}
-
 fn Sketch.is_land(self, cell: (Int, Int)) -> Bool {
-  @site_in(cell) is none and @land.any(((column, row)) => cell.0 == column and cell.1 == row)
-}
-
-fn Sketch.cell_of(self, shown: Sighting) -> (Int, Int) {
-  (shown.0.floor_div(@cell_meters()), shown.1.floor_div(@cell_meters()))
-}
-
-fn is_on_chart(cell: (Int, Int)) -> Bool { 0 <= cell.0 < side and 0 <= cell.1 < side }
-
-// The cells that can be reached without crossing land or cutting a corner of it, and without coming
-// back from the sea.
-fn Sketch.reachable(self, from: (Int, Int)) -> Set<(Int, Int)> {
-  var found = Set.of([from]), waiting: List<(Int, Int)> = [from]
-  while waiting.pop() is some((x, y)) {
-    for next in [(x + 1, y), (x - 1, y), (x, y + 1), (x, y - 1)] {
-      if is_on_chart(next) and not @is_land(next) and found.add(next) { waiting.push(next) }
-    }
-  }
-
-  found
+  cell is not (0 | 1 | 3 | 4, 2)
+    and @land.any(((column, row)) => cell.0 == column and cell.1 == row)
 }
 
 fn Sketch.site(self, column: Column) -> SiteSurvey {
@@ -79,53 +223,10 @@ fn Sketch.survey(self) -> Survey {
   }
 }
 
-// Returns each day's particles, and the table.
-fn watch(survey: Survey, direction: Direction, seed: Int) -> (List<List<Sighting>>, Table) {
+fn Sketch.watch_and_check(self, direction: Direction, seed: Int) -> Watched {
   course = Course { direction, start_seconds: 0 }
-  plan = Plan { course, seed, sources: [0, 1], particles_each, last_day: max_days }
-  var stream = Stream.new(Study.new(Frozen.of(Bay.new(survey)), plan), max_days + 1)
-  var days = List<List<Sighting>>(), today = List<Sighting>()
-  loop {
-    match stream.advance() {
-      :positions(positions) => today.append(positions.particles)
-      :day(_) => days.push(replace(edit today, []))
-      :table(table) => return (days, table)
-    }
-  }
-}
-
-fn check_tracks(sketch: Sketch, days: [List<Sighting>]) {
-  for at, released in days[0] {
-    reachable = sketch.reachable(sketch.cell_of(released))
-    for day in 1..days.size {
-      (before, now) = (days[day - 1][at], days[day][at])
-      cell = sketch.cell_of(now)
-      expect if now.2 is :at_sea { not is_on_chart(cell) } else { reachable.has(cell) }
-      expect before.2 is :drifting or now == before
-      expect now.2 is not :settled or day * 24 >= min(sketch.ages.0, sketch.ages.1)
-      expect now.2 is not :expired or day * 24 >= max(sketch.ages.0, sketch.ages.1)
-    }
-  }
-}
-
-fn check_table(sketch: Sketch, first: [Sighting], last: [Sighting], table: Table) {
-  expect table.counts == Counts {
-    settled: last.count(shown => shown.2 is :settled),
-    expired: last.count(shown => shown.2 is :expired),
-    at_sea: last.count(shown => shown.2 is :at_sea),
-  }
-
-  var links = Map<(Text, Text), Int>(), scores = Map<Text, Int>()
-  for at, shown in last {
-    if shown.2 is not :settled { continue }
-    source = sketch.site_in(sketch.cell_of(first[at])) else panic("released away from any site")
-    target = sketch.site_in(sketch.cell_of(shown)) else panic("settled away from any site")
-    links.increment(if source.ends_with("bed") { (source, target) } else { (target, source) })
-    scores.increment(target)
-  }
-
-  expect Map.of(table.links, link => ((link.bed, link.raft), link.particles)) == links
-  expect table.ranking.all(score => score.particles == (scores.get(score.name) else 0))
+  plan = Plan { course, seed, sources: [0, 1], particles_each: 4, last_day: max_days }
+  watch_and_check(@survey(), plan)
 }
 
 test "particles keep to the water that they can reach, and the table is of those shown" (
@@ -133,10 +234,7 @@ test "particles keep to the water that they can reach, and the table is of those
   direction: Direction,
   seed: Int,
 ) {
-  (days, table) = watch(sketch.survey(), direction, seed)
-  expect days.all(day => day.size == 2 * particles_each)
-  check_tracks(sketch, days)
-  check_table(sketch, days[0], days[days.size - 1], table)
+  _ = sketch.watch_and_check(direction, seed)
 }
 
 test "the fastest tide doesn't get a particle through a diagonal wall" {
@@ -149,8 +247,6 @@ test "the fastest tide doesn't get a particle through a diagonal wall" {
     ages: (49, 50),
   }
 
-  (days, table) = watch(sketch.survey(), :forward, each(0..10))
-  check_tracks(sketch, days)
-  check_table(sketch, days[0], days[days.size - 1], table)
+  table = sketch.watch_and_check(:forward, each(0..10)).table
   expect table.links.any(link => link.bed == "west bed")
 }

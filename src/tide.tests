@@ -1,3 +1,6 @@
+import ./bay { Survey }
+import ./random_bays { is_water, random_survey }
+
 fn open_water(cell_meters: Int, size: Size) -> Chart {
   Chart.new(cell_meters, List.filled(size, ".".repeat(size)))
 }
@@ -103,4 +106,61 @@ test "mixing spreads points as its diffusivity says" {
   expect 13_000 < ends.sum(end => (end.0 - 5000).pow(2)) / 2000 < 15_800
   expect 13_000 < ends.sum(end => (end.1 - 5000).pow(2)) / 2000 < 15_800
   expect is_within(10, (ends.sum(end => end.0) / 2000, ends.sum(end => end.1) / 2000), (5000, 5000))
+}
+
+// A plain model of the current, in cells a second. Each frame and each cell's center has a weight
+// that falls evenly from 1 to 0, over one frame's time or one cell's width.
+fn plain_current(survey: Survey, x: F64, y: F64, seconds: F64) -> (F64, F64) {
+  (columns, rows) = (survey.coast[0].size, survey.coast.size)
+  frames = survey.tide.frames
+  turns = seconds / F64(survey.tide.frame_seconds * frames.size)
+  phase = (turns - turns.floor()) * F64(frames.size)
+  var east = 0.0, north = 0.0
+  for frame in 0..=frames.size {
+    for row in 0..rows {
+      for column in 0..columns {
+        if not is_water(survey.coast, (column, row)) { continue }
+        weight = nearness(phase, frame) * nearness((x - 0.5).clamp(0.0, F64(columns - 1)), column)
+          * nearness((y - 0.5).clamp(0.0, F64(rows - 1)), row)
+        east += weight * F64(frames[frame % frames.size].east[rows - 1 - row][column])
+        north += weight * F64(frames[frame % frames.size].north[rows - 1 - row][column])
+      }
+    }
+  }
+
+  (east / F64(survey.cell_meters * 1000), north / F64(survey.cell_meters * 1000))
+}
+
+fn nearness(place: F64, to: Int) -> F64 { max(1.0 - (place - F64(to)).abs(), 0.0) }
+
+test "a step matches a plain model, anywhere in any bay and at any time" (
+  seed: Int,
+  direction: Direction,
+) {
+  var survey = random_survey(seed), rng = random.stream(seed, 1)
+  survey.tide.mixing_m2_per_s = 0.0
+  chart = Chart.new(survey.cell_meters, survey.coast)
+  tide = Tide.new(chart, survey.tide)
+  (cell, step) = (F64(units_per_cell), F64(direction.sign * tide.step_seconds))
+  for _ in 0..20 {
+    from = Point {
+      x: rng.below(chart.columns * units_per_cell),
+      y: rng.below(chart.rows * units_per_cell),
+    }
+
+    seconds = rng.between(-100_000_000, 100_000_000)
+    (x, y) = (F64(from.x) / cell, F64(from.y) / cell)
+    first = plain_current(survey, x, y, F64(seconds))
+    (east, north) = plain_current(
+      survey,
+      x + first.0 * step / 2.0,
+      y + first.1 * step / 2.0,
+      F64(seconds) + step / 2.0,
+    )
+
+    // The server rounds to whole units, which are millionths of a cell, at about ten points.
+    shift = tide.shift(chart, from, seconds, direction, edit rng)
+    expect (F64(shift.east) - east * step * cell).abs() < 10.0
+    expect (F64(shift.north) - north * step * cell).abs() < 10.0
+  }
 }
