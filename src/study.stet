@@ -4,6 +4,7 @@
 import json { Json }
 import random
 import ./bay { Bay, max_days }
+import ./chart { Chart, units_per_cell }
 import ./connections { Table }
 import ./counts { Counts }
 import ./particle { Course, Particle, day_seconds }
@@ -33,12 +34,32 @@ pub type State = drifting | settled | expired | at_sea
 // A particle's meters east and north, and its state.
 pub type Sighting = (Int, Int, State)
 
+// The state is the particle's fate, and the meters are its position, rounded down.
+pub spec fn shows(shown: Sighting, chart: Chart, particle: Particle) -> Bool {
+  (east, north, state) = shown
+  east * units_per_cell <= particle.position.x * chart.cell_meters < (east + 1) * units_per_cell
+    and north * units_per_cell <= particle.position.y * chart.cell_meters
+    and particle.position.y * chart.cell_meters < (north + 1) * units_per_cell
+    and (state is :drifting) == (particle.fate is :drifting)
+    and (state is :settled) == (particle.fate is :settled(_))
+    and (state is :expired) == (particle.fate is :expired)
+    and (state is :at_sea) == (particle.fate is :at_sea)
+}
+
+pub spec fn are_counted(day: [Sighting], counts: Counts) -> Bool {
+  counts.drifting == day.count(shown => shown.2 is :drifting)
+    and counts.settled == day.count(shown => shown.2 is :settled)
+    and counts.expired == day.count(shown => shown.2 is :expired)
+    and counts.at_sea == day.count(shown => shown.2 is :at_sea)
+}
+
 // Some of the particles at the end of a day, from the one numbered `first`. Day 0 is the release.
 pub data Positions is Json { day: Int, first: Int, particles: List<Sighting> }
 
 pub data DayEnd is Json { day: Int, counts: Counts }
 
-// The first `moved` particles have got to the end of `day`, and the rest are a day behind.
+// The first `moved` particles have got to the end of `day`, and the rest are a day behind. `shown`
+// is what has been reported of them: for `day` so far, or once the study is over, for its last day.
 pub type Study {
   pub readonly bay: Frozen<Bay>,
   pub readonly plan: Plan,
@@ -46,9 +67,14 @@ pub type Study {
   pub readonly day: Size = 0,
   pub readonly moved: Size = 0,
   pub readonly is_over: Bool = false,
+  pub readonly shown: ProofOnly<List<Sighting>> = proof_only([]),
 }
   claim @particles.size == @plan.particle_count() and @moved <= @particles.size
   claim every particle in @particles { particle.is_lawful(@bay.value, @plan.course.direction) }
+
+  // Each particle is shown once a day, as it is.
+  claim @shown.size == if @is_over { @particles.size } else { @moved }
+  claim every at, shown in @shown { shows(shown, @bay.chart, @particles[at]) }
 
   // A particle's age keeps to the study's calendar.
   claim every at, particle in @particles {
@@ -75,14 +101,15 @@ pub fn Study.is_day_done(self) -> Bool { @moved == @particles.size }
 
 // Moves the next batch of particles to the end of the day, and returns where they are.
 pub fn Study.move_batch(edit self) -> Positions uses nothing {
-  require not @is_day_done()
-  claim identical(self, Study { ..old self, particles: @particles, moved: @moved })
+  require not @is_day_done() and not @is_over
+  claim identical(self, Study { ..old self, particles: @particles, moved: @moved, shown: @shown })
+  claim @shown == old @shown + result.particles
 
   // The batch begins where the last one ended, and shows its particles as they are.
   claim result.day == @day and result.first == old @moved
   claim result.particles.size > 0 and @moved == result.first + result.particles.size
   claim every at, shown in result.particles {
-    shown == sighting(@bay.value, @particles[result.first + at])
+    shows(shown, @bay.chart, @particles[result.first + at])
   }
 
   // Nothing is shown on land, or as settled on a day when it's too young.
@@ -91,9 +118,11 @@ pub fn Study.move_batch(edit self) -> Positions uses nothing {
       and (shown.2 is not :settled or result.day * 24 >= @bay.settling_ages.from)
   }
 
-  // A fate is final.
+  // A fate is final, and a particle doesn't change after it has been shown for the day.
   claim every at, before in old @particles {
-    before.fate is :drifting or identical(@particles[at], before)
+    if before.fate is not :drifting or not result.first <= at < @moved {
+      identical(@particles[at], before)
+    }
   }
 
   first = @moved
@@ -104,6 +133,7 @@ pub fn Study.move_batch(edit self) -> Positions uses nothing {
 
   @moved = end
   particles = @particles[first..end].map(particle => sighting(@bay.value, particle))
+  @shown = proof_only(@shown + particles)
   Positions { day: @day, first, particles }
 }
 
@@ -128,22 +158,34 @@ fn sighting(bay: Bay, particle: Particle) -> Sighting {
 // Counts the particles, and goes on to the next day. The study is over after its plan's last day,
 // or once no particle is drifting.
 pub fn Study.end_day(edit self) -> DayEnd uses nothing {
-  require @is_day_done()
+  require @is_day_done() and not @is_over
   claim result.day == old @day and result.counts.are_of(@particles)
   claim result.counts.total() == @plan.particle_count()
   claim @is_over == (result.day >= @plan.last_day or result.counts.drifting == 0)
-  claim identical(self, Study { ..old self, day: old @day + 1, moved: 0, is_over: @is_over })
+  claim identical(self, Study {
+    ..old self,
+    day: old @day + 1,
+    moved: 0,
+    is_over: @is_over,
+    shown: @shown,
+  })
+
+  // The counts are of what the day's batches showed.
+  claim are_counted(old @shown, result.counts)
+  claim if @is_over { @shown == old @shown }
 
   report = DayEnd { day: @day, counts: Counts.of(@particles) }
   @is_over = @day >= @plan.last_day or report.counts.drifting == 0
   @day += 1
   @moved = 0
+  if not @is_over { @shown = proof_only([]) }
   report
 }
 
 pub fn Study.table(self) -> Table uses nothing {
   require @is_over
   claim result.counts.are_of(@particles) and result.counts.total() == @plan.particle_count()
+  claim are_counted(@shown, result.counts)
 
   Table.of(@bay.value, @plan.course.direction, @particles)
 }
