@@ -16,16 +16,34 @@ pub type Fate = drifting | settled(SiteId) | expired | at_sea
 // was there, which is the age at which a larva from that bed would have reached the raft.
 //
 // Each particle has its own generator, so its track doesn't depend on when any other is moved.
+// `track` has where it was released, and where it was after each step.
 pub type Particle {
   pub readonly source: SiteId,
   pub readonly position: Point,
   pub readonly age_seconds: Int = 0,
   pub readonly fate: Fate = :drifting,
+  pub readonly track: ProofOnly<List<Point>>,
   rng: Rng,
 }
 
-// The particle isn't on land, and its place and age bear out its fate.
 pub spec fn Particle.is_lawful(self, bay: Bay, direction: Direction) -> Bool {
+  @came_by_water(bay, direction) and @has_earned_its_fate(bay, direction)
+}
+
+// The particle got from its source to where it is by one move for each step of its age, and none of
+// those moves crossed land.
+pub spec fn Particle.came_by_water(self, bay: Bay, direction: Direction) -> Bool {
+  sources = bay.sources(direction).all
+  @track.size >= 1
+    and (@track.size - 1) * bay.tide.step_seconds == @age_seconds
+    and @source < sources.size
+    and sources[@source].cells.has(@track[0].cell())
+    and @track[@track.size - 1] == @position
+    and every at in 1..@track.size { bay.chart.no_land_between(@track[at - 1], @track[at]) }
+}
+
+// The particle isn't on land, and its place and age bear out its fate.
+pub spec fn Particle.has_earned_its_fate(self, bay: Bay, direction: Direction) -> Bool {
   cell = @position.cell()
   (youngest, oldest) = (bay.settling_ages.from * 3600, bay.settling_ages.until * 3600)
   site_here = bay.targets(direction).covering(bay.chart, cell)
@@ -52,12 +70,13 @@ pub fn Particle.new(bay: Bay, direction: Direction, source: SiteId, take rng: Rn
     y: cell.row * units_per_cell + rng.below(units_per_cell),
   }
 
-  Particle { source, position, rng }
+  Particle { source, position, track: proof_only([position]), rng }
 }
 
 pub fn Particle.drift_for_a_day(edit self, bay: Bay, course: Course) {
   proved require @is_lawful(bay, course.direction)
   claim @is_lawful(bay, course.direction) and @source == old @source
+  claim (old @track).is_prefix_of(@track)
   claim @age_seconds <= old @age_seconds + day_seconds
   claim if @fate is :drifting { @age_seconds == old @age_seconds + day_seconds }
 
@@ -77,7 +96,7 @@ pub fn Particle.drift_for_a_day(edit self, bay: Bay, course: Course) {
 // This is the only function that moves a particle.
 fn Particle.step(edit self, bay: Bay, course: Course) {
   proved require @is_lawful(bay, course.direction) and @fate is :drifting
-  claim bay.chart.no_land_between(old @position, @position)
+  claim bay.chart.no_land_between(old @position, @position) and @track == old @track + [@position]
   claim @is_lawful(bay, course.direction) and @source == old @source
   claim @age_seconds == old @age_seconds + bay.tide.step_seconds
 
@@ -90,6 +109,7 @@ fn Particle.step(edit self, bay: Bay, course: Course) {
   now = course.start_seconds + course.direction.sign * @age_seconds
   shift = bay.tide.shift(bay.chart, @position, now, course.direction, edit @rng)
   @position = bay.chart.carry(@position, shift)
+  @track = proof_only(@track + [@position])
   @age_seconds += bay.tide.step_seconds
   @fate = fate_at(bay, course.direction, @position, @age_seconds)
 }

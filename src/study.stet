@@ -118,6 +118,9 @@ pub fn Study.move_batch(edit self) -> Positions uses nothing {
       and (shown.2 is not :settled or result.day * 24 >= @bay.settling_ages.from)
   }
 
+  // Each particle goes on from where it was, so its whole track keeps off the land.
+  claim every at, before in old @particles { before.track.is_prefix_of(@particles[at].track) }
+
   // A fate is final, and a particle doesn't change after it has been shown for the day.
   claim every at, before in old @particles {
     if before.fate is not :drifting or not result.first <= at < @moved {
