@@ -16,6 +16,10 @@ pub data Point { x: Int, y: Int }
 // How far something is carried, in units.
 pub data Shift { east: Int, north: Int }
 
+pub spec fn Shift.is_within(self, units: Int) -> Bool {
+  -units <= @east <= units and -units <= @north <= units
+}
+
 pub fn Point.cell(self) -> Cell {
   Cell { column: @x.floor_div(units_per_cell), row: @y.floor_div(units_per_cell) }
 }
@@ -96,10 +100,19 @@ pub spec fn Chart.no_land_between(self, a: Point, b: Point) -> Bool {
   }
 }
 
+// A move that crosses no land, and is too short to skip a cell.
+pub spec fn Chart.is_one_move(self, from: Point, to: Point) -> Bool {
+  @no_land_between(from, to)
+    and -units_per_cell <= to.x - from.x <= units_per_cell
+    and -units_per_cell <= to.y - from.y <= units_per_cell
+}
+
 // Returns where a shift carries something that floats. If land is in the way, it slides along the
 // shore by one part of the shift, the larger if it can, or else it stays where it is.
 pub fn Chart.carry(self, from: Point, shift: Shift) -> Point {
   claim if not @is_land(from.cell()) { @no_land_between(from, result) }
+  claim result.x == from.x or result.x == from.x + shift.east
+  claim result.y == from.y or result.y == from.y + shift.north
 
   // Only land holds anything back.
   claim every to: Point {

@@ -31,7 +31,7 @@ pub spec fn Particle.is_lawful(self, bay: Bay, direction: Direction) -> Bool {
 }
 
 // The particle got from its source to where it is by one move for each step of its age, and none of
-// those moves crossed land.
+// those moves crossed land or skipped a cell.
 pub spec fn Particle.came_by_water(self, bay: Bay, direction: Direction) -> Bool {
   sources = bay.sources(direction).all
   @track.size >= 1
@@ -39,7 +39,7 @@ pub spec fn Particle.came_by_water(self, bay: Bay, direction: Direction) -> Bool
     and @source < sources.size
     and sources[@source].cells.has(@track[0].cell())
     and @track[@track.size - 1] == @position
-    and every at in 1..@track.size { bay.chart.no_land_between(@track[at - 1], @track[at]) }
+    and every at in 1..@track.size { bay.chart.is_one_move(@track[at - 1], @track[at]) }
 }
 
 // The particle isn't on land, and its place and age bear out its fate.
@@ -96,7 +96,7 @@ pub fn Particle.drift_for_a_day(edit self, bay: Bay, course: Course) {
 // This is the only function that moves a particle.
 fn Particle.step(edit self, bay: Bay, course: Course) {
   proved require @is_lawful(bay, course.direction) and @fate is :drifting
-  claim bay.chart.no_land_between(old @position, @position) and @track == old @track + [@position]
+  claim bay.chart.is_one_move(old @position, @position) and @track == old @track + [@position]
   claim @is_lawful(bay, course.direction) and @source == old @source
   claim @age_seconds == old @age_seconds + bay.tide.step_seconds
 

@@ -5,6 +5,7 @@ import random { Rng }
 import ./chart { Cell, Chart, Point, Shift, units_per_cell }
 
 const max_step_seconds = 600
+const half_cell = units_per_cell / 2
 
 // In millimeters a second. The fastest tidal race on Earth runs at about half of the limit.
 pub type Speed = Int where -20_000 <= it <= 20_000
@@ -37,6 +38,12 @@ pub type Tide {
   frames: List<List<Shift>>,
   mixing_reach: Int,
 } where not frames.is_empty()
+  // In one step, neither the current nor the mixing goes over half a cell.
+  claim every frame in @frames {
+    every shift in frame { shift.is_within(half_cell) }
+  }
+
+  claim @mixing_reach <= half_cell
 
 pub type BadTide = no_frames | wrong_shape(frame: Int) | too_fast
 
@@ -89,6 +96,10 @@ fn fits(chart: Chart, grid: [List<Speed>]) -> Bool {
 }
 
 fn fastest(frames: [List<(Speed, Speed)>]) -> Int {
+  claim every frame in frames {
+    every speeds in frame { speeds.0.abs() <= result and speeds.1.abs() <= result }
+  }
+
   var speed = 0
   for frame in frames {
     for (east, north) in frame { speed = max(speed, max(east.abs(), north.abs())) }
@@ -100,6 +111,11 @@ fn fastest(frames: [List<(Speed, Speed)>]) -> Int {
 // In one step, neither the current nor the mixing may go over half a cell. So a particle can't skip
 // a raft's cell. Nor may a step skip a frame.
 fn longest_step(chart: Chart, survey: TideSurvey, top_speed: Int) -> StepSeconds? {
+  claim if result is some(step) {
+    top_speed * step <= chart.cell_meters * 500
+      and mixing_millimeters(survey.mixing_m2_per_s, step) <= chart.cell_meters * 500
+  }
+
   half_cell_millimeters = chart.cell_meters * 500
   for seconds in reverse 1..=min(survey.frame_seconds, max_step_seconds) {
     step = StepSeconds.of(seconds) else continue
@@ -117,6 +133,8 @@ fn mixing_millimeters(mixing: Mixing, step: StepSeconds) -> Int {
 }
 
 fn to_units(chart: Chart, millimeters: Int) -> Int {
+  claim if millimeters.abs() <= chart.cell_meters * 500 { result.abs() <= half_cell }
+
   millimeters * units_per_cell / (chart.cell_meters * 1000)
 }
 
@@ -131,6 +149,8 @@ pub fn Tide.shift(
   direction: Direction,
   edit rng: Rng,
 ) -> Shift {
+  claim result.is_within(units_per_cell)
+
   sign = direction.sign
   at_start = @current(chart, from, seconds * 1000)
   halfway = Point { x: from.x + sign * at_start.east / 2, y: from.y + sign * at_start.north / 2 }
@@ -143,6 +163,8 @@ pub fn Tide.shift(
 
 // Blends the two frames around a time. The tide repeats both ways, so the time may be negative.
 fn Tide.current(self, chart: Chart, at: Point, milliseconds: Int) -> Shift {
+  claim result.is_within(half_cell)
+
   frame_milliseconds = @frame_seconds * 1000
   earlier = milliseconds.floor_div(frame_milliseconds).floor_mod(@frames.size)
   later = if earlier + 1 == @frames.size { 0 } else { earlier + 1 }
@@ -153,6 +175,9 @@ fn Tide.current(self, chart: Chart, at: Point, milliseconds: Int) -> Shift {
 // Blends the four cells whose centers are around a point. The cells at the chart's edge also stand
 // for the sea beyond them.
 fn sample(chart: Chart, frame: [Shift], at: Point) -> Shift {
+  proved require every shift in frame { shift.is_within(half_cell) }
+  claim result.is_within(half_cell)
+
   offset = Point { x: at.x - units_per_cell / 2, y: at.y - units_per_cell / 2 }
   Cell { column, row } = offset.cell()
   (west, east) = (column.clamp(0, chart.columns - 1), (column + 1).clamp(0, chart.columns - 1))
@@ -170,6 +195,10 @@ fn sample(chart: Chart, frame: [Shift], at: Point) -> Shift {
 const whole = units_per_cell
 
 fn blend(a: Shift, b: Shift, weight: Int) -> Shift {
+  proved require 0 <= weight <= whole
+  claim min(a.east, b.east) <= result.east <= max(a.east, b.east)
+  claim min(a.north, b.north) <= result.north <= max(a.north, b.north)
+
   Shift {
     east: a.east + (b.east - a.east) * weight / whole,
     north: a.north + (b.north - a.north) * weight / whole,
