@@ -32,6 +32,15 @@ pub type Bay {
   claim @beds.fit(@chart) and @rafts.fit(@chart)
 
 pub fn Bay.new(survey: Survey) -> Bay {
+  // The land, the sites and the ages that the other claims speak of are the file's.
+  claim if succeeds {
+    result.chart.cell_meters == survey.cell_meters
+      and result.chart.is_drawn_by(survey.coast)
+      and result.settling_ages == survey.settling_age_hours
+      and result.beds.are_from(result.chart, survey.beds)
+      and result.rafts.are_from(result.chart, survey.rafts)
+  }
+
   chart = Chart.new(survey.cell_meters, survey.coast)
   tide = Tide.new(chart, survey.tide)
   beds = Sites.new(chart, survey.beds)

@@ -43,12 +43,33 @@ pub BadCoast is Shown {
   }
 }
 
+// The chart has land just where the coast has a #.
+pub spec fn Chart.is_drawn_by(self, coast: [Text]) -> Bool {
+  coast.size == @rows and every line, marks in coast {
+    marks.size == @columns and every column in 0..@columns {
+      @is_land(Cell { column, row: @rows - 1 - line }) == (marks[column] == '#')
+    }
+  }
+}
+
 // Reads a coast that's drawn like a map, with its northernmost line first.
 pub fn Chart.new(cell_meters: CellMeters, coast: [Text]) -> Chart fails BadCoast {
+  claim if succeeds {
+    result.cell_meters == cell_meters and result.is_drawn_by(coast)
+  }
+
   rows = CellCount.of(coast.size) else fail BadCoast.wrong_size
   columns = CellCount.of(coast[0].size) else fail BadCoast.wrong_size
   var land = List<Bool>()
   for at, line in coast {
+    invariant land.size == at * columns
+    invariant every done in 0..at {
+      coast[done].size == columns and every column in 0..columns {
+        done * columns + column < land.size
+          and land[done * columns + column] == (coast[done][column] == '#')
+      }
+    }
+
     if line.size != columns { fail BadCoast.ragged(at) }
     for mark in line.bytes {
       if mark is not '#' | '.' { fail BadCoast.unknown_mark(at) }

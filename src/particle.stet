@@ -46,11 +46,13 @@ pub spec fn Particle.came_by_water(self, bay: Bay, direction: Direction) -> Bool
 pub spec fn Particle.has_earned_its_fate(self, bay: Bay, direction: Direction) -> Bool {
   cell = @position.cell()
   (youngest, oldest) = (bay.settling_ages.from * 3600, bay.settling_ages.until * 3600)
-  site_here = bay.targets(direction).covering(bay.chart, cell)
+  targets = bay.targets(direction).all
   match @fate {
     :drifting => bay.chart.is_water(cell) and @age_seconds < oldest
-    :settled(site) =>
-      bay.chart.is_water(cell) and site_here == site and youngest <= @age_seconds <= oldest
+    :settled(site) => bay.chart.is_water(cell)
+      and site < targets.size
+      and targets[site].cells.has(cell)
+      and youngest <= @age_seconds <= oldest
     :expired => bay.chart.is_water(cell) and @age_seconds >= oldest
     :at_sea => not bay.chart.has(cell)
   }

@@ -14,6 +14,10 @@ pub data SiteSurvey is Json { name: Name, at: List<(Int, Int)> }
 pub data Site { name: Name, cells: List<Cell> } where not cells.is_empty()
 
 pub type Sites { pub readonly all: List<Site>, ids: Map<Text, SiteId>, by_cell: List<SiteId?> }
+  // A name finds its own site, so no two sites have the same one.
+  claim @all.size <= max_sites
+  claim every id, site in @all { @ids.get(site.name) == id }
+  claim every name, id in @ids { id < @all.size and @all[id].name == name }
 
 pub type BadSites =
   | wrong_count
@@ -34,25 +38,68 @@ pub BadSites is Shown {
   }
 }
 
-// These sites were made for a chart of this size, and are all in its water.
+// These sites were made for a chart of this size, and are all in its water. Each covers its own
+// cells, and no others.
 pub spec fn Sites.fit(self, chart: Chart) -> Bool {
-  @by_cell.size == chart.columns * chart.rows and every site in @all {
-    every cell in site.cells { chart.is_water(cell) }
-  }
+  @by_cell.size == chart.columns * chart.rows and are_indexed(chart, @all, @by_cell)
+}
+
+spec fn are_indexed(chart: Chart, all: [Site], by_cell: [SiteId?]) -> Bool {
+  require by_cell.size == chart.columns * chart.rows
+
+  (every id, site in all {
+    every cell in site.cells { chart.is_water(cell) and by_cell[chart.index_of(cell)] == id }
+  })
+    and every cell: Cell {
+      if chart.has(cell) and by_cell[chart.index_of(cell)] is some(id) {
+        id < all.size and all[id].cells.has(cell)
+      }
+    }
+}
+
+// The sites have the file's order and names, and each has the cells that hold its points.
+pub spec fn Sites.are_from(self, chart: Chart, surveys: [SiteSurvey]) -> Bool {
+  @all.size == surveys.size and every id, site in @all { site.is_from(chart, surveys[id]) }
+}
+
+spec fn Site.is_from(self, chart: Chart, survey: SiteSurvey) -> Bool {
+  cells = survey.at.map(point => chart.cell_at_meters(point.0, point.1))
+  @name == survey.name and every cell: Cell { @cells.has(cell) == cells.has(cell) }
 }
 
 pub fn Sites.new(chart: Chart, surveys: [SiteSurvey]) -> Sites fails BadSites {
-  claim if succeeds { result.fit(chart) }
+  claim if succeeds { result.fit(chart) and result.are_from(chart, surveys) }
 
   if not 1 <= surveys.size <= max_sites { fail BadSites.wrong_count }
   var all = List<Site>(), ids = Map<Text, SiteId>()
   var by_cell = List<SiteId?>.filled(chart.columns * chart.rows, none)
   for id, survey in surveys {
+    invariant all.size == id and by_cell.size == chart.columns * chart.rows
+    invariant are_indexed(chart, all, by_cell)
+    invariant every at, site in all {
+      site.is_from(chart, surveys[at]) and ids.get(site.name) == at
+    }
+
+    invariant every name, at in ids { at < id and all[at].name == name }
+
     if ids.has(survey.name) { fail BadSites.repeated_name(survey.name) }
     ids[survey.name] = id
 
     site = locate(chart, survey)
-    for cell in site.cells {
+    spec before = by_cell
+    for done, cell in site.cells {
+      invariant by_cell.size == before.size
+      invariant every other: Cell {
+        if chart.has(other) {
+          at = chart.index_of(other)
+          if site.cells[..done].has(other) {
+            before[at] is none and by_cell[at] == id
+          } else {
+            by_cell[at] == before[at]
+          }
+        }
+      }
+
       edit owner = by_cell[chart.index_of(cell)]
       if owner is some(other) { fail BadSites.shared_cell(all[other].name, site.name) }
       owner = id
@@ -65,12 +112,17 @@ pub fn Sites.new(chart: Chart, surveys: [SiteSurvey]) -> Sites fails BadSites {
 }
 
 fn locate(chart: Chart, survey: SiteSurvey) -> Site fails BadSites {
+  claim if succeeds { result.is_from(chart, survey) }
   claim if succeeds {
     every cell in result.cells { chart.is_water(cell) }
   }
 
   var cells = Set<Cell>()
-  for (east, north) in survey.at {
+  spec wanted = survey.at.map(point => chart.cell_at_meters(point.0, point.1))
+  for done, (east, north) in survey.at {
+    invariant every cell: Cell { cells.has(cell) == wanted[..done].has(cell) }
+    invariant every cell in cells { chart.is_water(cell) }
+
     cell = chart.cell_at_meters(east, north)
     if not chart.is_water(cell) { fail BadSites.not_in_water(survey.name) }
     cells.add(cell)
