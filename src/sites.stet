@@ -134,7 +134,14 @@ fn locate(chart: Chart, survey: SiteSurvey) -> Site fails BadSites {
 
 pub fn Sites.names(self) -> List<Text> { @all.map(site => site.name) }
 
-pub fn Sites.find(self, name: Str) -> SiteId? { @ids.get(name) }
+pub fn Sites.find(self, name: Str) -> SiteId? {
+  claim if result is some(id) { id < @all.size and @all[id].name == name }
+  claim every id, site in @all {
+    if site.name == name { result == id }
+  }
+
+  @ids.get(name)
+}
 
 // Returns the site that covers a cell of the chart that these sites were made with.
 pub fn Sites.covering(self, chart: Chart, cell: Cell) -> SiteId? {
