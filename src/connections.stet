@@ -13,6 +13,44 @@ pub data Score is Json { name: Text, particles: Int }
 // runs backward every bed. Both begin with the most particles, and ties keep the bay's order.
 pub data Table is Json { counts: Counts, links: List<Link>, ranking: List<Score> }
 
+// Each bed and raft that some particle connects has one link, with the number that do.
+pub spec fn are_links_of(
+  links: [Link],
+  bay: Bay,
+  direction: Direction,
+  particles: [Particle],
+) -> Bool {
+  (every link in links {
+    link.journey(bay, direction) is some(journey)
+      and link.particles > 0
+      and link.particles == particles.count(particle => made(particle, journey))
+  })
+    and (every particle in particles {
+      if particle.fate is :settled(site) {
+        any link in links { link.journey(bay, direction) == (particle.source, site) }
+      }
+    })
+    and every later in 0..links.size {
+      every earlier in 0..later { links[earlier].comes_before(links[later], bay, direction) }
+    }
+}
+
+spec fn Link.journey(self, bay: Bay, direction: Direction) -> Journey? {
+  bed = try bay.beds.find(@bed)
+  raft = try bay.rafts.find(@raft)
+  if direction is :forward { (bed, raft) } else { (raft, bed) }
+}
+
+spec fn Link.comes_before(self, other: Link, bay: Bay, direction: Direction) -> Bool {
+  @journey(bay, direction) is some(mine)
+    and other.journey(bay, direction) is some(theirs)
+    and (@particles > other.particles or (@particles == other.particles and mine < theirs))
+}
+
+spec fn made(particle: Particle, journey: Journey) -> Bool {
+  particle.source == journey.0 and particle.fate == :settled(journey.1)
+}
+
 // Every site is ranked once, by the number of particles that settled there.
 pub spec fn is_ranking_of(ranking: [Score], targets: Sites, particles: [Particle]) -> Bool {
   ranking.size == targets.all.size
@@ -37,13 +75,21 @@ spec fn Score.comes_before(self, other: Score, targets: Sites) -> Bool {
 pub fn Table.of(bay: Bay, direction: Direction, particles: [Particle]) -> Table {
   claim result.counts.are_of(particles) and result.counts.total() == particles.size
   claim result.links.sum(link => link.particles) == result.counts.settled
+  claim are_links_of(result.links, bay, direction, particles)
   claim is_ranking_of(result.ranking, bay.targets(direction), particles)
 
-  journeys = count_journeys(particles).entry_list().sorted_by(entry => (-entry.value, entry.key))
-  links = journeys.map(entry => link(bay, direction, entry.key, entry.value))
-
+  links = list_links(bay, direction, particles)
   ranking = rank(bay.targets(direction), particles)
   Table { counts: Counts.of(particles), links, ranking }
+}
+
+fn list_links(bay: Bay, direction: Direction, particles: [Particle]) -> List<Link> {
+  claim are_links_of(result, bay, direction, particles)
+  claim result.sum(link => link.particles)
+    == particles.count(particle => particle.fate is :settled(_))
+
+  journeys = count_journeys(particles).entry_list().sorted_by(entry => (-entry.value, entry.key))
+  journeys.map(entry => link(bay, direction, entry.key, entry.value))
 }
 
 fn rank(targets: Sites, particles: [Particle]) -> List<Score> {
@@ -78,9 +124,12 @@ type Journey = (SiteId, SiteId)
 
 fn count_journeys(particles: [Particle]) -> Map<Journey, Int> {
   claim every journey: Journey {
-    (result.get(journey) else 0) == particles.count(particle => {
-      particle.source == journey.0 and particle.fate == :settled(journey.1)
-    })
+    (result.get(journey) else 0) == particles.count(particle => made(particle, journey))
+  }
+
+  claim every _, count in result { count > 0 }
+  claim every particle in particles {
+    if particle.fate is :settled(site) { result.has((particle.source, site)) }
   }
 
   claim result.values().sum() == particles.count(particle => particle.fate is :settled(_))
@@ -94,6 +143,8 @@ fn count_journeys(particles: [Particle]) -> Map<Journey, Int> {
 }
 
 fn link(bay: Bay, direction: Direction, journey: Journey, particles: Int) -> Link {
+  claim result.journey(bay, direction) == journey and result.particles == particles
+
   source = bay.sources(direction).all[journey.0].name
   target = bay.targets(direction).all[journey.1].name
   match direction {
