@@ -1,14 +1,17 @@
 // A study: the particles of one call, which are moved a batch at a time so that other work can run
 // in between. Nothing here reads a clock or shares state, so what a study reports depends only on
 // its bay and its plan.
+part proofs/study
+
 import json { Json }
 import random
 import ./bay { Bay, max_days }
 import ./chart { Chart, units_per_cell }
-import ./connections { Table }
+import ./connections { Table, are_links_of, is_ranking_of }
 import ./counts { Counts }
 import ./particle { Course, Particle, day_seconds }
-import ./sites { SiteId }
+import ./sites { Site, SiteId }
+import ./tide { Direction }
 
 pub const max_particles = 100_000
 
@@ -46,6 +49,10 @@ pub spec fn shows(shown: Sighting, chart: Chart, particle: Particle) -> Bool {
     and (state is :at_sea) == (particle.fate is :at_sea)
 }
 
+pub spec fn is_settled_on(shown: Sighting, chart: Chart, site: Site) -> Bool {
+  shown.2 is :settled and site.cells.has(chart.cell_at_meters(shown.0, shown.1))
+}
+
 pub spec fn are_counted(day: [Sighting], counts: Counts) -> Bool {
   counts.drifting == day.count(shown => shown.2 is :drifting)
     and counts.settled == day.count(shown => shown.2 is :settled)
@@ -71,6 +78,11 @@ pub type Study {
 }
   claim @particles.size == @plan.particle_count() and @moved <= @particles.size
   claim every particle in @particles { particle.is_lawful(@bay.value, @plan.course.direction) }
+
+  // Each source has an equal run of particles, in the plan's order.
+  claim every at, particle in @particles {
+    @plan.sources.get(at / @plan.particles_each) == particle.source
+  }
 
   // Each particle is shown once a day, as it is.
   claim @shown.size == if @is_over { @particles.size } else { @moved }
@@ -189,6 +201,18 @@ pub fn Study.table(self) -> Table uses nothing {
   require @is_over
   claim result.counts.are_of(@particles) and result.counts.total() == @plan.particle_count()
   claim are_counted(@shown, result.counts)
+  claim are_links_of(result.links, @bay.value, @plan.course.direction, @particles)
+  claim is_ranking_of(result.ranking, @bay.targets(@plan.course.direction), @particles)
 
+  // A site scores just for the particles that the reader last saw settled in its cells.
+  claim every score in result.ranking {
+    targets = @bay.targets(@plan.course.direction)
+    targets.find(score.name) is some(site)
+      and score.particles
+        == @shown.count(shown => is_settled_on(shown, @bay.chart, targets.all[site]))
+  }
+
+  proof counts_are_of_sightings(self)
+  proof scores_are_of_sightings(self)
   Table.of(@bay.value, @plan.course.direction, @particles)
 }
