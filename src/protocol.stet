@@ -4,8 +4,8 @@ import json { Json }
 import ./bay { SettlingAges, max_days }
 import ./connections { Table }
 import ./session { CallId }
-import ./stream { Credit, Update }
-import ./study { Day, DayEnd, ParticleCount, Positions }
+import ./stream { Credit }
+import ./study { Day, DayEnd, ParticleCount, Positions, Update }
 
 pub type Request = describe(Call) | release(Release) | trace(Trace) | credit(Grant) | cancel(Call)
 pub Request is Json { tag = :member("type") }

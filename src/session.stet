@@ -1,7 +1,7 @@
 // The open calls of one connection, which take turns to work.
 import ./bay { Bay }
-import ./stream { Credit, Stream, Update }
-import ./study { Plan, Study }
+import ./stream { Credit, Stream, is_paid_for }
+import ./study { Plan, Study, Update }
 
 // The client numbers its calls. The limit is the largest integer that any JSON reader keeps exact.
 pub type CallId = Int where 0 <= it < 1 << 53
@@ -35,7 +35,7 @@ pub fn Session.new(take bay: Frozen<Bay>) -> Session { Session { bay } }
 
 // No call but this one has been opened, closed or changed in any way.
 spec fn Session.differs_only_in(self, before: Session, call: CallId) -> Bool {
-  every other: CallId {
+  identical(@bay, before.bay) and every other: CallId {
     other == call or identical(@calls.get(other), before.calls.get(other))
   }
 }
@@ -80,10 +80,20 @@ pub fn Session.take_turn(edit self) -> (CallId, Update)? {
   claim (result is not none) == (old self).has_work()
   claim if result is some((call, update)) {
     @differs_only_in(old self, call)
-      and update.is_paid_for((old @calls)[call].credit)
+      and is_paid_for(update, (old @calls)[call].credit)
       and @calls.has(call) == (update is not :table(_))
   } else {
     identical(self, old self)
+  }
+
+  // The update is that study's own next one, and the study goes on from there with its credit.
+  claim if result is some((call, update)) {
+    before = (old @calls)[call]
+    before.study.next() is some((study, next_update))
+      and update == next_update
+      and if @calls.get(call) is some(after) {
+        identical(after.study, study) and after.credit == before.credit
+      }
   }
 
   at = try (@first_ready(@next_turn) else @first_ready(0))

@@ -1,11 +1,8 @@
 // A study that's paced by its reader. Each credit pays for one day, starting with day 0, and the
 // table is free. A study without credit does no work, so it never has unsent output to hold.
-import ./connections { Table }
-import ./study { DayEnd, Positions, Study }
+import ./study { Study, Update }
 
 pub type Credit = Int where 0 <= it <= 1_000_000
-
-pub type Update = positions(Positions) | day(DayEnd) | table(Table)
 
 // `credit` is all that the reader has given, including what has been used.
 pub type Stream { pub readonly study: Study, pub readonly credit: Size }
@@ -30,19 +27,18 @@ pub fn Stream.is_ready(self) -> Bool { @study.is_over or @study.day < @credit }
 pub fn Stream.advance(edit self) -> Update uses nothing {
   require @is_ready()
   claim @credit == old @credit and @study.particles.size == old @study.particles.size
-  claim result.is_paid_for(@credit)
+  claim is_paid_for(result, @credit)
 
-  if @study.is_over {
-    :table(@study.table())
-  } else if @study.is_day_done() {
-    :day(@study.end_day())
-  } else {
-    :positions(@study.move_batch())
-  }
+  // The study alone decides what comes next, and it knows nothing of credit.
+  claim (old @study).next() is some((study, update))
+    and identical(@study, study)
+    and result == update
+
+  @study.advance()
 }
 
-pub spec fn Update.is_paid_for(self, credit: Int) -> Bool {
-  match self {
+pub spec fn is_paid_for(update: Update, credit: Int) -> Bool {
+  match update {
     :positions(positions) => positions.day < credit
     :day(end) => end.day < credit
     :table(_) => true

@@ -2,7 +2,7 @@
 // streamed, and work out what's right from the survey.
 import random
 import ./bay { Bay, SettlingAges, Survey, max_days }
-import ./connections { Link, Score }
+import ./connections { Link, Score, Table }
 import ./counts { Counts }
 import ./particle { Course }
 import ./random_bays { is_on_chart, random_survey, reachable, site_in, square_at }

@@ -65,6 +65,8 @@ pub data Positions is Json { day: Int, first: Int, particles: List<Sighting> }
 
 pub data DayEnd is Json { day: Int, counts: Counts }
 
+pub type Update = positions(Positions) | day(DayEnd) | table(Table)
+
 // The first `moved` particles have got to the end of `day`, and the rest are a day behind. `shown`
 // is what has been reported of them: for `day` so far, or once the study is over, for its last day.
 pub type Study {
@@ -109,10 +111,37 @@ pub fn Study.new(take bay: Frozen<Bay>, take plan: Plan) -> Study uses nothing {
   Study { bay, plan, particles }
 }
 
-pub fn Study.is_day_done(self) -> Bool { @moved == @particles.size }
+// Does the next piece of work. After the table, a study has nothing more to say.
+pub fn Study.advance(edit self) -> Update uses nothing {
+  claim identical(@bay, old @bay) and @plan == old @plan
+  claim (result is :table(_)) == old @is_over
+  claim match result {
+    :positions(positions) => positions.day == old @day and @day == old @day
+    :day(end) => end.day == old @day and @day == old @day + 1
+    :table(_) => identical(self, old self)
+  }
+
+  if @is_over {
+    :table(@table())
+  } else if @is_day_done() {
+    :day(@end_day())
+  } else {
+    :positions(@move_batch())
+  }
+}
+
+// What `advance` would make of this study, and what it would report. Claims call this, since they
+// can't edit a study. To them it's none if `advance` wouldn't return.
+pub fn Study.next(self) -> (Study, Update)? {
+  var study = copy self
+  update = study.advance()
+  (study, update)
+}
+
+fn Study.is_day_done(self) -> Bool { @moved == @particles.size }
 
 // Moves the next batch of particles to the end of the day, and returns where they are.
-pub fn Study.move_batch(edit self) -> Positions uses nothing {
+fn Study.move_batch(edit self) -> Positions uses nothing {
   require not @is_day_done() and not @is_over
   claim identical(self, Study { ..old self, particles: @particles, moved: @moved, shown: @shown })
   claim @shown == old @shown + result.particles
@@ -172,7 +201,7 @@ fn sighting(bay: Bay, particle: Particle) -> Sighting {
 
 // Counts the particles, and goes on to the next day. The study is over after its plan's last day,
 // or once no particle is drifting.
-pub fn Study.end_day(edit self) -> DayEnd uses nothing {
+fn Study.end_day(edit self) -> DayEnd uses nothing {
   require @is_day_done() and not @is_over
   claim result.day == old @day and result.counts.are_of(@particles)
   claim result.counts.total() == @plan.particle_count()
@@ -197,7 +226,7 @@ pub fn Study.end_day(edit self) -> DayEnd uses nothing {
   report
 }
 
-pub fn Study.table(self) -> Table uses nothing {
+fn Study.table(self) -> Table uses nothing {
   require @is_over
   claim result.counts.are_of(@particles) and result.counts.total() == @plan.particle_count()
   claim are_counted(@shown, result.counts)
