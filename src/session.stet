@@ -1,7 +1,7 @@
 // The open calls of one connection, which take turns to work.
 import ./bay { Bay }
-import ./stream { Credit, Stream, is_paid_for }
-import ./study { Plan, Study, Update }
+import ./stream { Credit, Stream, is_paid_for, update_of }
+import ./study { Plan, Update }
 
 // The client numbers its calls. The limit is the largest integer that any JSON reader keeps exact.
 pub type CallId = Int where 0 <= it < 1 << 53
@@ -17,6 +17,9 @@ pub type Session {
   // A client can't make the server hold more than this, whatever it sends.
   claim @calls.size <= max_calls
   claim @calls.values().sum(stream => stream.study.particles.size) <= max_open_particles
+
+  // Every study is of the server's bay.
+  claim every _, stream in @calls { identical(stream.study.bay, @bay) }
 
 pub type CannotOpen = call_in_use | too_many_calls | too_many_particles
 
@@ -44,7 +47,10 @@ pub fn Session.open(edit self, call: CallId, take plan: Plan, credit: Credit) fa
   claim @differs_only_in(old self, call)
   claim if fails { identical(self, old self) }
   claim if succeeds {
-    not (old @calls).has(call) and @calls[call].credit == credit and @calls[call].study.plan == plan
+    not (old @calls).has(call)
+      and @calls[call].credit == credit
+      and @calls[call].study.plan == plan
+      and @calls[call].sent.is_empty()
   }
 
   if @calls.has(call) { fail CannotOpen.call_in_use }
@@ -54,14 +60,16 @@ pub fn Session.open(edit self, call: CallId, take plan: Plan, credit: Credit) fa
     fail CannotOpen.too_many_particles
   }
 
-  @calls[call] = Stream.new(Study.new(@bay, plan), credit)
+  @calls[call] = Stream.new(@bay, plan, credit)
 }
 
 // Credit for a call that isn't open is ignored, since it may have crossed with that call's table.
 pub fn Session.grant(edit self, call: CallId, credit: Credit) {
   claim @differs_only_in(old self, call) and @calls.has(call) == (old @calls).has(call)
   claim if (old @calls).get(call) is some(before) {
-    identical(@calls[call].study, before.study) and @calls[call].credit == before.credit + credit
+    identical(@calls[call].study, before.study)
+      and @calls[call].sent == before.sent
+      and @calls[call].credit == before.credit + credit
   }
 
   if edit @calls.get(call) is some(stream) { stream.grant(credit) }
@@ -93,6 +101,15 @@ pub fn Session.take_turn(edit self) -> (CallId, Update)? {
       and update == next_update
       and if @calls.get(call) is some(after) {
         identical(after.study, study) and after.credit == before.credit
+      }
+  }
+
+  // So it depends only on the bay, the plan and how many updates the call has had.
+  claim if result is some((call, update)) {
+    before = (old @calls)[call]
+    update_of(@bay, before.study.plan, before.sent.size) == update
+      and if @calls.get(call) is some(after) {
+        after.study.plan == before.study.plan and after.sent == before.sent + [update]
       }
   }
 

@@ -1,20 +1,20 @@
 // These tests check the rules from a reader's side, in generated bays. They look only at what's
 // streamed, and work out what's right from the survey.
 import random
-import ./bay { Bay, SettlingAges, Survey, max_days }
+import ./bay { SettlingAges, Survey, max_days }
 import ./connections { Link, Score, Table }
 import ./counts { Counts }
 import ./particle { Course }
 import ./random_bays { is_on_chart, random_survey, reachable, site_in, square_at }
 import ./sites { SiteId, SiteSurvey }
-import ./study { Plan, Sighting }
+import ./study { Sighting }
 import ./tide { Direction, FrameSurvey, TideSurvey }
 
 // Each day's particles, and the table.
 data Watched { days: List<List<Sighting>>, table: Table }
 
 fn watch(survey: Survey, plan: Plan) -> Watched {
-  var stream = Stream.new(Study.new(Frozen.of(Bay.new(survey)), plan), max_days + 1)
+  var stream = Stream.new(Frozen.of(Bay.new(survey)), plan, max_days + 1)
   var days = List<List<Sighting>>(), today = List<Sighting>()
   loop {
     match stream.advance() {

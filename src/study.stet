@@ -98,7 +98,8 @@ pub type Study {
   }
 
 pub fn Study.new(take bay: Frozen<Bay>, take plan: Plan) -> Study uses nothing {
-  claim result.plan == plan and result.day == 0 and result.moved == 0 and not result.is_over
+  claim identical(result.bay, bay) and result.plan == plan
+  claim result.day == 0 and result.moved == 0 and not result.is_over
 
   particles = List.filled_by(plan.particle_count(), at => {
     // The generator is chosen by the source and the number within it, so that adding sources or
