@@ -9,6 +9,47 @@ import ./study { Plan, max_particles }
 
 // Returns the request's reply, if it has one.
 pub fn answer(edit session: Session, request: Request) -> Reply? {
+  // A request touches only its own call, and one that's refused has no effect.
+  claim session.differs_only_in(old session, call_of(request))
+  claim if result is some(:refused(refusal)) {
+    refusal.call == call_of(request) and identical(session, old session)
+  }
+
+  claim match request {
+    :describe(asked) =>
+      identical(session, old session) and result is some(:bay(bay)) and bay.call == asked.call
+    :credit(grant) => session.was_granted(old session, grant.call, grant.days) and result is none
+    :cancel(asked) => not session.calls.has(asked.call) and result == Reply.canceled(asked)
+    :release(_) | :trace(_) => result is some(:started(_) | :refused(_))
+  }
+
+  // A study starts with just the credit and the plan that its request gave.
+  claim if request is :release(asked) and result is some(:started(started)) {
+    has_started(session, asked.call, asked.credit, started)
+      and is_plan_of_release(session.calls[asked.call].study.plan, session.bay.value, asked)
+  }
+
+  claim if request is :trace(asked) and result is some(:started(started)) {
+    has_started(session, asked.call, asked.credit, started)
+      and is_plan_of_trace(session.calls[asked.call].study.plan, session.bay.value, asked)
+  }
+
+  // It's refused only if it can't be run, or its connection has no room for it.
+  claim if request is :release(asked) {
+    beds = beds_of(session.bay.value, asked)
+    particles = beds.size * asked.particles_per_bed
+    (result is some(:started(_)))
+      == (are_beds(session.bay.beds, beds)
+        and particles <= max_particles
+        and (old session).has_room(asked.call, particles))
+  }
+
+  claim if request is :trace(asked) {
+    (result is some(:started(_)))
+      == (session.bay.rafts.find(asked.raft) is not none
+        and (old session).has_room(asked.call, asked.particles))
+  }
+
   match request {
     :describe(asked) => describe(asked.call, session.bay.value)
     :release(asked) =>
@@ -22,6 +63,60 @@ pub fn answer(edit session: Session, request: Request) -> Reply? {
       session.cancel(asked.call)
       :canceled(asked)
     }
+  }
+}
+
+spec fn call_of(request: Request) -> CallId {
+  match request {
+    :describe(asked) | :cancel(asked) => asked.call
+    :release(asked) => asked.call
+    :trace(asked) => asked.call
+    :credit(grant) => grant.call
+  }
+}
+
+// The call is open with this credit and nothing sent, and `started` describes it.
+spec fn has_started(session: Session, call: CallId, credit: Int, started: Started) -> Bool {
+  stream = session.calls.get(call) else return false
+  plan = stream.study.plan
+  stream.credit == credit
+    and stream.sent.is_empty()
+    and started.call == call
+    and started.particles == stream.study.particles.size
+    and are_named(plan.sources, session.bay.sources(plan.course.direction), started.sources)
+}
+
+spec fn is_plan_of_release(plan: Plan, bay: Bay, asked: Release) -> Bool {
+  plan.course.direction is :forward
+    and plan.course.start_seconds == asked.start_minute * 60
+    and plan.seed == asked.seed
+    and are_named(plan.sources, bay.beds, beds_of(bay, asked))
+    and plan.particles_each == asked.particles_per_bed
+    and plan.last_day == asked.days
+}
+
+spec fn is_plan_of_trace(plan: Plan, bay: Bay, asked: Trace) -> Bool {
+  plan.course.direction is :backward
+    and plan.course.start_seconds == asked.start_minute * 60
+    and plan.seed == asked.seed
+    and are_named(plan.sources, bay.rafts, [asked.raft])
+    and plan.particles_each == asked.particles
+    and plan.last_day == asked.days
+}
+
+spec fn beds_of(bay: Bay, asked: Release) -> [Text] {
+  if asked.beds is some(names) { names } else { bay.beds.all.map(bed => bed.name) }
+}
+
+spec fn are_named(ids: [SiteId], sites: Sites, names: [Text]) -> Bool {
+  ids.size == names.size
+    and every at, id in ids { id < sites.all.size and sites.all[id].name == names[at] }
+}
+
+// There's at least one name, each is a bed's, and none is repeated.
+spec fn are_beds(beds: Sites, names: [Text]) -> Bool {
+  not names.is_empty() and every at, name in names {
+    beds.find(name) is not none and every earlier in 0..at { names[earlier] != name }
   }
 }
 
@@ -75,6 +170,11 @@ fn start(
 }
 
 fn plan_release(bay: Bay, release: Release) -> Plan fails BadPlan {
+  claim if succeeds { is_plan_of_release(result, bay, release) }
+  claim succeeds
+    == (are_beds(bay.beds, beds_of(bay, release))
+      and beds_of(bay, release).size * release.particles_per_bed <= max_particles)
+
   plan = Plan {
     course: Course { direction: :forward, start_seconds: release.start_minute * 60 },
     seed: release.seed,
@@ -88,9 +188,15 @@ fn plan_release(bay: Bay, release: Release) -> Plan fails BadPlan {
 }
 
 fn find_beds(beds: Sites, names: [Text]) -> List<SiteId> fails BadPlan {
+  claim succeeds == are_beds(beds, names)
+  claim if succeeds { are_named(result, beds, names) }
+
   if names.is_empty() { fail BadPlan.no_beds }
   var found = Set<SiteId>()
-  for name in names {
+  for done, name in names {
+    invariant are_named(found.keys(), beds, names[..done])
+    invariant done == 0 or are_beds(beds, names[..done])
+
     bed = beds.find(name) else fail BadPlan.unknown_bed(name)
     if not found.add(bed) { fail BadPlan.repeated_bed(name) }
   }

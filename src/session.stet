@@ -37,18 +37,36 @@ pub CannotOpen is Shown {
 pub fn Session.new(take bay: Frozen<Bay>) -> Session { Session { bay } }
 
 // No call but this one has been opened, closed or changed in any way.
-spec fn Session.differs_only_in(self, before: Session, call: CallId) -> Bool {
+pub spec fn Session.differs_only_in(self, before: Session, call: CallId) -> Bool {
   identical(@bay, before.bay) and every other: CallId {
     other == call or identical(@calls.get(other), before.calls.get(other))
   }
 }
 
+pub spec fn Session.has_room(self, call: CallId, particles: Int) -> Bool {
+  not @calls.has(call)
+    and @calls.size < max_calls
+    and @calls.values().sum(stream => stream.study.particles.size) + particles <= max_open_particles
+}
+
+// If the call was open, it has this much more credit, and nothing else about it has changed.
+pub spec fn Session.was_granted(self, before: Session, call: CallId, credit: Int) -> Bool {
+  if before.calls.get(call) is some(was) {
+    @calls.get(call) is some(now)
+      and now.credit == was.credit + credit
+      and identical(now.study, was.study)
+      and now.sent == was.sent
+  } else {
+    not @calls.has(call)
+  }
+}
+
 pub fn Session.open(edit self, call: CallId, take plan: Plan, credit: Credit) fails CannotOpen {
   claim @differs_only_in(old self, call)
+  claim succeeds == (old self).has_room(call, plan.sources.size * plan.particles_each)
   claim if fails { identical(self, old self) }
   claim if succeeds {
-    not (old @calls).has(call)
-      and @calls[call].credit == credit
+    @calls[call].credit == credit
       and @calls[call].study.plan == plan
       and @calls[call].sent.is_empty()
   }
@@ -65,12 +83,7 @@ pub fn Session.open(edit self, call: CallId, take plan: Plan, credit: Credit) fa
 
 // Credit for a call that isn't open is ignored, since it may have crossed with that call's table.
 pub fn Session.grant(edit self, call: CallId, credit: Credit) {
-  claim @differs_only_in(old self, call) and @calls.has(call) == (old @calls).has(call)
-  claim if (old @calls).get(call) is some(before) {
-    identical(@calls[call].study, before.study)
-      and @calls[call].sent == before.sent
-      and @calls[call].credit == before.credit + credit
-  }
+  claim @differs_only_in(old self, call) and @was_granted(old self, call, credit)
 
   if edit @calls.get(call) is some(stream) { stream.grant(credit) }
 }
