@@ -84,6 +84,12 @@ pub fn parse_request(line: [u8]) -> Request fails BadLine {
 }
 
 pub fn Reply.of_update(call: CallId, take update: Update) -> Reply {
+  claim match update {
+    :positions(body) => result is :positions(sent) and sent.call == call and sent.body.value == body
+    :day(body) => result is :day(sent) and sent.call == call and sent.body.value == body
+    :table(body) => result is :table(sent) and sent.call == call and sent.body.value == body
+  }
+
   match take update {
     :positions(positions) => :positions(ForCall { call, body: Flat(positions) })
     :day(end) => :day(ForCall { call, body: Flat(end) })

@@ -26,6 +26,25 @@ pub const options: listener.Options = listener.Options {
 }
 
 pub fn handle_connection(edit connection: Connection, bay: Frozen<Bay>) {
+  // Only a request gives credit, opens a call or cancels one, and only `work` takes a turn.
+  claim never uses Session.grant except [reply_to]
+  claim never uses Session.open except [reply_to]
+  claim never uses Session.cancel except [reply_to]
+  claim never uses Session.take_turn except [work]
+
+  // What's answered is the line that was just read, and it's answered once.
+  claim before reply_to(_, bytes) {
+    (last next_line returned some(line) and line == bytes)
+      and reply_to.calls.size < next_line.calls.size
+  }
+
+  // Nothing is sent but the latest request's reply, or the latest turn's update.
+  claim before Connection.send(_, bytes) {
+    (last reply_to returned some(reply) and bytes == reply.line().bytes)
+      or (last Session.take_turn returned some((call, update))
+        and bytes == Reply.of_update(call, update).line().bytes)
+  }
+
   var session = Session.new(bay)
   loop {
     line = next_line(edit connection, session) catch :closed { break }
@@ -57,6 +76,18 @@ fn next_line(edit connection: Connection, session: Session) -> List<u8>? {
 }
 
 fn reply_to(edit session: Session, line: [u8]) -> Reply? {
+  // A line is answered once, as the request that it holds, and a bad one has no effect.
+  claim before requests.answer(_, request) {
+    protocol.parse_request(line) returns parsed and parsed == request
+  }
+
+  claim requests.answer.calls.size <= 1
+  claim if protocol.parse_request(line) succeeds {
+    last requests.answer returned reply and reply == result
+  } else {
+    identical(session, old session)
+  }
+
   request = protocol.parse_request(line) catch e {
     return match e {
       :bad_request(refusal) => Reply.refused(refusal)
@@ -69,6 +100,17 @@ fn reply_to(edit session: Session, line: [u8]) -> Reply? {
 
 // Does one piece of work, if there is any, and then lets other connections run.
 fn work(edit connection: Connection, edit session: Session) {
+  // Each turn's update is sent once, under its own call's number.
+  claim Session.take_turn.calls.size <= 1
+  claim before Connection.send(_, bytes) {
+    last Session.take_turn returned some((call, update))
+      and bytes == Reply.of_update(call, update).line().bytes
+  }
+
+  claim if succeeds {
+    Connection.send.calls.size == if Session.take_turn returned some(_) { 1 } else { 0 }
+  }
+
   (call, update) = session.take_turn() else return
   connection.send(Reply.of_update(call, update).line())
   connection.flush()
