@@ -2,6 +2,10 @@
 import json
 import tasks
 import server/scenarios { checkpoint, run_command, send_sigterm, wait, write_bytes }
+import ./particle { Course }
+import ./random_bays { random_survey }
+import ./sites { SiteId }
+import ./study { Plan, Study, Update }
 import ./samples { strait_file, turning_strait_file }
 
 fn with_server(bay_file: Str = strait_file, scenario: fn()) {
@@ -205,6 +209,23 @@ test "a release that can't be run is refused, with the reason" with scenarios {
   })
 }
 
+test "a study that its connection has no room for is refused, and gets no credit" with scenarios {
+  with_server(() => {
+    (calls, per_bed, reason) = each(
+      (64, 1, "a connection can have at most 64 calls open"),
+      (2, 50_000, "a connection's open calls can have at most 200000 particles"),
+    )
+    for call in 0..calls {
+      release = request("release", call, "\"seed\":1,\"particles_per_bed\":{per_bed}")
+      expect types(send("a", [release])) == "started"
+    }
+
+    trace = request("trace", 99, `"seed":1,"raft":"Far","particles":1,"credit":9`)
+    expect send("a", [trace, credit(99, 1)]) == [request("refused", 99, "\"reason\":\"{reason}\"")]
+    expect types(send("b", [trace])).ends_with("table")
+  })
+}
+
 test "a bad request is refused, and the connection carries on" with scenarios {
   with_server(() => {
     bad = each(`{"type":"dredge","call":1}`, `{"call":1}`, `{"type":"describe","call":1,"x":2}`)
@@ -265,4 +286,118 @@ test "the server doesn't start with a bad bay, and says why" with scenarios {
       expect result.stderr.contains(reason)
     },
   )
+}
+
+type Two = Int where 0 <= it <= 1
+type Few = Int where 0 <= it <= 3
+
+data Order { is_trace: Bool, seed: Int, start_minute: u16, each: Few, days: Few, credit: Few }
+
+type Ask = start(Order) | grant(Few) | cancel | bad_grant
+data Move { client: Two, call: Two, ask: Ask }
+type Moves = List<Move> where it.size <= 16
+
+// The model of an open call: the days that it has yet to send, each as its lines, and its table.
+data OpenCall { days: List<List<Text>>, table: Text, credit: Int }
+
+// A release is from every bed, and a trace is from the last raft.
+fn Order.line(self, survey: Survey, call: Int) -> Text {
+  common = "\"seed\":{@seed},\"start_minute\":{@start_minute},\"days\":{@days},\"credit\":{@credit}"
+  if not @is_trace {
+    return request("release", call, "{common},\"particles_per_bed\":{@each + 1}")
+  }
+
+  raft = survey.rafts[survey.rafts.size - 1].name
+  request("trace", call, "{common},\"raft\":\"{raft}\",\"particles\":{@each + 1}")
+}
+
+fn Order.plan(self, survey: Survey) -> Plan {
+  Plan {
+    course: Course {
+      direction: if @is_trace { :backward } else { :forward },
+      start_seconds: Int(@start_minute) * 60,
+    },
+    seed: @seed,
+    sources: if @is_trace {
+      [survey.rafts.size - 1]
+    } else {
+      List.filled_by(survey.beds.size, id => SiteId(id))
+    },
+    particles_each: @each + 1,
+    last_day: @days,
+  }
+}
+
+// Runs a study by itself, and writes out its messages as README.md shows them.
+fn run_alone(survey: Survey, order: Order, call: Int) -> OpenCall {
+  var study = Study.new(Frozen.of(Bay.new(survey)), order.plan(survey))
+  var days = List<List<Text>>(), today = List<Text>()
+  loop {
+    update = study.advance()
+    today.push(line_of(call, update))
+    match update {
+      :positions(_) => {}
+      :day(_) => days.push(replace(edit today, []))
+      :table(_) => return OpenCall { days, table: today[0], credit: order.credit }
+    }
+  }
+}
+
+fn line_of(call: Int, update: Update) -> Text {
+  (type_name, object) = match update {
+    :positions(positions) => ("positions", json.encode(positions))
+    :day(end) => ("day", json.encode(end))
+    :table(table) => ("table", json.encode(table))
+  }
+
+  request(type_name, call, object[1..object.size - 1])
+}
+
+// Returns the lines that the call's credit pays for, and closes it after its table.
+fn spend_credit(edit slot: OpenCall?) -> List<Text> {
+  edit open = slot else return []
+  var lines = List<Text>()
+  while open.credit > 0 and not open.days.is_empty() {
+    open.credit -= 1
+    lines.append(open.days.remove(0))
+  }
+
+  if open.days.is_empty() {
+    lines.push(open.table)
+    slot = none
+  }
+
+  lines
+}
+
+test "any conversation gets just the days that it paid for, of the studies that it asked for" (
+  bay_seed: Int,
+  moves: Moves,
+) with scenarios {
+  survey = random_survey(bay_seed)
+  with_server(json.encode(survey), () => {
+    var model = List.filled(2, List<OpenCall?>.filled(2, none))
+    for Move { client, call, ask } in moves {
+      edit slot = model[client][call]
+      (line, reply) = match ask {
+        :start(order) =>
+          (order.line(survey, call), if slot is none { "started" } else { "refused" })
+        :grant(days) => (credit(call, days), "")
+        :cancel => ("\{\"type\":\"cancel\",\"call\":{call}}", "canceled")
+        :bad_grant => (credit(call, 1_000_001), "refused")
+      }
+
+      match ask {
+        :start(order) => if slot is none { slot = run_alone(survey, order, call) }
+        :grant(days) => if edit slot is some(open) { open.credit += days }
+        :cancel => slot = none
+        :bad_grant => {}
+      }
+
+      var lines = send("client-{client}", [line])
+      updates = lines.split_off(min(Int(not reply.is_empty()), lines.size))
+      expect types(for_call(call, lines)) == reply
+      expect updates == spend_credit(edit slot)
+    }
+  })
 }
