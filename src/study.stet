@@ -116,10 +116,30 @@ pub fn Study.new(take bay: Frozen<Bay>, take plan: Plan) -> Study uses nothing {
 pub fn Study.advance(edit self) -> Update uses nothing {
   claim identical(@bay, old @bay) and @plan == old @plan
   claim (result is :table(_)) == old @is_over
-  claim match result {
-    :positions(positions) => positions.day == old @day and @day == old @day
-    :day(end) => end.day == old @day and @day == old @day + 1
-    :table(_) => identical(self, old self)
+
+  // A day's batches list each particle once and in order, and then its counts are of those.
+  claim if result is :positions(batch) {
+    batch.day == old @day
+      and @day == old @day
+      and batch.first == old @shown.size
+      and @shown == old @shown + batch.particles
+  }
+
+  claim if result is :day(end) {
+    end.day == old @day
+      and @day == old @day + 1
+      and old @shown.size == @plan.particle_count()
+      and end.counts.total() == @plan.particle_count()
+      and are_counted(old @shown, end.counts)
+      and identical(@particles, old @particles)
+  }
+
+  claim if result is :table(table) { identical(self, old self) and @is_summed_up_by(table) }
+
+  // Each particle goes on from where it was, and a fate is final.
+  claim every at, before in old @particles {
+    before.track.is_prefix_of(@particles[at].track)
+      and (before.fate is :drifting or identical(@particles[at], before))
   }
 
   if @is_over {
@@ -229,20 +249,25 @@ fn Study.end_day(edit self) -> DayEnd uses nothing {
 
 fn Study.table(self) -> Table uses nothing {
   require @is_over
-  claim result.counts.are_of(@particles) and result.counts.total() == @plan.particle_count()
-  claim are_counted(@shown, result.counts)
-  claim are_links_of(result.links, @bay.value, @plan.course.direction, @particles)
-  claim is_ranking_of(result.ranking, @bay.targets(@plan.course.direction), @particles)
-
-  // A site scores just for the particles that the reader last saw settled in its cells.
-  claim every score in result.ranking {
-    targets = @bay.targets(@plan.course.direction)
-    targets.find(score.name) is some(site)
-      and score.particles
-        == @shown.count(shown => is_settled_on(shown, @bay.chart, targets.all[site]))
-  }
+  claim @is_summed_up_by(result)
 
   proof counts_are_of_sightings(self)
   proof scores_are_of_sightings(self)
   Table.of(@bay.value, @plan.course.direction, @particles)
+}
+
+// The table is of this study's particles, and a site scores just for those that the reader last saw
+// settled in its cells.
+pub spec fn Study.is_summed_up_by(self, table: Table) -> Bool {
+  targets = @bay.targets(@plan.course.direction)
+  table.counts.are_of(@particles)
+    and table.counts.total() == @plan.particle_count()
+    and are_counted(@shown, table.counts)
+    and are_links_of(table.links, @bay.value, @plan.course.direction, @particles)
+    and is_ranking_of(table.ranking, targets, @particles)
+    and every score in table.ranking {
+      targets.find(score.name) is some(site)
+        and score.particles
+          == @shown.count(shown => is_settled_on(shown, @bay.chart, targets.all[site]))
+    }
 }
