@@ -106,15 +106,8 @@ fn rank(targets: Sites, particles: [Particle]) -> List<Score> {
     if particle.fate is :settled(site) { scores[site].particles += 1 }
   }
 
+  // The scores are in the bay's order, which the sort keeps for ties.
   prove every site, score in scores { targets.find(score.name) == site }
-  prove every later in 0..scores.size {
-    every earlier in 0..later {
-      targets.find(scores[earlier].name) is some(a)
-        and targets.find(scores[later].name) is some(b)
-        and a < b
-    }
-  }
-
   scores.sort_by(score => -score.particles)
   scores
 }

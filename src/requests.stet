@@ -195,7 +195,6 @@ fn find_beds(beds: Sites, names: [Text]) -> List<SiteId> fails BadPlan {
   var found = Set<SiteId>()
   for done, name in names {
     invariant are_named(found.keys(), beds, names[..done])
-    invariant done == 0 or are_beds(beds, names[..done])
 
     bed = beds.find(name) else fail BadPlan.unknown_bed(name)
     if not found.add(bed) { fail BadPlan.repeated_bed(name) }

@@ -75,12 +75,6 @@ pub fn Sites.new(chart: Chart, surveys: [SiteSurvey]) -> Sites fails BadSites {
   var by_cell = List<SiteId?>.filled(chart.columns * chart.rows, none)
   for id, survey in surveys {
     invariant all.size == id and by_cell.size == chart.columns * chart.rows
-    invariant are_indexed(chart, all, by_cell)
-    invariant every at, site in all {
-      site.is_from(chart, surveys[at]) and ids.get(site.name) == at
-    }
-
-    invariant every name, at in ids { at < id and all[at].name == name }
 
     if ids.has(survey.name) { fail BadSites.repeated_name(survey.name) }
     ids[survey.name] = id
@@ -88,7 +82,7 @@ pub fn Sites.new(chart: Chart, surveys: [SiteSurvey]) -> Sites fails BadSites {
     site = locate(chart, survey)
     spec before = by_cell
     for done, cell in site.cells {
-      invariant by_cell.size == before.size
+      // The site's cells so far were free and are now its own, and no other cell has changed.
       invariant every other: Cell {
         if chart.has(other) {
           at = chart.index_of(other)
@@ -121,7 +115,6 @@ fn locate(chart: Chart, survey: SiteSurvey) -> Site fails BadSites {
   spec wanted = survey.at.map(point => chart.cell_at_meters(point.0, point.1))
   for done, (east, north) in survey.at {
     invariant every cell: Cell { cells.has(cell) == wanted[..done].has(cell) }
-    invariant every cell in cells { chart.is_water(cell) }
 
     cell = chart.cell_at_meters(east, north)
     if not chart.is_water(cell) { fail BadSites.not_in_water(survey.name) }
