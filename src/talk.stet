@@ -27,9 +27,10 @@ pub const options: listener.Options = listener.Options {
 
 pub fn handle_connection(edit connection: Connection, bay: Frozen<Bay>) {
   // Only a request gives credit, opens a call or cancels one, and only `work` takes a turn.
-  claim never uses Session.grant except [reply_to]
-  claim never uses Session.open except [reply_to]
-  claim never uses Session.cancel except [reply_to]
+  claim never uses Session.grant except [requests.answer]
+  claim never uses Session.open except [requests.answer]
+  claim never uses Session.cancel except [requests.answer]
+  claim never uses requests.answer except [reply_to]
   claim never uses Session.take_turn except [work]
 
   // What's answered is the line that was just read, and it's answered once.
