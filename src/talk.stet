@@ -101,8 +101,8 @@ fn reply_to(edit session: Session, line: [u8]) -> Reply? {
 
 // Does one piece of work, if there is any, and then lets other connections run.
 fn work(edit connection: Connection, edit session: Session) {
-  // Each turn's update is sent once, under its own call's number.
-  claim Session.take_turn.calls.size <= 1
+  // It takes one turn, whose update is sent once, under its own call's number.
+  claim Session.take_turn.calls.size == 1
   claim before Connection.send(_, bytes) {
     last Session.take_turn returned some((call, update))
       and bytes == Reply.of_update(call, update).line().bytes
