@@ -1,5 +1,6 @@
 // These tests run the real main on a simulated network and clock.
 import json
+import net
 import tasks
 import server/scenarios { checkpoint, run_command, send_sigterm, wait, write_bytes }
 import ./particle { Course }
@@ -136,6 +137,25 @@ test "a study that's paused for a day, among others, comes out as it does alone"
     refusal = `{"type":"refused","call":1,"reason":"that call is already open"}`
     expect paced.has(refusal)
     expect for_call(1, paced).filter(line => line != refusal) == alone
+  })
+}
+
+// Reads until the server closes the connection. Unlike `send`, a socket reads only when it's asked.
+fn read_to_end(socket: net.Conn) -> Text {
+  var bytes = List<u8>()
+  while socket.next() is some(more) { bytes.extend(more) }
+  bytes.utf8_lossy()
+}
+
+test "a reader that stops reading for five minutes still gets its table" with scenarios {
+  with_server(() => {
+    // This is far more than the network holds, so the server has to wait.
+    release = request("release", 1, `"seed":1,"particles_per_bed":1000,"credit":99`)
+    socket = net.connect("127.0.0.1", 8090)
+    socket.add("{release}\n".bytes)
+    wait(5m)
+    Net.shutdown(socket)
+    expect read_to_end(socket).contains(`{"type":"table","call":1,`)
   })
 }
 
