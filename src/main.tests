@@ -421,3 +421,44 @@ test "any conversation gets just the days that it paid for, of the studies that 
     }
   })
 }
+
+table Pause | time: Duration {
+  brief     | 1s
+  long      | 61s
+  overnight | 12h
+}
+
+type Pace = grant(Few) | pause(Pause) | read(u16)
+type Paces = List<Pace> where it.size <= 8
+
+// From a study that the network holds all of, to one that's several times too large for that.
+type Hundreds = Int where 1 <= it <= 8
+
+test "a reader gets its whole study, however it gives credit, reads and pauses" (
+  per_bed: Hundreds,
+  paces: Paces,
+  last_pause: Pause,
+  half_closes_early: Bool,
+) with scenarios {
+  with_server(() => {
+    release = request("release", 1, "\"seed\":1,\"particles_per_bed\":{per_bed * 100}")
+    whole = send("alone", [release, credit(1, 99)]).join("\n") + "\n"
+
+    socket = net.connect("127.0.0.1", 8090)
+    socket.add("{release}\n".bytes)
+    var read = List<u8>()
+    for pace in paces + [Pace.grant(3), Pace.grant(3)] {
+      match pace {
+        :grant(days) => socket.add("{credit(1, days)}\n".bytes)
+        :pause(pause) => wait(pause.time)
+        :read(size) => _ = Net.read_some(socket, edit read, size)
+      }
+    }
+
+    if half_closes_early { Net.shutdown(socket) }
+    wait(last_pause.time)
+    Net.shutdown(socket)
+    read.extend(read_to_end(socket))
+    expect read == whole
+  })
+}
