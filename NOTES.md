@@ -45,6 +45,9 @@
 - Credit for a call that isn't open is ignored, and canceling one is still answered `canceled`.
 - Calls belong to their connection, and end with it. A client that closes only its sending side
   still gets the days that it gave credit for.
-- To pause, withhold credit. A connection is closed after 60 seconds of not reading what it was
-  sent, of silence partway through a line, or of silence with no call open.
-- A shutdown ends open studies with a `goodbye`, and without a table.
+- To pause, withhold credit or stop reading, for as long as you like. Not reading pauses all of the
+  connection's calls, and its requests wait too.
+- A connection is closed after 60 seconds of silence partway through a line, or before its first
+  study. Once it has had a study, it's closed for silence only to make room in a full server, and
+  only after more than 60 seconds with no call open.
+- A shutdown ends open studies without a table. A client that's reading gets a `goodbye`.

@@ -7,7 +7,7 @@ import ./particle { Course }
 import ./random_bays { random_survey }
 import ./sites { SiteId }
 import ./study { Plan, Study, Update }
-import ./samples { strait_file, turning_strait_file }
+import ./samples { strait, strait_file, turning_strait_file }
 
 fn with_server(bay_file: Str = strait_file, scenario: fn()) {
   scenarios.run(
@@ -191,14 +191,37 @@ test "a connection can't touch another's calls" with scenarios {
   })
 }
 
-test "the silence that closes a connection is counted from its last call's end" with scenarios {
-  with_server(() => {
-    _ = send("a", [request("release", 1, small_release)])
-    wait(5m)
-    expect types(send("a", [credit(1, 100)])).ends_with("table")
-    wait(55s)
-    expect receive("a") == []
-    wait(5s)
+fn main_with_one_place() -> u8 {
+  bay = Frozen.of(strait() catch _ { panic("the strait is a good bay") })
+  _ = listener.serve(
+    "127.0.0.1",
+    8090,
+    listener.Options { ..talk.options, max_connections: 1 },
+    _ => {},
+    connection => talk.handle_connection(edit connection, bay),
+    talk.send_goodbye,
+  )
+  0
+}
+
+test "a silent client gives up its place in a full server, a minute after its last call's end"
+    with scenarios {
+  scenarios.run(main_with_one_place, () => {
+    describe = `{"type":"describe","call":1}`
+    full = [goodbye("the server is full")]
+    for round in 0..2 {
+      _ = send("a", [request("release", 1, small_release)])
+      wait(5m)
+      expect send("paused-{round}", [describe]) == full
+
+      expect types(send("a", [credit(1, 100)])).ends_with("table")
+      wait(55s)
+      expect send("early-{round}", [describe]) == full
+      wait(1h)
+      expect receive("a") == []
+    }
+
+    expect types(send("late", [describe])) == "bay"
     expect receive("a") == [goodbye("the connection was silent for too long")]
   })
 }
@@ -269,7 +292,9 @@ test "a client is told when its line is too long, or it has been silent" with sc
     expect send("a", [" ".repeat(65_537)]) == [goodbye("that line is too long")]
 
     expect receive("b") == []
+    expect types(send("c", [`{"type":"describe","call":1}`])) == "bay"
     wait(61s)
+    expect receive("c") == [goodbye("the connection was silent for too long")]
     expect receive("b") == [goodbye("the connection was silent for too long")]
   })
 }

@@ -10,6 +10,7 @@ import ./session { Session }
 
 const max_line_size = 64 << 10
 const max_silence = 60s
+const delivery_check_interval = 100ms
 
 // No other task ever has news for a connection, but a read that mustn't wait has to name a Notify.
 const never_woken = tasks.Notify.new()
@@ -17,6 +18,7 @@ const never_woken = tasks.Notify.new()
 pub const options: listener.Options = listener.Options {
   idle_timeout: max_silence,
   read_timeout: max_silence,
+  write_timeout: forever,  // Credit can't be taken back, so a client may pause by not reading.
   shutdown_timeout: 4s,
 
   // The listener admits only as many connections as could each hold a full quota of particles and
@@ -60,17 +62,36 @@ pub fn handle_connection(edit connection: Connection, bay: Frozen<Bay>) {
 
   // A client that has closed only its sending side still gets all that it gave credit for.
   while session.has_work() { work(edit connection, edit session) }
+  wait_for_delivery(edit connection)
+}
+
+// The system keeps what a closed socket hasn't delivered for only a few minutes, and a client may
+// pause for longer.
+fn wait_for_delivery(edit connection: Connection) {
+  connection.flush()
+  while Net.unacked_bytes(connection.socket) > 0 and Net.peek(connection.socket) is not :broken {
+    if tasks.sleep(delivery_check_interval) is not :woke { return }
+  }
 }
 
 // Returns none, without waiting, if there's work to do and no line has arrived.
 fn next_line(edit connection: Connection, session: Session) -> List<u8>? {
   connection.mark_idle()  // Between messages, a shutdown doesn't wait for the connection.
 
-  // While it has a call open, a client may only read, or pause for as long as it likes. TCP
-  // keepalive drops one that has died.
-  connection.idle_timeout = if session.calls.is_empty() { max_silence } else { forever }
+  // Once it has started a study, a client may pause for as long as it likes, even after the table
+  // is sent, since it may not have read that far. TCP keepalive drops one that has died.
+  if not session.calls.is_empty() { connection.idle_timeout = forever }
+
+  connection.evict_when_full = options.evict_when_full
   if session.has_work() {
     return connection.read_line_or(max_line_size, never_woken, () => true)
+  }
+
+  // A client that seems to have finished keeps its place only until a new one needs it.
+  has_had_study = connection.idle_timeout == forever
+  if has_had_study and session.calls.is_empty() {
+    waited = connection.wait_for_input_or(never_woken, max_silence, () => false)
+    if waited is :timed_out { connection.evict_when_full = :any_idle }
   }
 
   connection.read_line(max_line_size)
