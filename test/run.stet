@@ -6,18 +6,12 @@ import io
 import json
 import net
 import settings
+import tasks
 
 const strait: Str = embed "../src/strait.json"
 
 fn main() {
-  program = Env.get("PROGRAM") else panic("PROGRAM isn't set")
-  port = settings.port("PORT") else panic("PORT isn't set")
-  io.save("bay.json", strait)
-  command = exec.any_program(program, ["--listen", "127.0.0.1:{port}", "--bay", "bay.json"])
-  :started(server) = exec.start(command, exec.Start { output: :pipe, error: :inherit })
-    else panic("the server didn't start")
-  if Exec.stream(server, :output)?.next() is none { panic("the server didn't start") }
-
+  (server, port) = start_server(strait, settings.port("PORT") else panic("PORT isn't set"))
   check_largest_study(port)
   check_many_clients(port)
   check_cancel(port)
@@ -26,7 +20,44 @@ fn main() {
   var busy = Client.new(port)
   busy.send(release(1, 50_000))
   _ = busy.read_through("day")
+  stop_server(server)
+
+  check_busy_core()
+}
+
+// Returns the server and the port that it's listening on.
+fn start_server(bay_file: Str, port: net.Port) -> (exec.Child, net.Port) {
+  program = Env.get("PROGRAM") else panic("PROGRAM isn't set")
+  io.save("bay.json", bay_file)
+  command = exec.any_program(program, ["--listen", "127.0.0.1:{port}", "--bay", "bay.json"])
+  :started(server) = exec.start(command, exec.Start { output: :pipe, error: :inherit })
+    else panic("the server didn't start")
+  line = Exec.stream(server, :output)?.next() else panic("the server didn't start")
+  chosen = line.trim().cut_last(':').1?.to_int() else panic("the server didn't name its port")
+  (server, net.Port(chosen))
+}
+
+fn stop_server(take server: exec.Child) {
   if exec.stop(server, :term, 10s) is not :exited(0) { panic("the server didn't stop cleanly") }
+}
+
+// However many studies are running, a new client's starts at once.
+fn check_busy_core() {
+  // With steps of one second, a study works for minutes and sends too little to need a reader. With
+  // port 0, they all share one core.
+  (server, port) = start_server(strait.replace("21600", "1"), 0)
+  var clients = List<Client>()
+  for running in 0..32 {
+    var client = Client.new(port)
+    client.send(release(1, 500))
+    _ = tasks.limit_waits(3s, () => client.read_through("started")) catch _ {
+      panic("a new client was held up by {running} studies")
+    }
+
+    clients.push(client)
+  }
+
+  stop_server(server)
 }
 
 // A small study that starts beside the largest one doesn't wait for it.
