@@ -21,6 +21,10 @@ pub const options: listener.Options = listener.Options {
   write_timeout: forever,  // Credit can't be taken back, so a client may pause by not reading.
   shutdown_timeout: 4s,
 
+  // Studies keep a core busy for minutes, so a new client takes turns with them and doesn't wait
+  // for a lull.
+  queues_new_callers: false,
+
   // The listener admits only as many connections as could each hold a full quota of particles and
   // the longest table, so one client's studies aren't ended to make room for another's.
   memory_per_connection: 64 << 20,
