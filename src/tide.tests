@@ -81,6 +81,14 @@ test "a steady current carries a point at its speed, and back again" {
   expect is_within(1, follow(chart, tide, (5000, 5000), 0, 3600, :backward), (3200, 5900))
 }
 
+test "a bay isn't served with its current rounded away" {
+  chart = open_water(10_000, 2)
+  tide = Tide.new(chart, survey_of(steady(9), frame_seconds: 1)) catch _ { return }
+
+  // That's 778 meters a day, and a file's speeds are good to 86.
+  expect is_within(86, follow(chart, tide, (5000, 5000), 0, 86_400), (5000, 5778))
+}
+
 test "the current changes evenly between frames, and repeats both ways" {
   chart = open_water(1000, 10)
   tide = Tide.new(chart, survey_of([0, 600, -600].map(east => frame_of(10, (_, _) => (east, 0)))))
