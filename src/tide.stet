@@ -57,10 +57,39 @@ pub BadTide is Shown {
   }
 }
 
+// In every frame, each cell of water has the survey's current.
+pub spec fn Tide.is_from(self, chart: Chart, survey: TideSurvey) -> Bool {
+  @frames.size == survey.frames.size and every at, frame in survey.frames {
+    every line in 0..chart.rows {
+      every column in 0..chart.columns {
+        shift = @frames[at][line * chart.columns + column]
+        chart.is_land(Cell { column, row: chart.rows - 1 - line })
+          or (is_at_speed(chart, shift.east, @step_seconds, frame.east[line][column])
+            and is_at_speed(chart, shift.north, @step_seconds, frame.north[line][column]))
+      }
+    }
+  }
+}
+
+// Going this many units in a step is within 1 mm/s of the speed, which is as fine as a survey is.
+spec fn is_at_speed(chart: Chart, units: Int, step: Int, speed: Int) -> Bool {
+  (speed - 1) * step * units_per_cell < units * chart.cell_meters * 1000
+    and units * chart.cell_meters * 1000 < (speed + 1) * step * units_per_cell
+}
+
 pub fn Tide.new(chart: Chart, survey: TideSurvey) -> Tide fails BadTide {
+  claim if succeeds { result.is_from(chart, survey) }
+
   if survey.frames.is_empty() { fail BadTide.no_frames }
   var speeds = List<List<(Speed, Speed)>>()
   for at, frame in survey.frames {
+    invariant speeds.size == at
+    invariant every done in 0..at {
+      fits(chart, survey.frames[done].east)
+        and fits(chart, survey.frames[done].north)
+        and are_speeds_of(speeds[done], chart, survey.frames[done], chart.rows)
+    }
+
     speeds.push(speeds_in_water(chart, frame) else fail BadTide.wrong_shape(at))
   }
 
@@ -77,9 +106,17 @@ pub fn Tide.new(chart: Chart, survey: TideSurvey) -> Tide fails BadTide {
 // Returns each cell's speeds east and north, which are 0 on land whatever the frame says. Returns
 // none if the frame doesn't fit the chart.
 fn speeds_in_water(chart: Chart, frame: FrameSurvey) -> List<(Speed, Speed)>? {
+  claim if result is some(speeds) {
+    fits(chart, frame.east)
+      and fits(chart, frame.north)
+      and are_speeds_of(speeds, chart, frame, chart.rows)
+  }
+
   if not (fits(chart, frame.east) and fits(chart, frame.north)) { return none }
   var speeds = List<(Speed, Speed)>()
   for line in 0..chart.rows {
+    invariant are_speeds_of(speeds, chart, frame, line)
+
     for column in 0..chart.columns {
       is_land = chart.is_land(Cell { column, row: chart.rows - 1 - line })
       speeds.push(
@@ -89,6 +126,23 @@ fn speeds_in_water(chart: Chart, frame: FrameSurvey) -> List<(Speed, Speed)>? {
   }
 
   speeds
+}
+
+// These are the speeds of the frame's first lines.
+spec fn are_speeds_of(
+  speeds: [(Speed, Speed)],
+  chart: Chart,
+  frame: FrameSurvey,
+  lines: Int,
+) -> Bool {
+  speeds.size == lines * chart.columns and every line in 0..lines {
+    every column in 0..chart.columns {
+      line * chart.columns + column < speeds.size
+        and (chart.is_land(Cell { column, row: chart.rows - 1 - line })
+          or speeds[line * chart.columns + column]
+            == (frame.east[line][column], frame.north[line][column]))
+    }
+  }
 }
 
 fn fits(chart: Chart, grid: [List<Speed>]) -> Bool {
