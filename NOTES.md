@@ -30,7 +30,8 @@
   as 0.
 - The server picks the step: the longest, up to 10 minutes and one frame, that divides an hour and
   in which neither the current nor the mixing goes over half a cell. A bay in which one second is
-  too long is refused.
+  too long is refused. So is one whose frames make the step shorter than about a second for each
+  kilometer of a cell's side, since slow currents would be rounded away.
 - A particle that meets the shore slides along it, or waits. It's never stranded.
 - A particle that leaves the chart is gone for good, even if the next flood would have brought it
   back. So the chart should reach well out to sea.

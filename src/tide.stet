@@ -45,7 +45,7 @@ pub type Tide {
 
   claim @mixing_reach <= half_cell
 
-pub type BadTide = no_frames | wrong_shape(frame: Int) | too_fast
+pub type BadTide = no_frames | wrong_shape(frame: Int) | too_fast | too_frequent
 
 pub BadTide is Shown {
   fn text(self) -> LogLine {
@@ -53,6 +53,7 @@ pub BadTide is Shown {
       :no_frames => "tide.frames can't be empty"
       :wrong_shape(frame) => "tide.frames[{frame}] must have grids of the same shape as the coast"
       :too_fast => "the currents and the mixing can't go over half a cell in one second"
+      :too_frequent => "tide.frame_seconds is too short for cells this wide"
     }
   }
 }
@@ -94,6 +95,10 @@ pub fn Tide.new(chart: Chart, survey: TideSurvey) -> Tide fails BadTide {
   }
 
   step_seconds = longest_step(chart, survey, fastest(speeds)) else fail BadTide.too_fast
+
+  // Even 1 mm/s has to go somewhere in a step.
+  if to_units(chart, step_seconds) == 0 { fail BadTide.too_frequent }
+
   frames = speeds.map(frame => frame.map(((east, north)) => Shift {
     east: to_units(chart, east * step_seconds),
     north: to_units(chart, north * step_seconds),

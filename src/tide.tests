@@ -81,12 +81,17 @@ test "a steady current carries a point at its speed, and back again" {
   expect is_within(1, follow(chart, tide, (5000, 5000), 0, 3600, :backward), (3200, 5900))
 }
 
-test "a bay isn't served with its current rounded away" {
+test "frames so close that a slow current would be rounded away are refused" {
   chart = open_water(10_000, 2)
-  tide = Tide.new(chart, survey_of(steady(9), frame_seconds: 1)) catch _ { return }
+  expect Tide.new(chart, survey_of(steady(9), frame_seconds: each(1..=9))) fails :too_frequent
 
   // That's 778 meters a day, and a file's speeds are good to 86.
+  tide = Tide.new(chart, survey_of(steady(9), frame_seconds: 10))
   expect is_within(86, follow(chart, tide, (5000, 5000), 0, 86_400), (5000, 5778))
+}
+
+test "frames 100 seconds apart suit cells of any width" (cell_meters: chart.CellMeters) {
+  _ = Tide.new(open_water(cell_meters, 2), survey_of(steady(1), frame_seconds: 100))
 }
 
 test "the current changes evenly between frames, and repeats both ways" {
