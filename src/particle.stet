@@ -103,9 +103,11 @@ fn Particle.step(edit self, bay: Bay, course: Course) {
   claim @age_seconds == old @age_seconds + bay.tide.step_seconds
 
   // A particle of the right age doesn't miss a site that it has reached.
-  claim if bay.targets(course.direction).covering(bay.chart, @position.cell()) is some(site)
-      and bay.settling_ages.from * 3600 <= @age_seconds <= bay.settling_ages.until * 3600 {
-    @fate == :settled(site)
+  claim every id, site in bay.targets(course.direction).all {
+    if site.cells.has(@position.cell())
+        and bay.settling_ages.from * 3600 <= @age_seconds <= bay.settling_ages.until * 3600 {
+      @fate == :settled(id)
+    }
   }
 
   now = course.start_seconds + course.direction.sign * @age_seconds

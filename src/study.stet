@@ -134,6 +134,13 @@ pub fn Study.advance(edit self) -> Update uses nothing {
       and identical(@particles, old @particles)
   }
 
+  // A study is over just when its last day has ended, or one with no particle drifting.
+  claim @is_over == match result {
+    :positions(_) => false
+    :day(end) => end.day >= @plan.last_day or end.counts.drifting == 0
+    :table(_) => true
+  }
+
   claim if result is :table(table) { identical(self, old self) and @is_summed_up_by(table) }
 
   // Each particle goes on from where it was, and a fate is final.
