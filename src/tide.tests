@@ -1,4 +1,5 @@
 import ./bay { Survey }
+import ./chart { CellMeters }
 import ./random_bays { is_water, random_survey }
 
 fn open_water(cell_meters: Int, size: Size) -> Chart {
@@ -90,7 +91,7 @@ test "frames so close that a slow current would be rounded away are refused" {
   expect is_within(86, follow(chart, tide, (5000, 5000), 0, 86_400), (5000, 5778))
 }
 
-test "frames 100 seconds apart suit cells of any width" (cell_meters: chart.CellMeters) {
+test "frames 100 seconds apart suit cells of any width" (cell_meters: CellMeters) {
   _ = Tide.new(open_water(cell_meters, 2), survey_of(steady(1), frame_seconds: 100))
 }
 
