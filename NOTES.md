@@ -4,12 +4,23 @@
 - **Is the first bed that a backward particle meets its origin?** SPEC.md says only "likely
   origins". A trace mirrors a release: a particle stops at the first bed that it's over while its
   age is one at which it could have settled. So a near bed can hide a far one behind it, and a trace
-  ranks beds but isn't the exact inverse of a release.
+  can disagree with a release. In the example, a trace from Otter puts Church Rocks first (11,646 to
+  10,907 of 30,000), but a release stocks Otter more from Long Sand (14,827 to 12,869 of 99,999).
+  The alternative is to score every bed that a particle passes, which puts Long Sand first (18,646
+  to 16,631). A particle would then count for several beds, and not just once.
 - **Does a raft catch every larva that passes?** SPEC.md gives no catch rate, so a raft catches
-  every larva of the right age that's in its cells at the end of a step. The counts compare rafts,
-  and don't forecast a harvest.
+  every larva of the right age that's in its cells at the end of a step. So the counts don't
+  forecast a harvest, and a raft takes larvae from those behind it, which can change the ranking. In
+  the example, Otter beats Heron by 32,058 to 26,777 of 99,999, but with each as the bay's only raft
+  Heron wins, by 44,847 to 44,014. The alternative is a catch rate in the bay's file.
 - **Who supplies the bay?** The association does, as one file that the server reads when it starts.
-  That file also lists the beds and rafts. Callers can't change it, and they don't sign in.
+  That file also lists the beds and rafts. Callers can't change it, and they don't sign in. So one
+  caller on the server's own network can take all of its places, one for each 128 MB of memory, and
+  keep them by pausing. The alternative is a quota for each address, or a limit on a pause.
+- **Is a bias of about 5% beside the shore acceptable?** Sliding along the shore gathers particles
+  in corners. In still water with narrow channels and the most mixing that a step allows, cells held
+  95% to 106% of their even share. The alternative is to move along one axis at a time, which would
+  change the studies that seeds give today.
 
 ## Rules that must always hold
 1. Every particle that I release is counted exactly once: as drifting, settled, expired or gone to
@@ -41,6 +52,8 @@
 - A bay has 1 to 10,000 beds and as many rafts, with names of up to 64 bytes. Two rafts can't share
   a cell, and nor can two beds, but a raft may be over a bed. A bad file stops the server from
   starting, with exit code 2.
+- A request's list of beds has to fit in its line, which is about 970 of the longest names. For
+  more, release from every bed or split the list among calls.
 - `links` leaves out pairs with no particles. Ties there and in `ranking` keep the file's order.
 - One request can give up to 1,000,000 days of credit, and credit adds up.
 - Credit for a call that isn't open is ignored, and canceling one is still answered `canceled`.
