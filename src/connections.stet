@@ -2,9 +2,9 @@
 import json { Json }
 import ./bay { Bay }
 import ./counts { Counts }
+import ./course { Course }
 import ./particle { Particle }
-import ./sites { SiteId, Sites }
-import ./tide { Direction }
+import ./sites { SiteId }
 
 pub data Link is Json { bed: Text, raft: Text, particles: Int }
 pub data Score is Json { name: Text, particles: Int }
@@ -14,36 +14,32 @@ pub data Score is Json { name: Text, particles: Int }
 pub data Table is Json { counts: Counts, links: List<Link>, ranking: List<Score> }
 
 // Each bed and raft that some particle connects has one link, with the number that do.
-pub spec fn are_links_of(
-  links: [Link],
-  bay: Bay,
-  direction: Direction,
-  particles: [Particle],
-) -> Bool {
+pub spec fn are_links_of(links: [Link], bay: Bay, course: Course, particles: [Particle]) -> Bool {
   (every link in links {
-    link.journey(bay, direction) is some(journey)
+    link.journey(bay, course) is some(journey)
       and link.particles > 0
       and link.particles == particles.count(particle => made(particle, journey))
   })
     and (every particle in particles {
       if particle.fate is :settled(site) {
-        any link in links { link.journey(bay, direction) == (particle.source, site) }
+        any link in links { link.journey(bay, course) == (particle.source, site) }
       }
     })
     and every later in 0..links.size {
-      every earlier in 0..later { links[earlier].comes_before(links[later], bay, direction) }
+      every earlier in 0..later { links[earlier].comes_before(links[later], bay, course) }
     }
 }
 
-spec fn Link.journey(self, bay: Bay, direction: Direction) -> Journey? {
-  bed = try bay.beds.find(@bed)
-  raft = try bay.rafts.find(@raft)
-  if direction is :forward { (bed, raft) } else { (raft, bed) }
+spec fn Link.journey(self, bay: Bay, course: Course) -> Journey? {
+  match course.direction {
+    :forward => (try bay.beds.find(@bed), try course.find_target(bay, @raft))
+    :backward => (try bay.rafts.find(@raft), try course.find_target(bay, @bed))
+  }
 }
 
-spec fn Link.comes_before(self, other: Link, bay: Bay, direction: Direction) -> Bool {
-  @journey(bay, direction) is some(mine)
-    and other.journey(bay, direction) is some(theirs)
+spec fn Link.comes_before(self, other: Link, bay: Bay, course: Course) -> Bool {
+  @journey(bay, course) is some(mine)
+    and other.journey(bay, course) is some(theirs)
     and (@particles > other.particles or (@particles == other.particles and mine < theirs))
 }
 
@@ -52,54 +48,62 @@ spec fn made(particle: Particle, journey: Journey) -> Bool {
 }
 
 // Every site is ranked once, by the number of particles that settled there.
-pub spec fn is_ranking_of(ranking: [Score], targets: Sites, particles: [Particle]) -> Bool {
-  ranking.size == targets.all.size
-    and (every site in targets.all {
-      any score in ranking { score.name == site.name }
+pub spec fn is_ranking_of(
+  ranking: [Score],
+  bay: Bay,
+  course: Course,
+  particles: [Particle],
+) -> Bool {
+  ranking.size == course.target_count(bay)
+    and (every site in 0..course.target_count(bay) {
+      any score in ranking { score.name == course.target_name(bay, site) }
     })
     and (every score in ranking {
-      targets.find(score.name) is some(site)
+      course.find_target(bay, score.name) is some(site)
         and score.particles == particles.count(particle => particle.fate == :settled(site))
     })
     and every later in 0..ranking.size {
-      every earlier in 0..later { ranking[earlier].comes_before(ranking[later], targets) }
+      every earlier in 0..later { ranking[earlier].comes_before(ranking[later], bay, course) }
     }
 }
 
-spec fn Score.comes_before(self, other: Score, targets: Sites) -> Bool {
-  targets.find(@name) is some(site)
-    and targets.find(other.name) is some(other_site)
+spec fn Score.comes_before(self, other: Score, bay: Bay, course: Course) -> Bool {
+  course.find_target(bay, @name) is some(site)
+    and course.find_target(bay, other.name) is some(other_site)
     and (@particles > other.particles or (@particles == other.particles and site < other_site))
 }
 
-pub fn Table.of(bay: Bay, direction: Direction, particles: [Particle]) -> Table {
+pub fn Table.of(bay: Bay, course: Course, particles: [Particle]) -> Table {
   claim result.counts.are_of(particles) and result.counts.total() == particles.size
   claim result.links.sum(link => link.particles) == result.counts.settled
-  claim are_links_of(result.links, bay, direction, particles)
-  claim is_ranking_of(result.ranking, bay.targets(direction), particles)
+  claim are_links_of(result.links, bay, course, particles)
+  claim is_ranking_of(result.ranking, bay, course, particles)
 
-  links = list_links(bay, direction, particles)
-  ranking = rank(bay.targets(direction), particles)
+  links = list_links(bay, course, particles)
+  ranking = rank(bay, course, particles)
   Table { counts: Counts.of(particles), links, ranking }
 }
 
-fn list_links(bay: Bay, direction: Direction, particles: [Particle]) -> List<Link> {
-  claim are_links_of(result, bay, direction, particles)
+fn list_links(bay: Bay, course: Course, particles: [Particle]) -> List<Link> {
+  claim are_links_of(result, bay, course, particles)
   claim result.sum(link => link.particles)
     == particles.count(particle => particle.fate is :settled(_))
 
   journeys = count_journeys(particles).entry_list().sorted_by(entry => (-entry.value, entry.key))
-  journeys.map(entry => link(bay, direction, entry.key, entry.value))
+  journeys.map(entry => link(bay, course, entry.key, entry.value))
 }
 
-fn rank(targets: Sites, particles: [Particle]) -> List<Score> {
-  claim is_ranking_of(result, targets, particles)
+fn rank(bay: Bay, course: Course, particles: [Particle]) -> List<Score> {
+  claim is_ranking_of(result, bay, course, particles)
 
-  var scores = targets.all.map(site => Score { name: site.name, particles: 0 })
+  var scores = List.filled_by(course.target_count(bay), site => {
+    Score { name: course.target_name(bay, site), particles: 0 }
+  })
+
   for done, particle in particles {
-    invariant scores.size == targets.all.size
+    invariant scores.size == course.target_count(bay)
     invariant every site, score in scores {
-      score.name == targets.all[site].name
+      score.name == course.target_name(bay, site)
         and score.particles == particles[..done].count(each => each.fate == :settled(site))
     }
 
@@ -107,7 +111,7 @@ fn rank(targets: Sites, particles: [Particle]) -> List<Score> {
   }
 
   // The scores are in the bay's order, which the sort keeps for ties.
-  prove every site, score in scores { targets.find(score.name) == site }
+  prove every site, score in scores { course.find_target(bay, score.name) == site }
   scores.sort_by(score => -score.particles)
   scores
 }
@@ -135,12 +139,12 @@ fn count_journeys(particles: [Particle]) -> Map<Journey, Int> {
   journeys
 }
 
-fn link(bay: Bay, direction: Direction, journey: Journey, particles: Int) -> Link {
-  claim result.journey(bay, direction) == journey and result.particles == particles
+fn link(bay: Bay, course: Course, journey: Journey, particles: Int) -> Link {
+  claim result.journey(bay, course) == journey and result.particles == particles
 
-  source = bay.sources(direction).all[journey.0].name
-  target = bay.targets(direction).all[journey.1].name
-  match direction {
+  source = bay.sources(course.direction).all[journey.0].name
+  target = course.target_name(bay, journey.1)
+  match course.direction {
     :forward => Link { bed: source, raft: target, particles }
     :backward => Link { bed: target, raft: source, particles }
   }

@@ -1,20 +1,18 @@
 import random
-import ./particle { Course }
 import ./samples { conveyor }
+import ./tide { Direction }
 
 // Releases one particle from each of the sources, and gives it ten days.
 fn table_after(bay: Bay, direction: Direction, sources: [SiteId]) -> Table {
+  course = Course { direction, start_seconds: 0 }
   var particles = List<Particle>()
   for at, source in sources {
-    var particle = Particle.new(bay, direction, source, random.new(at))
-    for _ in 0..10 {
-      particle.drift_for_a_day(bay, Course { direction, start_seconds: 0 })
-    }
-
+    var particle = Particle.new(bay, course, source, random.new(at))
+    for _ in 0..10 { particle.drift_for_a_day(bay, course) }
     particles.push(particle)
   }
 
-  Table.of(bay, direction, particles)
+  Table.of(bay, course, particles)
 }
 
 fn links(table: Table) -> List<Text> {

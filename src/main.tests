@@ -3,7 +3,7 @@ import json
 import net
 import tasks
 import server/scenarios { checkpoint, run_command, send_sigterm, wait, write_bytes }
-import ./particle { Course }
+import ./course { Course }
 import ./random_bays { random_survey }
 import ./sites { SiteId }
 import ./study { Plan, Study, Update }

@@ -2,13 +2,11 @@
 import random { Rng }
 import ./bay { Bay }
 import ./chart { Point, units_per_cell }
+import ./course { Course }
 import ./sites { SiteId }
 import ./tide { Direction }
 
 pub const day_seconds = 86_400
-
-// Which way time runs for a study's particles, and from how long after the tide's first frame.
-pub data Course { direction: Direction, start_seconds: Int }
 
 pub type Fate = drifting | settled(SiteId) | expired | at_sea
 
@@ -26,8 +24,8 @@ pub type Particle {
   rng: Rng,
 }
 
-pub spec fn Particle.is_lawful(self, bay: Bay, direction: Direction) -> Bool {
-  @came_by_water(bay, direction) and @has_earned_its_fate(bay, direction)
+pub spec fn Particle.is_lawful(self, bay: Bay, course: Course) -> Bool {
+  @came_by_water(bay, course.direction) and @has_earned_its_fate(bay, course)
 }
 
 // The particle got from its source to where it is by one move for each step of its age, and none of
@@ -43,15 +41,13 @@ pub spec fn Particle.came_by_water(self, bay: Bay, direction: Direction) -> Bool
 }
 
 // The particle isn't on land, and its place and age bear out its fate.
-pub spec fn Particle.has_earned_its_fate(self, bay: Bay, direction: Direction) -> Bool {
+pub spec fn Particle.has_earned_its_fate(self, bay: Bay, course: Course) -> Bool {
   cell = @position.cell()
   (youngest, oldest) = (bay.settling_ages.from * 3600, bay.settling_ages.until * 3600)
-  targets = bay.targets(direction).all
   match @fate {
     :drifting => bay.chart.is_water(cell) and @age_seconds < oldest
     :settled(site) => bay.chart.is_water(cell)
-      and site < targets.size
-      and targets[site].cells.has(cell)
+      and course.is_in_target(bay, site, cell)
       and youngest <= @age_seconds <= oldest
     :expired => bay.chart.is_water(cell) and @age_seconds >= oldest
     :at_sea => not bay.chart.has(cell)
@@ -59,13 +55,13 @@ pub spec fn Particle.has_earned_its_fate(self, bay: Bay, direction: Direction) -
 }
 
 // Releases a particle anywhere in its source's cells, with equal chance.
-pub fn Particle.new(bay: Bay, direction: Direction, source: SiteId, take rng: Rng) -> Particle {
-  require source < bay.sources(direction).all.size
-  claim result.is_lawful(bay, direction)
+pub fn Particle.new(bay: Bay, course: Course, source: SiteId, take rng: Rng) -> Particle {
+  require source < bay.sources(course.direction).all.size
+  claim result.is_lawful(bay, course)
   claim result.source == source and result.fate == :drifting and result.age_seconds == 0
-  claim bay.sources(direction).all[source].cells.has(result.position.cell())
+  claim bay.sources(course.direction).all[source].cells.has(result.position.cell())
 
-  cells = bay.sources(direction).all[source].cells
+  cells = bay.sources(course.direction).all[source].cells
   cell = cells[rng.below(cells.size)]
   position = Point {
     x: cell.column * units_per_cell + rng.below(units_per_cell),
@@ -76,8 +72,8 @@ pub fn Particle.new(bay: Bay, direction: Direction, source: SiteId, take rng: Rn
 }
 
 pub fn Particle.drift_for_a_day(edit self, bay: Bay, course: Course) {
-  proved require @is_lawful(bay, course.direction)
-  claim @is_lawful(bay, course.direction) and @source == old @source
+  proved require @is_lawful(bay, course)
+  claim @is_lawful(bay, course) and @source == old @source
   claim (old @track).is_prefix_of(@track)
   claim @age_seconds <= old @age_seconds + day_seconds
   claim if @fate is :drifting { @age_seconds == old @age_seconds + day_seconds }
@@ -97,14 +93,14 @@ pub fn Particle.drift_for_a_day(edit self, bay: Bay, course: Course) {
 
 // This is the only function that moves a particle.
 fn Particle.step(edit self, bay: Bay, course: Course) {
-  proved require @is_lawful(bay, course.direction) and @fate is :drifting
+  proved require @is_lawful(bay, course) and @fate is :drifting
   claim bay.chart.is_one_move(old @position, @position) and @track == old @track + [@position]
-  claim @is_lawful(bay, course.direction) and @source == old @source
+  claim @is_lawful(bay, course) and @source == old @source
   claim @age_seconds == old @age_seconds + bay.tide.step_seconds
 
   // A particle of the right age doesn't miss a site that it has reached.
-  claim every id, site in bay.targets(course.direction).all {
-    if site.cells.has(@position.cell())
+  claim every id: SiteId {
+    if course.is_in_target(bay, id, @position.cell())
         and bay.settling_ages.from * 3600 <= @age_seconds <= bay.settling_ages.until * 3600 {
       @fate == :settled(id)
     }
@@ -115,18 +111,16 @@ fn Particle.step(edit self, bay: Bay, course: Course) {
   @position = bay.chart.carry(@position, shift)
   @track = proof_only(@track + [@position])
   @age_seconds += bay.tide.step_seconds
-  @fate = fate_at(bay, course.direction, @position, @age_seconds)
+  @fate = fate_at(bay, course, @position, @age_seconds)
 }
 
-fn fate_at(bay: Bay, direction: Direction, position: Point, age_seconds: Int) -> Fate {
+fn fate_at(bay: Bay, course: Course, position: Point, age_seconds: Int) -> Fate {
   cell = position.cell()
   if not bay.chart.has(cell) { return :at_sea }
 
   ages = bay.settling_ages
   can_settle = ages.from * 3600 <= age_seconds <= ages.until * 3600
-  if can_settle and bay.targets(direction).covering(bay.chart, cell) is some(site) {
-    return :settled(site)
-  }
+  if can_settle and course.target_at(bay, cell) is some(site) { return :settled(site) }
 
   if age_seconds >= ages.until * 3600 { :expired } else { :drifting }
 }

@@ -4,10 +4,9 @@ import ./samples { conveyor, turning_strait_file }
 
 // Follows one particle until it has a fate.
 fn follow(bay: Bay, direction: Direction, source: SiteId, seed: Int) -> Particle {
-  var particle = Particle.new(bay, direction, source, random.new(seed))
-  while particle.fate is :drifting {
-    particle.drift_for_a_day(bay, Course { direction, start_seconds: 0 })
-  }
+  course = Course { direction, start_seconds: 0 }
+  var particle = Particle.new(bay, course, source, random.new(seed))
+  while particle.fate is :drifting { particle.drift_for_a_day(bay, course) }
 
   particle
 }
@@ -42,9 +41,10 @@ test "going backward, a particle stops at a bed that's the right age away" (seed
 test "going backward retraces a changing tide" {
   bay = Bay.new(json.decode<Survey>(turning_strait_file()))
   start_seconds = each(0, 50_000, 200_000)
-  released = Particle.new(bay, :forward, 1, random.new(1))
+  forward = Course { direction: :forward, start_seconds }
+  released = Particle.new(bay, forward, 1, random.new(1))
   var there = copy released
-  there.drift_for_a_day(bay, Course { direction: :forward, start_seconds })
+  there.drift_for_a_day(bay, forward)
   expect (there.position.x - released.position.x).abs() > units_per_cell / 10
 
   var back = Particle { ..there, age_seconds: 0 }

@@ -1,6 +1,6 @@
 // What each request does, and when it's refused.
 import ./bay { Bay }
-import ./particle { Course }
+import ./course { Course }
 import ./protocol { Description, Refusal, Release, Reply, Request, Started, Trace }
 import ./session { CallId, Session }
 import ./sites { SiteId, Sites }

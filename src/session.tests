@@ -1,4 +1,4 @@
-import ./particle { Course }
+import ./course { Course }
 import ./samples { conveyor, strait }
 
 fn plan_for(seed: Int, particles_each: Int = 2) -> Plan {

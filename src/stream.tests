@@ -4,7 +4,7 @@ import random
 import ./bay { SettlingAges, Survey, max_days }
 import ./connections { Link, Score, Table }
 import ./counts { Counts }
-import ./particle { Course }
+import ./course { Course }
 import ./random_bays { is_on_chart, random_survey, reachable, site_in, square_at }
 import ./sites { SiteId, SiteSurvey }
 import ./study { Sighting }

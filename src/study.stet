@@ -9,9 +9,9 @@ import ./bay { Bay, max_days }
 import ./chart { Chart, units_per_cell }
 import ./connections { Table, are_links_of, is_ranking_of }
 import ./counts { Counts }
-import ./particle { Course, Particle, day_seconds }
-import ./sites { Site, SiteId }
-import ./tide { Direction }
+import ./course { Course }
+import ./particle { Particle, day_seconds }
+import ./sites { SiteId }
 
 pub const max_particles = 100_000
 
@@ -49,8 +49,8 @@ pub spec fn shows(shown: Sighting, chart: Chart, particle: Particle) -> Bool {
     and (state is :at_sea) == (particle.fate is :at_sea)
 }
 
-pub spec fn is_settled_on(shown: Sighting, chart: Chart, site: Site) -> Bool {
-  shown.2 is :settled and site.cells.has(chart.cell_at_meters(shown.0, shown.1))
+pub spec fn is_settled_on(shown: Sighting, bay: Bay, course: Course, site: Int) -> Bool {
+  shown.2 is :settled and course.is_in_target(bay, site, bay.chart.cell_at_meters(shown.0, shown.1))
 }
 
 pub spec fn are_counted(day: [Sighting], counts: Counts) -> Bool {
@@ -79,7 +79,7 @@ pub type Study {
   pub readonly shown: ProofOnly<List<Sighting>> = proof_only([]),
 }
   claim @particles.size == @plan.particle_count() and @moved <= @particles.size
-  claim every particle in @particles { particle.is_lawful(@bay.value, @plan.course.direction) }
+  claim every particle in @particles { particle.is_lawful(@bay.value, @plan.course) }
 
   // Each source has an equal run of particles, in the plan's order.
   claim every at, particle in @particles {
@@ -106,7 +106,7 @@ pub fn Study.new(take bay: Frozen<Bay>, take plan: Plan) -> Study uses nothing {
     // particles to a plan leaves the others' tracks as they were.
     source = plan.sources[at / plan.particles_each]
     rng = random.stream(plan.seed, source * max_particles + at % plan.particles_each)
-    Particle.new(bay.value, plan.course.direction, source, rng)
+    Particle.new(bay.value, plan.course, source, rng)
   })
 
   Study { bay, plan, particles }
@@ -260,21 +260,20 @@ fn Study.table(self) -> Table uses nothing {
 
   proof counts_are_of_sightings(self)
   proof scores_are_of_sightings(self)
-  Table.of(@bay.value, @plan.course.direction, @particles)
+  Table.of(@bay.value, @plan.course, @particles)
 }
 
 // The table is of this study's particles, and a site scores just for those that the reader last saw
 // settled in its cells.
 pub spec fn Study.is_summed_up_by(self, table: Table) -> Bool {
-  targets = @bay.targets(@plan.course.direction)
   table.counts.are_of(@particles)
     and table.counts.total() == @plan.particle_count()
     and are_counted(@shown, table.counts)
-    and are_links_of(table.links, @bay.value, @plan.course.direction, @particles)
-    and is_ranking_of(table.ranking, targets, @particles)
+    and are_links_of(table.links, @bay.value, @plan.course, @particles)
+    and is_ranking_of(table.ranking, @bay.value, @plan.course, @particles)
     and every score in table.ranking {
-      targets.find(score.name) is some(site)
+      @plan.course.find_target(@bay.value, score.name) is some(site)
         and score.particles
-          == @shown.count(shown => is_settled_on(shown, @bay.chart, targets.all[site]))
+          == @shown.count(shown => is_settled_on(shown, @bay.value, @plan.course, site))
     }
 }

@@ -10,48 +10,43 @@ proof fn counts_are_of_sightings(study: Study) {
 
 proof fn scores_are_of_sightings(study: Study) {
   require study.is_over
-  claim every id, site in study.bay.targets(study.plan.course.direction).all {
+  claim every id: SiteId {
     study.particles.count(particle => particle.fate == :settled(id))
-      == study.shown.count(shown => is_settled_on(shown, study.bay.chart, site))
+      == study.shown.count(shown => is_settled_on(shown, study.bay.value, study.plan.course, id))
   } by {
-    score_is_of_sightings(
-      study.bay.value, study.plan.course.direction, id, study.particles, study.shown,
-    )
+    score_is_of_sightings(study.bay.value, study.plan.course, id, study.particles, study.shown)
   }
 }
 
 proof fn score_is_of_sightings(
   bay: Bay,
-  direction: Direction,
+  course: Course,
   id: SiteId,
   particles: [Particle],
   day: [Sighting],
 ) {
-  require id < bay.targets(direction).all.size and day.size == particles.size
-  require every particle in particles { particle.has_earned_its_fate(bay, direction) }
+  require day.size == particles.size
+  require every particle in particles { particle.has_earned_its_fate(bay, course) }
   require every at, shown in day { shows(shown, bay.chart, particles[at]) }
   claim particles.count(particle => particle.fate == :settled(id))
-    == day.count(shown => is_settled_on(shown, bay.chart, bay.targets(direction).all[id]))
+    == day.count(shown => is_settled_on(shown, bay, course, id))
 
   prove every at, shown in day {
-    is_settled_on(shown, bay.chart, bay.targets(direction).all[id])
-      == (particles[at].fate == :settled(id))
+    is_settled_on(shown, bay, course, id) == (particles[at].fate == :settled(id))
   } by {
-    is_shown_on_its_site(bay, direction, id, particles[at], shown)
+    is_shown_on_its_site(bay, course, id, particles[at], shown)
   }
 }
 
 proof fn is_shown_on_its_site(
   bay: Bay,
-  direction: Direction,
+  course: Course,
   id: SiteId,
   particle: Particle,
   shown: Sighting,
 ) {
-  require id < bay.targets(direction).all.size
-  require particle.has_earned_its_fate(bay, direction) and shows(shown, bay.chart, particle)
-  claim is_settled_on(shown, bay.chart, bay.targets(direction).all[id])
-    == (particle.fate == :settled(id))
+  require particle.has_earned_its_fate(bay, course) and shows(shown, bay.chart, particle)
+  claim is_settled_on(shown, bay, course, id) == (particle.fate == :settled(id))
 
   is_shown_in_its_cell(bay.chart, particle, shown)
 }

@@ -1,0 +1,37 @@
+// What a study's particles drift through, and where they can settle.
+import ./bay { Bay }
+import ./chart { Cell }
+import ./sites { SiteId }
+import ./tide { Direction }
+
+// Which way time runs for a study's particles, and from how long after the tide's first frame.
+// Its targets are the sites where they can settle.
+pub data Course { direction: Direction, start_seconds: Int }
+
+pub spec fn Course.is_in_target(self, bay: Bay, id: Int, cell: Cell) -> Bool {
+  sites = bay.targets(@direction).all
+  0 <= id < sites.size and sites[id].cells.has(cell)
+}
+
+pub fn Course.target_count(self, bay: Bay) -> Int { bay.targets(@direction).all.size }
+
+pub fn Course.target_name(self, bay: Bay, id: Int) -> Str {
+  require 0 <= id < @target_count(bay)
+
+  bay.targets(@direction).all[id].name
+}
+
+pub fn Course.find_target(self, bay: Bay, name: Str) -> SiteId? {
+  claim if result is some(id) { id < @target_count(bay) and @target_name(bay, id) == name }
+  claim every id in 0..@target_count(bay) {
+    if @target_name(bay, id) == name { result == id }
+  }
+
+  bay.targets(@direction).find(name)
+}
+
+pub fn Course.target_at(self, bay: Bay, cell: Cell) -> SiteId? {
+  claim every id: Int { (result == id) == @is_in_target(bay, id, cell) }
+
+  bay.targets(@direction).covering(bay.chart, cell)
+}
