@@ -10,7 +10,7 @@ pub data Link is Json { bed: Text, raft: Text, particles: Int }
 pub data Score is Json { name: Text, particles: Int }
 
 // `links` has each pair that some particle connects. `ranking` has every raft, or for a study that
-// runs backward every bed. Both begin with the most particles, and ties keep the bay's order.
+// runs backward every bed. Both begin with the most particles, and ties keep the sites' order.
 pub data Table is Json { counts: Counts, links: List<Link>, ranking: List<Score> }
 
 // Each bed and raft that some particle connects has one link, with the number that do.
@@ -110,7 +110,7 @@ fn rank(bay: Bay, course: Course, particles: [Particle]) -> List<Score> {
     if particle.fate is :settled(site) { scores[site].particles += 1 }
   }
 
-  // The scores are in the bay's order, which the sort keeps for ties.
+  // The scores are in the sites' order, which the sort keeps for ties.
   prove every site, score in scores { course.find_target(bay, score.name) == site }
   scores.sort_by(score => -score.particles)
   scores

@@ -1,23 +1,30 @@
 // What a study's particles drift through, and where they can settle.
 import ./bay { Bay }
 import ./chart { Cell }
+import ./layout { Layout }
 import ./sites { SiteId }
 import ./tide { Direction }
 
 // Which way time runs for a study's particles, and from how long after the tide's first frame.
-// Its targets are the sites where they can settle.
-pub data Course { direction: Direction, start_seconds: Int }
+// Its targets are the sites where they can settle: its layout's rafts, or else the bay's own sites.
+pub data Course { direction: Direction, start_seconds: Int, layout: Layout? = none }
+  where layout is none or direction is :forward
 
 pub spec fn Course.is_in_target(self, bay: Bay, id: Int, cell: Cell) -> Bool {
+  if @layout is some(layout) { return layout.covering(bay, cell) == id }
   sites = bay.targets(@direction).all
   0 <= id < sites.size and sites[id].cells.has(cell)
 }
 
-pub fn Course.target_count(self, bay: Bay) -> Int { bay.targets(@direction).all.size }
+pub fn Course.target_count(self, bay: Bay) -> Int {
+  if @layout is some(layout) { return layout.rafts.size }
+  bay.targets(@direction).all.size
+}
 
 pub fn Course.target_name(self, bay: Bay, id: Int) -> Str {
   require 0 <= id < @target_count(bay)
 
+  if @layout is some(layout) { return layout.rafts[id].name }
   bay.targets(@direction).all[id].name
 }
 
@@ -27,11 +34,13 @@ pub fn Course.find_target(self, bay: Bay, name: Str) -> SiteId? {
     if @target_name(bay, id) == name { result == id }
   }
 
+  if @layout is some(layout) { return layout.find(name) }
   bay.targets(@direction).find(name)
 }
 
 pub fn Course.target_at(self, bay: Bay, cell: Cell) -> SiteId? {
   claim every id: Int { (result == id) == @is_in_target(bay, id, cell) }
 
+  if @layout is some(layout) { return layout.covering(bay, cell) }
   bay.targets(@direction).covering(bay.chart, cell)
 }

@@ -3,11 +3,12 @@ import json
 import net
 import tasks
 import server/scenarios { checkpoint, run_command, send_sigterm, wait, write_bytes }
+import ./connections { Table }
 import ./course { Course }
 import ./random_bays { random_survey }
 import ./sites { SiteId }
 import ./study { Plan, Study, Update }
-import ./samples { strait, strait_file, turning_strait_file }
+import ./samples { example_file, strait, strait_file, turning_strait_file }
 
 fn with_server(bay_file: Str = strait_file, scenario: fn()) {
   scenarios.run(
@@ -485,5 +486,89 @@ test "a reader gets its whole study, however it gives credit, reads and pauses" 
     Net.shutdown(socket)
     read.extend(read_to_end(socket))
     expect read == whole
+  })
+}
+
+// The tests from here on are of layouts. Most release 1,000 particles from each of the example's
+// beds, with seed 1.
+const example_release = `"seed":1,"particles_per_bed":1000,"credit":99`
+
+fn with_rafts(rafts: [Str], fields: Str = example_release) -> Text {
+  request("release", 1, "{fields},\"rafts\":[{rafts.join(",")}]")
+}
+
+fn table_of(lines: [Text]) -> Table { json.decode<Table>(lines[lines.size - 1]) }
+
+fn ranking(lines: [Text]) -> List<Text> {
+  table_of(lines).ranking.map(score => "{score.name} {score.particles}")
+}
+
+const heron = `{"name":"Heron"}`
+const otter = `{"name":"Otter"}`
+const tern = `{"name":"Tern"}`
+const seal = `{"name":"Seal"}`
+const in_herons_cell = `{"name":"New","at":[[7999,4499]]}`
+
+test "the bay's own rafts, by name, give the study that no layout does" with scenarios {
+  with_server(example_file, () => {
+    plain = send("a", [request("release", 1, example_release)])
+    named = send("a", [with_rafts([heron, otter, tern, seal])])
+    expect named[..named.size - 1] == plain[..plain.size - 1]
+    expect table_of(named).links == table_of(plain).links
+    expect ranking(named) == ["Otter 963", "Heron 778", "Tern 254", "Seal 121"]
+  })
+}
+
+test "a raft that's moved in one call stays where it is in another" with scenarios {
+  with_server(example_file, () => {
+    move = with_rafts([heron, otter, tern, `{"name":"Seal","at":[[8750,4250]]}`])
+    lines = send("a", [move, request("release", 2, example_release)])
+    moved = for_call(1, lines)
+    expect ranking(moved) == ["Seal 917", "Otter 832", "Tern 314", "Heron 99"]
+    expect (table_of(moved).counts.expired, table_of(moved).counts.at_sea) == (187, 651)
+    expect ranking(for_call(2, lines)) == ["Otter 963", "Heron 778", "Tern 254", "Seal 121"]
+  })
+}
+
+test "a new raft can take a left-out raft's cell, and the bay never hears of it" with scenarios {
+  with_server(example_file, () => {
+    lines = send("a", [with_rafts([in_herons_cell])])
+    expect ranking(lines) == ["New 1320"]
+    expect table_of(lines).links.map(link => "{link.bed} {link.raft} {link.particles}")
+      == ["Long Sand New 575", "Church Rocks New 568", "North Cove New 177"]
+
+    expect send("a", [`{"type":"describe","call":1}`])[0]
+      .ends_with(`"rafts":["Heron","Otter","Tern","Seal"]}`)
+    expect send("a", [request("trace", 1, `"seed":1,"raft":"New","particles":1`)])
+      == [`{"type":"refused","call":1,"reason":"there's no raft named New"}`]
+  })
+}
+
+test "a bad layout is refused with the reason, and leaves its call's number free" with scenarios {
+  with_server(example_file, () => {
+    too_many = List.filled_by(101, id => "\{\"name\":\"{id}\",\"at\":[[{id},3250]]}").join(",")
+    cases: List<(Text, Text)> = [
+      ("", "a layout must have 1 to 100 rafts"),
+      (too_many, "a layout must have 1 to 100 rafts"),
+      ("{heron},{heron}", "Heron is listed twice"),
+      (`{"name":"Nobody"}`, "there's no raft named Nobody"),
+      (`{"name":"Dry","at":[[250,250]]}`, "Dry has a point that's on land or off the chart"),
+      (`{"name":"Out","at":[[-1,3250]]}`, "Out has a point that's on land or off the chart"),
+      (`{"name":"Heron","at":[]}`, "Heron needs at least one point"),
+      ("{heron},{in_herons_cell}", "Heron and New are in the same cell"),
+      (`{"name":"","at":[[250,3250]]}`, "rafts[0].name"),
+      ("\{\"name\":\"{"é".repeat(33)}\",\"at\":[[250,3250]]}", "rafts[0].name"),
+      (`{"name":"Heron","depth":3}`, "depth"),
+    ]
+
+    for (rafts, reason) in cases {
+      replies = send("a", [with_rafts([rafts]), credit(1, 1)])
+      expect types(replies) == "refused"
+      expect json.parse(replies[0]).at("reason").text().contains(reason)
+    }
+
+    trace = request("trace", 1, "\"seed\":1,\"raft\":\"Heron\",\"particles\":1,\"rafts\":[{heron}]")
+    expect types(send("a", [trace])) == "refused"
+    expect types(send("a", [with_rafts([heron], small_release)])) == "started"
   })
 }

@@ -3,6 +3,7 @@ import format { Flat }
 import json { Json }
 import ./bay { SettlingAges, max_days }
 import ./connections { Table }
+import ./layout { Entry }
 import ./session { CallId }
 import ./stream { Credit }
 import ./study { Day, DayEnd, ParticleCount, Positions, Update }
@@ -15,11 +16,12 @@ pub data Call is Json { call: CallId }
 // How long after the tide's first frame a study starts. The limit is over a thousand years.
 pub type StartMinute = Int where 0 <= it <= 1_000_000_000
 
-// Without `beds`, every bed spawns.
+// Without `beds`, every bed spawns. Without `rafts`, the study has the bay's.
 pub data Release {
   call: CallId,
   seed: Int,
   beds: List<Text>? = none,
+  rafts: List<Entry>? = none,
   particles_per_bed: ParticleCount,
   start_minute: StartMinute = 0,
   days: Day = max_days,

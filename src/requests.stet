@@ -1,6 +1,7 @@
 // What each request does, and when it's refused.
 import ./bay { Bay }
 import ./course { Course }
+import ./layout { BadLayout, Layout }
 import ./protocol { Description, Refusal, Release, Reply, Request, Started, Trace }
 import ./session { CallId, Session }
 import ./sites { SiteId, Sites }
@@ -138,6 +139,7 @@ type BadPlan =
   | unknown_bed(Text)
   | repeated_bed(Text)
   | unknown_raft(Text)
+  | bad_layout(BadLayout)
   | too_many_particles
 
 BadPlan is Shown {
@@ -147,6 +149,7 @@ BadPlan is Shown {
       :unknown_bed(name) => "there's no bed named {name}"
       :repeated_bed(name) => "{name} is listed twice"
       :unknown_raft(name) => "there's no raft named {name}"
+      :bad_layout(why) => why.text()
       :too_many_particles => "a study can have at most {max_particles} particles"
     }
   }
@@ -175,8 +178,14 @@ fn plan_release(bay: Bay, release: Release) -> Plan fails BadPlan {
     == (are_beds(bay.beds, beds_of(bay, release))
       and beds_of(bay, release).size * release.particles_per_bed <= max_particles)
 
+  layout: Layout? = if release.rafts is some(entries) {
+    Layout.new(bay, entries) catch e { fail BadPlan.bad_layout(e) }
+  } else {
+    none
+  }
+
   plan = Plan {
-    course: Course { direction: :forward, start_seconds: release.start_minute * 60 },
+    course: Course { direction: :forward, start_seconds: release.start_minute * 60, layout },
     seed: release.seed,
     sources: find_beds(bay.beds, release.beds else bay.beds.names()),
     particles_each: release.particles_per_bed,

@@ -6,6 +6,8 @@ import ./bay { Bay, SettlingAges, Survey }
 // the bed Middle and the raft Far, in the cells 0, 2, 6 and 8.
 pub const strait_file: Str = embed "strait.json"
 
+pub const example_file: Str = embed "../example/bay.json"
+
 pub fn strait() -> Bay { Bay.new(json.decode<Survey>(strait_file)) }
 
 // The strait with no mixing, and a tide that turns every two days.
