@@ -44,3 +44,8 @@ pub fn Course.target_at(self, bay: Bay, cell: Cell) -> SiteId? {
   if @layout is some(layout) { return layout.covering(bay, cell) }
   bay.targets(@direction).covering(bay.chart, cell)
 }
+
+// Whether a target takes a particle that has reached it. The bay's own sites take every one.
+pub fn Course.catches(self, id: SiteId, luck: u64) -> Bool {
+  if @layout is some(layout) { layout.rafts[id].catches(luck) } else { true }
+}

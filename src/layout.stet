@@ -1,16 +1,31 @@
 // The rafts that one release brings, in place of the bay's. A connection can hold many layouts, so
 // one takes only as much memory as its request, however large the chart or the bay's rafts are.
 import json { Json }
+import siphash
 import ./bay { Bay }
 import ./chart { Cell }
 import ./sites { Name, SiteId }
 
 const max_rafts = 100
 
-// A raft as a request has it. Without `at`, it's the bay's raft of that name, where that lies.
-pub data Entry is Json { name: Name, at: List<(Int, Int)>? = none }
+pub type Percent = Int where 0 <= it <= 100
 
-pub data Raft { name: Name }
+// A raft as a request has it. Without `at`, it's the bay's raft of that name, where that lies.
+pub data Entry is Json { name: Name, at: List<(Int, Int)>? = none, catch_percent: Percent = 100 }
+
+pub data Raft { name: Name, catch_percent: Percent }
+
+// Whether this raft takes a larva that has reached it. The answer is the same on every visit, so a
+// larva has only one chance.
+pub fn Raft.catches(self, luck: u64) -> Bool { roll(luck, @name) < @catch_percent }
+
+// Returns a larva's draw at a raft. It goes by the raft's name, so it stays the same however the
+// rest of the layout is changed, and says nothing about the draw at any other raft.
+fn roll(luck: u64, name: Str) -> Int {
+  claim 0 <= result < 100
+
+  Int(siphash.siphash13([0; 16], luck, name.bytes) % 100)
+}
 
 // A raft's id is its position in the layout. `by_cell` has those that were given points, and
 // `by_bay_id` has those that lie where the bay has them.
@@ -50,7 +65,7 @@ pub fn Layout.new(bay: Bay, entries: [Entry]) -> Layout fails BadLayout {
   ids = number(entries)
   by_bay_id = find_in_bay(bay, entries)
   by_cell = moor(bay, entries, by_bay_id)
-  rafts = entries.map(entry => Raft { name: entry.name })
+  rafts = entries.map(entry => Raft { name: entry.name, catch_percent: entry.catch_percent })
   Layout { rafts, ids, by_cell, by_bay_id }
 }
 

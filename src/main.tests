@@ -4,11 +4,12 @@ import net
 import tasks
 import server/scenarios { checkpoint, run_command, send_sigterm, wait, write_bytes }
 import ./connections { Table }
+import ./counts { Counts }
 import ./course { Course }
 import ./random_bays { random_survey }
 import ./sites { SiteId }
-import ./study { Plan, Study, Update }
-import ./samples { example_file, strait, strait_file, turning_strait_file }
+import ./study { DayEnd, Plan, Positions, Study, Update }
+import ./samples { example_file, pond_file, strait, strait_file, turning_strait_file }
 
 fn with_server(bay_file: Str = strait_file, scenario: fn()) {
   scenarios.run(
@@ -503,6 +504,10 @@ fn ranking(lines: [Text]) -> List<Text> {
   table_of(lines).ranking.map(score => "{score.name} {score.particles}")
 }
 
+fn catching(name: Str, percent: Int) -> Text {
+  "\{\"name\":\"{name}\",\"catch_percent\":{percent}}"
+}
+
 const heron = `{"name":"Heron"}`
 const otter = `{"name":"Otter"}`
 const tern = `{"name":"Tern"}`
@@ -558,6 +563,9 @@ test "a bad layout is refused with the reason, and leaves its call's number free
       ("{heron},{in_herons_cell}", "Heron and New are in the same cell"),
       (`{"name":"","at":[[250,3250]]}`, "rafts[0].name"),
       ("\{\"name\":\"{"é".repeat(33)}\",\"at\":[[250,3250]]}", "rafts[0].name"),
+      (catching("Heron", 101), "rafts[0].catch_percent"),
+      (catching("Heron", -1), "rafts[0].catch_percent"),
+      (`{"name":"Heron","catch_percent":0.5}`, "rafts[0].catch_percent"),
       (`{"name":"Heron","depth":3}`, "depth"),
     ]
 
@@ -570,5 +578,48 @@ test "a bad layout is refused with the reason, and leaves its call's number free
     trace = request("trace", 1, "\"seed\":1,\"raft\":\"Heron\",\"particles\":1,\"rafts\":[{heron}]")
     expect types(send("a", [trace])) == "refused"
     expect types(send("a", [with_rafts([heron], small_release)])) == "started"
+  })
+}
+
+fn daily_counts(lines: [Text]) -> List<Counts> {
+  lines.filter(line => types([line]) == "day").map(line => json.decode<DayEnd>(line).counts)
+}
+
+test "a larva that's let by is never taken, however long it stays" with scenarios {
+  with_server(pond_file(), () => {
+    lines = send("a", [with_rafts([catching("Raft", 30)])])
+    [_, first, second] = daily_counts(lines) else panic("expected days 0 to 2")
+    expect 242 <= first.settled <= 358
+    expect second == Counts { settled: first.settled, expired: 1000 - first.settled }
+  })
+}
+
+// Returns the numbers of the example's particles that were shown settled in Otter's cell.
+fn settled_on_otter(lines: [Text]) -> Set<Int> {
+  var numbers = Set<Int>()
+  for line in lines.filter(line => line.starts_with(`{"type":"positions"`)) {
+    positions = json.decode<Positions>(line)
+    for at, (east, north, state) in positions.particles {
+      if state is :settled and (east / 500, north / 500) == (21, 4) {
+        numbers.add(positions.first + at)
+      }
+    }
+  }
+
+  numbers
+}
+
+test "a raft's chances don't depend on the layout's order, or on another's percent" with scenarios {
+  with_server(example_file, () => {
+    halves = send("a", [with_rafts([catching("Heron", 50), catching("Otter", 50)])])
+    [first, second] =
+      table_of(halves).ranking.sorted_by(score => score.name[..]) else panic("expected two rafts")
+    expect first.name == "Heron" and 455 <= first.particles <= 594
+    expect second.name == "Otter" and 497 <= second.particles <= 638
+    expect send("a", [with_rafts([catching("Otter", 50), catching("Heron", 50)])]) == halves
+
+    lowered = send("a", [with_rafts([catching("Heron", 25), catching("Otter", 50)])])
+    expect settled_on_otter(halves).size == second.particles
+    expect settled_on_otter(lowered).has_all(settled_on_otter(halves))
   })
 }

@@ -14,9 +14,11 @@ pub type Fate = drifting | settled(SiteId) | expired | at_sea
 // was there, which is the age at which a larva from that bed would have reached the raft.
 //
 // Each particle has its own generator, so its track doesn't depend on when any other is moved.
+// `luck` decides which of a layout's rafts would catch it.
 // `track` has where it was released, and where it was after each step.
 pub type Particle {
   pub readonly source: SiteId,
+  pub readonly luck: u64,
   pub readonly position: Point,
   pub readonly age_seconds: Int = 0,
   pub readonly fate: Fate = :drifting,
@@ -61,6 +63,10 @@ pub fn Particle.new(bay: Bay, course: Course, source: SiteId, take rng: Rng) -> 
   claim result.source == source and result.fate == :drifting and result.age_seconds == 0
   claim bay.sources(course.direction).all[source].cells.has(result.position.cell())
 
+  // This is drawn from a copy of the generator, so that it takes nothing from the track's numbers.
+  var spare = copy rng
+  luck = spare.next()
+
   cells = bay.sources(course.direction).all[source].cells
   cell = cells[rng.below(cells.size)]
   position = Point {
@@ -68,7 +74,7 @@ pub fn Particle.new(bay: Bay, course: Course, source: SiteId, take rng: Rng) -> 
     y: cell.row * units_per_cell + rng.below(units_per_cell),
   }
 
-  Particle { source, position, track: proof_only([position]), rng }
+  Particle { source, luck, position, track: proof_only([position]), rng }
 }
 
 pub fn Particle.drift_for_a_day(edit self, bay: Bay, course: Course) {
@@ -98,9 +104,11 @@ fn Particle.step(edit self, bay: Bay, course: Course) {
   claim @is_lawful(bay, course) and @source == old @source
   claim @age_seconds == old @age_seconds + bay.tide.step_seconds
 
-  // A particle of the right age doesn't miss a site that it has reached.
+  // A particle of the right age doesn't miss a site that it has reached, unless that's a raft
+  // which lets it by.
   claim every id: SiteId {
     if course.is_in_target(bay, id, @position.cell())
+        and course.catches(id, @luck)
         and bay.settling_ages.from * 3600 <= @age_seconds <= bay.settling_ages.until * 3600 {
       @fate == :settled(id)
     }
@@ -111,16 +119,18 @@ fn Particle.step(edit self, bay: Bay, course: Course) {
   @position = bay.chart.carry(@position, shift)
   @track = proof_only(@track + [@position])
   @age_seconds += bay.tide.step_seconds
-  @fate = fate_at(bay, course, @position, @age_seconds)
+  @fate = fate_at(bay, course, @position, @age_seconds, @luck)
 }
 
-fn fate_at(bay: Bay, course: Course, position: Point, age_seconds: Int) -> Fate {
+fn fate_at(bay: Bay, course: Course, position: Point, age_seconds: Int, luck: u64) -> Fate {
   cell = position.cell()
   if not bay.chart.has(cell) { return :at_sea }
 
   ages = bay.settling_ages
   can_settle = ages.from * 3600 <= age_seconds <= ages.until * 3600
-  if can_settle and course.target_at(bay, cell) is some(site) { return :settled(site) }
+  if can_settle and course.target_at(bay, cell) is some(site) and course.catches(site, luck) {
+    return :settled(site)
+  }
 
   if age_seconds >= ages.until * 3600 { :expired } else { :drifting }
 }

@@ -1,6 +1,7 @@
 // Bays for the tests of several modules.
 import json
 import ./bay { Bay, SettlingAges, Survey }
+import ./sites { SiteSurvey }
 
 // A channel 12 km long, whose water runs east. From the west it has the bed West, the raft Near,
 // the bed Middle and the raft Far, in the cells 0, 2, 6 and 8.
@@ -9,6 +10,20 @@ pub const strait_file: Str = embed "strait.json"
 pub const example_file: Str = embed "../example/bay.json"
 
 pub fn strait() -> Bay { Bay.new(json.decode<Survey>(strait_file)) }
+
+// One cell of still water with land all round, which has the bed Bed and the raft Raft. Larvae can
+// settle from 24 to 48 hours old.
+pub fn pond_file() -> Text {
+  var survey = json.decode<Survey>(strait_file)
+  survey.coast = ["###", "#.#", "###"]
+  survey.tide.mixing_m2_per_s = 0.0
+  survey.tide.frames[0].east = List.filled(3, List.filled(3, 0))
+  survey.tide.frames[0].north = List.filled(3, List.filled(3, 0))
+  survey.settling_age_hours = SettlingAges { from: 24, until: 48 }
+  survey.beds = [SiteSurvey { name: "Bed", at: [(1500, 1500)] }]
+  survey.rafts = [SiteSurvey { name: "Raft", at: [(1500, 1500)] }]
+  json.encode(survey)
+}
 
 // The strait with no mixing, and a tide that turns every two days.
 pub fn turning_strait_file() -> Text {
