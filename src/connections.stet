@@ -7,10 +7,13 @@ import ./particle { Particle }
 import ./sites { SiteId }
 
 pub data Link is Json { bed: Text, raft: Text, particles: Int }
-pub data Score is Json { name: Text, particles: Int }
+
+// Only a layout's rafts have `reached`, which counts the larvae that got there, caught or not.
+pub data Score is Json { name: Text, particles: Int, reached: Int? = none }
 
 // `links` has each pair that some particle connects. `ranking` has every raft, or for a study that
-// runs backward every bed. Both begin with the most particles, and ties keep the sites' order.
+// runs backward every bed. Both begin with the most particles. Ties in `ranking` go to the most
+// `reached`, and any others keep the sites' order.
 pub data Table is Json { counts: Counts, links: List<Link>, ranking: List<Score> }
 
 // Each bed and raft that some particle connects has one link, with the number that do.
@@ -61,6 +64,10 @@ pub spec fn is_ranking_of(
     and (every score in ranking {
       course.find_target(bay, score.name) is some(site)
         and score.particles == particles.count(particle => particle.fate == :settled(site))
+        and (score.reached is none) == (course.layout is none)
+        and if score.reached is some(reached) {
+          reached == particles.count(particle => particle.reached.has(site))
+        }
     })
     and every later in 0..ranking.size {
       every earlier in 0..later { ranking[earlier].comes_before(ranking[later], bay, course) }
@@ -70,7 +77,7 @@ pub spec fn is_ranking_of(
 spec fn Score.comes_before(self, other: Score, bay: Bay, course: Course) -> Bool {
   course.find_target(bay, @name) is some(site)
     and course.find_target(bay, other.name) is some(other_site)
-    and (@particles > other.particles or (@particles == other.particles and site < other_site))
+    and (other.particles, other.reached else 0, site) < (@particles, @reached else 0, other_site)
 }
 
 pub fn Table.of(bay: Bay, course: Course, particles: [Particle]) -> Table {
@@ -97,7 +104,13 @@ fn rank(bay: Bay, course: Course, particles: [Particle]) -> List<Score> {
   claim is_ranking_of(result, bay, course, particles)
 
   var scores = List.filled_by(course.target_count(bay), site => {
-    Score { name: course.target_name(bay, site), particles: 0 }
+    reached: Int? = if course.layout is none {
+      none
+    } else {
+      particles.count(particle => particle.reached.has(site))
+    }
+
+    Score { name: course.target_name(bay, site), particles: 0, reached }
   })
 
   for done, particle in particles {
@@ -112,7 +125,7 @@ fn rank(bay: Bay, course: Course, particles: [Particle]) -> List<Score> {
 
   // The scores are in the sites' order, which the sort keeps for ties.
   prove every site, score in scores { course.find_target(bay, score.name) == site }
-  scores.sort_by(score => -score.particles)
+  scores.sort_by(score => (-score.particles, -(score.reached else 0)))
   scores
 }
 

@@ -504,6 +504,13 @@ fn ranking(lines: [Text]) -> List<Text> {
   table_of(lines).ranking.map(score => "{score.name} {score.particles}")
 }
 
+// The ranking, with how many of the larvae that reached each raft it caught.
+fn catches(lines: [Text]) -> List<Text> {
+  table_of(lines).ranking.map(score => {
+    "{score.name} {score.particles}/{score.reached else panic("a layout's rafts have reached")}"
+  })
+}
+
 fn catching(name: Str, percent: Int) -> Text {
   "\{\"name\":\"{name}\",\"catch_percent\":{percent}}"
 }
@@ -520,7 +527,8 @@ test "the bay's own rafts, by name, give the study that no layout does" with sce
     named = send("a", [with_rafts([heron, otter, tern, seal])])
     expect named[..named.size - 1] == plain[..plain.size - 1]
     expect table_of(named).links == table_of(plain).links
-    expect ranking(named) == ["Otter 963", "Heron 778", "Tern 254", "Seal 121"]
+    expect catches(named) == ["Otter 963/963", "Heron 778/778", "Tern 254/254", "Seal 121/121"]
+    expect not plain[plain.size - 1].contains("reached")
   })
 }
 
@@ -591,6 +599,9 @@ test "a larva that's let by is never taken, however long it stays" with scenario
     [_, first, second] = daily_counts(lines) else panic("expected days 0 to 2")
     expect 242 <= first.settled <= 358
     expect second == Counts { settled: first.settled, expired: 1000 - first.settled }
+    expect lines[lines.size - 1].ends_with(
+      "\"ranking\":[\{\"name\":\"Raft\",\"particles\":{first.settled},\"reached\":1000}]}"
+    )
   })
 }
 
@@ -616,10 +627,42 @@ test "a raft's chances don't depend on the layout's order, or on another's perce
       table_of(halves).ranking.sorted_by(score => score.name[..]) else panic("expected two rafts")
     expect first.name == "Heron" and 455 <= first.particles <= 594
     expect second.name == "Otter" and 497 <= second.particles <= 638
+    expect first.reached is some(reached) and 1002 <= reached <= 1096
+    expect second.reached is some(reached) and 1099 <= reached <= 1171
     expect send("a", [with_rafts([catching("Otter", 50), catching("Heron", 50)])]) == halves
 
     lowered = send("a", [with_rafts([catching("Heron", 25), catching("Otter", 50)])])
     expect settled_on_otter(halves).size == second.particles
     expect settled_on_otter(lowered).has_all(settled_on_otter(halves))
+  })
+}
+
+test "rafts that only watch are ranked by the larvae that reach them" with scenarios {
+  with_server(example_file, () => {
+    trial = `{"name":"Trial","at":[[8750,4250]],"catch_percent":0}`
+    watchers = ["Heron", "Otter", "Tern", "Seal"].map(name => catching(name, 0)).join(",")
+    lines = send("a", [with_rafts([watchers, trial])])
+    expect table_of(lines).counts == Counts { expired: 2122, at_sea: 878 }
+    expect table_of(lines).links == []
+    expect catches(lines)
+      == ["Trial 0/1639", "Heron 0/1320", "Otter 0/1297", "Tern 0/397", "Seal 0/168"]
+
+    too_young = send("a", [with_rafts([watchers, trial], example_release + `,"days":13`)])
+    expect catches(too_young) == ["Heron 0/0", "Otter 0/0", "Tern 0/0", "Seal 0/0", "Trial 0/0"]
+  })
+}
+
+test "a raft that only watches hides nothing from another" with scenarios {
+  with_server(example_file, () => {
+    expect catches(send("a", [with_rafts([catching("Heron", 0), catching("Otter", 100)])]))
+      == ["Otter 1297/1297", "Heron 0/778"]
+    expect ranking(send("a", [with_rafts([heron, otter])])) == ["Otter 973", "Heron 778"]
+  })
+}
+
+test "a larva that's let by at the oldest age has reached the raft, and expires" with scenarios {
+  with_server(pond_file().replace(`"from":24`, `"from":48`), () => {
+    lines = send("a", [with_rafts([catching("Raft", 0)])])
+    expect catches(lines) == ["Raft 0/1000"] and table_of(lines).counts == Counts { expired: 1000 }
   })
 }

@@ -1,4 +1,5 @@
 // One larva, and the rules for what becomes of it.
+import bitset { BitSet }
 import random { Rng }
 import ./bay { Bay }
 import ./chart { Point, units_per_cell }
@@ -14,14 +15,15 @@ pub type Fate = drifting | settled(SiteId) | expired | at_sea
 // was there, which is the age at which a larva from that bed would have reached the raft.
 //
 // Each particle has its own generator, so its track doesn't depend on when any other is moved.
-// `luck` decides which of a layout's rafts would catch it.
-// `track` has where it was released, and where it was after each step.
+// `luck` decides which of a layout's rafts would catch it, and `reached` has those that it has
+// reached. `track` has where it was released, and where it was after each step.
 pub type Particle {
   pub readonly source: SiteId,
   pub readonly luck: u64,
   pub readonly position: Point,
   pub readonly age_seconds: Int = 0,
   pub readonly fate: Fate = :drifting,
+  pub readonly reached: BitSet = BitSet.new(),
   pub readonly track: ProofOnly<List<Point>>,
   rng: Rng,
 }
@@ -119,18 +121,24 @@ fn Particle.step(edit self, bay: Bay, course: Course) {
   @position = bay.chart.carry(@position, shift)
   @track = proof_only(@track + [@position])
   @age_seconds += bay.tide.step_seconds
-  @fate = fate_at(bay, course, @position, @age_seconds, @luck)
+
+  site = site_reached(bay, course, @position, @age_seconds)
+  if site is some(id) and course.layout is not none { @reached.add(id) }
+  @fate = if site is some(id) and course.catches(id, @luck) {
+    :settled(id)
+  } else {
+    fate_if_uncaught(bay, @position, @age_seconds)
+  }
 }
 
-fn fate_at(bay: Bay, course: Course, position: Point, age_seconds: Int, luck: u64) -> Fate {
-  cell = position.cell()
-  if not bay.chart.has(cell) { return :at_sea }
-
+// Returns the site that a particle reaches by ending a step here, at this age.
+fn site_reached(bay: Bay, course: Course, position: Point, age_seconds: Int) -> SiteId? {
   ages = bay.settling_ages
   can_settle = ages.from * 3600 <= age_seconds <= ages.until * 3600
-  if can_settle and course.target_at(bay, cell) is some(site) and course.catches(site, luck) {
-    return :settled(site)
-  }
+  if can_settle { course.target_at(bay, position.cell()) } else { none }
+}
 
-  if age_seconds >= ages.until * 3600 { :expired } else { :drifting }
+fn fate_if_uncaught(bay: Bay, position: Point, age_seconds: Int) -> Fate {
+  if not bay.chart.has(position.cell()) { return :at_sea }
+  if age_seconds >= bay.settling_ages.until * 3600 { :expired } else { :drifting }
 }
