@@ -2,6 +2,7 @@
 // out from it without the server's code.
 import random { Rng }
 import ./bay { SettlingAges, Survey }
+import ./layout { Entry, Percent }
 import ./sites { SiteSurvey }
 import ./tide { FrameSurvey, Speed, TideSurvey }
 
@@ -79,6 +80,37 @@ fn random_sites(edit rng: Rng, kind: Str, coast: [Text], cell_meters: Int) -> Li
   }
 
   sites
+}
+
+// Some of the bay's rafts where they lie, and others, old or new, in any cells that those leave
+// free.
+pub fn random_layout(survey: Survey, seed: Int) -> List<Entry> {
+  var rng = random.stream(seed, 2)
+  kept = rng.sample(survey.rafts, rng.between(0, survey.rafts.size))
+  var entries = kept.map(raft => Entry { name: raft.name })
+  for site in random_sites(edit rng, "raft", survey.coast, survey.cell_meters) {
+    at = site.at.filter(((x, y)) => site_in(survey, kept, square_at(survey, x, y)) is none)
+    is_new = rng.chance(0.5) or kept.any(raft => raft.name == site.name)
+    name = if is_new { "new {site.name}" } else { "{site.name}" }
+    if not at.is_empty() { entries.push(Entry { name, at }) }
+  }
+
+  for edit entry in entries {
+    entry.catch_percent = Percent(pick(edit rng, [0, 100, 50, rng.below(101)]))
+  }
+
+  rng.shuffle(edit entries)
+  entries
+}
+
+// The bay's file, edited to have a layout's rafts in place of its own.
+pub fn edited(survey: Survey, entries: [Entry]) -> Survey {
+  rafts = entries.map(entry => {
+    at = entry.at else survey.rafts.first_where(raft => raft.name == entry.name)?.at
+    SiteSurvey { name: entry.name, at: at else panic("the bay has no such raft") }
+  })
+
+  Survey { ..survey, rafts }
 }
 
 pub fn is_on_chart(coast: [Text], square: Square) -> Bool {

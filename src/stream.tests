@@ -5,7 +5,10 @@ import ./bay { SettlingAges, Survey, max_days }
 import ./connections { Link, Score, Table }
 import ./counts { Counts }
 import ./course { Course }
-import ./random_bays { is_on_chart, random_survey, reachable, site_in, square_at }
+import ./layout { Entry, Layout, Percent }
+import ./random_bays {
+  edited, is_on_chart, random_layout, random_survey, reachable, site_in, square_at,
+}
 import ./sites { SiteId, SiteSurvey }
 import ./study { Sighting }
 import ./tide { Direction, FrameSurvey, TideSurvey }
@@ -76,7 +79,14 @@ fn check_tracks(survey: Survey, plan: Plan, days: [List<Sighting>]) {
   }
 }
 
-fn check_table(survey: Survey, plan: Plan, last_day: [Sighting], table: Table) {
+// With a layout, `reached` is what the ranking should have for each raft.
+fn check_table(
+  survey: Survey,
+  plan: Plan,
+  last_day: [Sighting],
+  table: Table,
+  reached: [Int] = [],
+) {
   (sources, targets) = sources_and_targets(survey, plan)
   var journeys = List<(Int, Int)>()
   for at, shown in last_day {
@@ -98,12 +108,13 @@ fn check_table(survey: Survey, plan: Plan, last_day: [Sighting], table: Table) {
   }
 
   scores = List.filled_by(targets.size, to => {
-    Score { name: targets[to].name, particles: journeys.count(journey => journey.1 == to) }
+    particles = journeys.count(journey => journey.1 == to)
+    Score { name: targets[to].name, particles, reached: reached.get(to) }
   })
 
   expect table.counts == counts_of(last_day)
   expect table.links == links.sorted_by(link => -link.particles)
-  expect table.ranking == scores.sorted_by(score => -score.particles)
+  expect table.ranking == scores.sorted_by(score => (-score.particles, -(score.reached else 0)))
 }
 
 fn watch_and_check(survey: Survey, plan: Plan) -> Watched {
@@ -249,4 +260,102 @@ test "the fastest tide doesn't get a particle through a diagonal wall" {
 
   table = sketch.watch_and_check(:forward, each(0..10)).table
   expect table.links.any(link => link.bed == "west bed")
+}
+
+// A release with a layout, in a random bay.
+data Trial { survey: Survey, plan: Plan, entries: List<Entry> }
+
+fn Trial.new(seed: Int) -> Trial {
+  survey = random_survey(seed)
+  Trial { survey, plan: random_plan(survey, :forward, seed), entries: random_layout(survey, seed) }
+}
+
+fn Trial.watch(self) -> Watched {
+  var plan = copy @plan
+  plan.course.layout = Layout.new(Bay.new(@survey), @entries)
+  watch(@survey, plan)
+}
+
+fn Trial.with_percent(self, raft: Int, percent: Percent) -> Trial {
+  var trial = copy self
+  trial.entries[raft].catch_percent = percent
+  trial
+}
+
+fn Watched.last_day(self) -> [Sighting] { @days[@days.size - 1] }
+
+fn Watched.score(self, name: Str) -> Score {
+  @table.ranking.first_where(score => score.name == name) else panic("{name} isn't ranked")
+}
+
+test "a layout that catches everything is like editing the bay's file" (seed: Int) {
+  var trial = Trial.new(seed)
+  for edit entry in trial.entries { entry.catch_percent = 100 }
+  var expected = watch(edited(trial.survey, trial.entries), trial.plan)
+  for edit score in expected.table.ranking { score.reached = score.particles }
+  expect trial.watch() == expected
+}
+
+test "the rules hold in any layout, and a raft is reached by all that it could catch" (seed: Int) {
+  trial = Trial.new(seed)
+  reached = List.filled_by(trial.entries.size, raft => {
+    trial.with_percent(raft, 100).watch().score(trial.entries[raft].name).particles
+  })
+
+  (survey, watched) = (edited(trial.survey, trial.entries), trial.watch())
+  check_tracks(survey, trial.plan, watched.days)
+  check_table(survey, trial.plan, watched.last_day(), watched.table, reached)
+}
+
+// The tests of layouts would show little if few larvae were ever let by.
+test "the random layouts have rafts that catch some larvae and let others by" {
+  rankings = List.filled_by(60, seed => Trial.new(seed).watch().table.ranking)
+  expect rankings.count(ranking => {
+    ranking.any(score => 0 < score.particles < (score.reached else 0))
+  }) >= 15
+}
+
+test "taking a raft away or lowering its percent costs no other raft a larva" (
+  seed: Int,
+  pick: u8,
+  lower_to: Percent?,
+) {
+  trial = Trial.new(seed)
+  raft = pick % trial.entries.size
+  var weaker = trial.with_percent(raft, min(lower_to else 0, trial.entries[raft].catch_percent))
+  if lower_to is none and trial.entries.size > 1 { _ = weaker.entries.remove(raft) }
+
+  survey = edited(trial.survey, trial.entries)
+  (before, after) = (trial.watch(), weaker.watch())
+  for at, shown in before.last_day() {
+    owner = site_in(survey, survey.rafts, square_at(survey, shown.0, shown.1))
+    if shown.2 is :settled and owner != raft { expect after.last_day()[at] == shown }
+  }
+}
+
+test "until it settles, a larva follows the same track in a layout as without one" (seed: Int) {
+  trial = Trial.new(seed)
+  (plain, tried) = (watch(trial.survey, trial.plan), trial.watch())
+  for day in 0..min(plain.days.size, tried.days.size) {
+    for at, shown in tried.days[day] {
+      without = plain.days[day][at]
+      expect shown.2 is :settled or without.2 is :settled or shown == without
+    }
+  }
+}
+
+test "reordering a layout changes nothing but the order of ties" (seed: Int) {
+  trial = Trial.new(seed)
+  (first, second) = (trial.watch(), Trial { ..trial, entries: trial.entries.reversed() }.watch())
+  expect first.days == second.days
+  expect first.table.links.all(link => second.table.links.has(link))
+  expect first.table.ranking.all(score => second.score(score.name) == score)
+}
+
+test "a larva's luck doesn't depend on what else is released" (seed: Int) {
+  trial = Trial.new(seed)
+  sources = trial.plan.sources
+  alone = Plan { ..trial.plan, sources: [sources[sources.size - 1]], particles_each: 1 }
+  expect Trial { ..trial, plan: alone }.watch().last_day()[0]
+    == trial.watch().last_day()[(sources.size - 1) * trial.plan.particles_each]
 }
