@@ -26,7 +26,9 @@ pub const options: listener.Options = listener.Options {
   queues_new_callers: false,
 
   // The listener admits only as many connections as could each hold a full quota of particles and
-  // the longest table, so one client's studies aren't ended to make room for another's.
+  // the longest table, so one client's studies aren't ended to make room for another's. Layouts
+  // that fill their lines can add about 25 MB, which fits in the half of memory that it keeps
+  // spare.
   memory_per_connection: 64 << 20,
   limits: tasks.Limits { cpu: :per_slice(10s), memory: 256 << 20 },
 }

@@ -23,6 +23,7 @@ fn main() {
   stop_server(server)
 
   check_busy_core()
+  check_largest_layouts()
 }
 
 // Returns the server and the port that it's listening on.
@@ -58,6 +59,48 @@ fn check_busy_core() {
   }
 
   stop_server(server)
+}
+
+// A connection can use all of its calls and particles, each with a layout that fills its line, in
+// a bay of a million cells whose one raft covers half of them.
+fn check_largest_layouts() {
+  (server, port) = start_server(large_bay(), 0)
+  watchers = List.filled_by(99, id => {
+    at = List.filled_by(70, column => "[{column},{id}]").join(",")
+    "\{\"name\":\"{id}\",\"at\":[{at}],\"catch_percent\":0}"
+  })
+
+  fields =
+    "\"seed\":1,\"particles_per_bed\":3125,\"rafts\":[\{\"name\":\"Vast\"},{watchers.join(",")}]"
+  var client = Client.new(port)
+  for call in 0..64 {
+    client.send("\{\"type\":\"release\",\"call\":{call},{fields}}")
+    if not is_of_type(client.read_line(), "started") { panic("a layout was refused") }
+  }
+
+  for call in 0..64 {
+    client.send("\{\"type\":\"credit\",\"call\":{call},\"days\":9}")
+  }
+
+  for _ in 0..64 {
+    scores = client.next_table().at("ranking").items().list()
+    reached = scores.map(score => score.at("reached").int())
+    if scores.size != 100 or reached.sum() < 3125 { panic("wrong ranking") }
+  }
+
+  stop_server(server)
+}
+
+// Still water, in which larvae mix for a day.
+fn large_bay() -> Text {
+  coast = List.filled(1000, json.quote(".".repeat(1000))).join(",")
+  still = json.encode(List.filled(1000, List.filled(1000, 0)))
+  east_half = json.encode(List.filled_by(500_000, at => (500 + at / 1000, at % 1000)))
+  """
+    \{"cell_meters":1,"coast":[{coast}],"settling_age_hours":\{"from":0,"until":24},
+    "tide":\{"frame_seconds":600,"mixing_m2_per_s":0.00006,"frames":[\{"east":{still},"north":{still}}]},
+    "beds":[\{"name":"Bed","at":[[35,50]]}],"rafts":[\{"name":"Vast","at":{east_half}}]}
+    """
 }
 
 // A small study that starts beside the largest one doesn't wait for it.
