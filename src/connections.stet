@@ -113,11 +113,13 @@ fn rank(bay: Bay, course: Course, particles: [Particle]) -> List<Score> {
     Score { name: course.target_name(bay, site), particles: 0, reached }
   })
 
+  spec unscored = scores
   for done, particle in particles {
     invariant scores.size == course.target_count(bay)
     invariant every site, score in scores {
       score.name == course.target_name(bay, site)
         and score.particles == particles[..done].count(each => each.fate == :settled(site))
+        and score.reached == unscored[site].reached
     }
 
     if particle.fate is :settled(site) { scores[site].particles += 1 }

@@ -13,11 +13,56 @@ pub type Percent = Int where 0 <= it <= 100
 // A raft as a request has it. Without `at`, it's the bay's raft of that name, where that lies.
 pub data Entry is Json { name: Name, at: List<(Int, Int)>? = none, catch_percent: Percent = 100 }
 
+spec fn Entry.covers(self, bay: Bay, cell: Cell) -> Bool {
+  if @at is some(points) {
+    any point in points { bay.chart.cell_at_meters(point.0, point.1) == cell }
+  } else {
+    bay.rafts.find(@name) is some(id) and bay.rafts.all[id].cells.has(cell)
+  }
+}
+
+// It's one of the bay's rafts, or else it has points, and they're all in the water.
+spec fn Entry.is_afloat(self, bay: Bay) -> Bool {
+  points = @at else return bay.rafts.find(@name) is not none
+  not points.is_empty() and every point in points {
+    bay.chart.is_water(bay.chart.cell_at_meters(point.0, point.1))
+  }
+}
+
+// There are 1 to 100 rafts, all afloat, and no two have the same name or share a cell.
+pub spec fn is_layout(bay: Bay, entries: [Entry]) -> Bool {
+  1 <= entries.size <= 100
+    and are_named_apart(entries)
+    and (every entry in entries { entry.is_afloat(bay) })
+    and lie_apart(bay, entries)
+}
+
+spec fn are_named_apart(entries: [Entry]) -> Bool {
+  every id, entry in entries {
+    every earlier in 0..id { entries[earlier].name != entry.name }
+  }
+}
+
+spec fn lie_apart(bay: Bay, entries: [Entry]) -> Bool {
+  every id, entry in entries {
+    every other_id, other in entries {
+      every cell: Cell {
+        id == other_id or not (entry.covers(bay, cell) and other.covers(bay, cell))
+      }
+    }
+  }
+}
+
 pub data Raft { name: Name, catch_percent: Percent }
 
 // Whether this raft takes a larva that has reached it. The answer is the same on every visit, so a
 // larva has only one chance.
-pub fn Raft.catches(self, luck: u64) -> Bool { roll(luck, @name) < @catch_percent }
+pub fn Raft.catches(self, luck: u64) -> Bool {
+  claim if @catch_percent == 0 { not result }
+  claim if @catch_percent == 100 { result }
+
+  roll(luck, @name) < @catch_percent
+}
 
 // Returns a larva's draw at a raft. It goes by the raft's name, so it stays the same however the
 // rest of the layout is changed, and says nothing about the draw at any other raft.
@@ -38,6 +83,10 @@ pub type Layout {
   // A name finds its own raft, so no two rafts have the same one.
   claim every id, raft in @rafts { @ids.get(raft.name) == id }
   claim every name, id in @ids { id < @rafts.size and @rafts[id].name == name }
+
+  claim @rafts.size <= max_rafts
+  claim every _, id in @by_cell { id < @rafts.size }
+  claim every _, id in @by_bay_id { id < @rafts.size }
 
 pub type BadLayout =
   | wrong_count
@@ -60,7 +109,19 @@ pub BadLayout is Shown {
   }
 }
 
+// The rafts have the request's order, names and percents, and each covers just its own cells.
+pub spec fn Layout.is_from(self, bay: Bay, entries: [Entry]) -> Bool {
+  @rafts.size == entries.size and every id, entry in entries {
+    @rafts[id].name == entry.name
+      and @rafts[id].catch_percent == entry.catch_percent
+      and every cell: Cell { (@covering(bay, cell) == id) == entry.covers(bay, cell) }
+  }
+}
+
 pub fn Layout.new(bay: Bay, entries: [Entry]) -> Layout fails BadLayout {
+  claim succeeds == is_layout(bay, entries)
+  claim if succeeds { result.is_from(bay, entries) }
+
   if not 1 <= entries.size <= max_rafts { fail BadLayout.wrong_count }
   ids = number(entries)
   by_bay_id = find_in_bay(bay, entries)
@@ -70,8 +131,18 @@ pub fn Layout.new(bay: Bay, entries: [Entry]) -> Layout fails BadLayout {
 }
 
 fn number(entries: [Entry]) -> Map<Text, SiteId> fails BadLayout {
+  require entries.size <= max_rafts
+  claim succeeds == are_named_apart(entries)
+  claim if succeeds {
+    (every id, entry in entries { result.get(entry.name) == id })
+      and every name, id in result { id < entries.size and entries[id].name == name }
+  }
+
   var ids = Map<Text, SiteId>()
   for id, entry in entries {
+    invariant every done in 0..id { ids.get(entries[done].name) == done }
+    invariant every name, done in ids { done < id and entries[done].name == name }
+
     if ids.has(entry.name) { fail BadLayout.repeated_name(entry.name) }
     ids[entry.name] = id
   }
@@ -79,10 +150,33 @@ fn number(entries: [Entry]) -> Map<Text, SiteId> fails BadLayout {
   ids
 }
 
+// This has the first `count` entries that have no points, and nothing else.
+spec fn are_found(bay: Bay, entries: [Entry], count: Int, by_bay_id: Map<SiteId, SiteId>) -> Bool {
+  (every id, entry in entries {
+    if id < count and entry.at is none {
+      bay.rafts.find(entry.name) is some(bay_id) and by_bay_id.get(bay_id) == id
+    }
+  })
+    and every bay_id, id in by_bay_id {
+      id < min(count, entries.size)
+        and entries[id].at is none
+        and bay.rafts.find(entries[id].name) == bay_id
+    }
+}
+
 // Finds the rafts that have no points.
 fn find_in_bay(bay: Bay, entries: [Entry]) -> Map<SiteId, SiteId> fails BadLayout {
+  require entries.size <= max_rafts
+  proved require are_named_apart(entries)
+  claim if succeeds { are_found(bay, entries, entries.size, result) }
+  claim if fails {
+    any entry in entries { not entry.is_afloat(bay) }
+  }
+
   var by_bay_id = Map<SiteId, SiteId>()
   for id, entry in entries {
+    invariant are_found(bay, entries, id, by_bay_id)
+
     if entry.at is not none { continue }
     bay_id = bay.rafts.find(entry.name) else fail BadLayout.unknown_raft(entry.name)
     by_bay_id[bay_id] = id
@@ -91,14 +185,44 @@ fn find_in_bay(bay: Bay, entries: [Entry]) -> Map<SiteId, SiteId> fails BadLayou
   by_bay_id
 }
 
+// The first `count` entries, and all that have no points, are afloat and own their cells.
+spec fn are_moored(
+  bay: Bay,
+  entries: [Entry],
+  count: Int,
+  by_cell: Map<Cell, SiteId>,
+  by_bay_id: Map<SiteId, SiteId>,
+) -> Bool {
+  (every id, entry in entries {
+    if id < count or entry.at is none {
+      entry.is_afloat(bay) and every cell: Cell {
+        if entry.covers(bay, cell) { owner(bay, by_cell, by_bay_id, cell) == id }
+      }
+    }
+  }) and every cell, id in by_cell { id < entries.size and entries[id].covers(bay, cell) }
+}
+
 // Gives the rafts that have points their cells, which no other raft may cover.
 fn moor(bay: Bay, entries: [Entry], by_bay_id: Map<SiteId, SiteId>) -> Map<Cell, SiteId>
     fails BadLayout {
+  require entries.size <= max_rafts
+  proved require are_found(bay, entries, entries.size, by_bay_id)
+  claim if succeeds { are_moored(bay, entries, entries.size, result, by_bay_id) }
+  claim if fails { not is_layout(bay, entries) }
+
   var by_cell = Map<Cell, SiteId>()
   for id, entry in entries {
+    invariant are_moored(bay, entries, id, by_cell, by_bay_id)
+
     points = entry.at else continue
     if points.is_empty() { fail BadLayout.no_points(entry.name) }
-    for (east, north) in points {
+    for done, (east, north) in points {
+      invariant are_moored(bay, entries, id, by_cell, by_bay_id)
+      invariant every point in points[..done] {
+        moored = bay.chart.cell_at_meters(point.0, point.1)
+        bay.chart.is_water(moored) and by_cell.get(moored) == id
+      }
+
       cell = bay.chart.cell_at_meters(east, north)
       if not bay.chart.is_water(cell) { fail BadLayout.not_in_water(entry.name) }
       if owner(bay, by_cell, by_bay_id, cell) is some(other) and other != id {
@@ -125,5 +249,5 @@ pub fn Layout.find(self, name: Str) -> SiteId? { @ids.get(name) }
 
 // Returns the raft that covers a cell of the bay that this layout was made for.
 pub fn Layout.covering(self, bay: Bay, cell: Cell) -> SiteId? {
-  owner(bay, @by_cell, @by_bay_id, cell)
+  if bay.chart.has(cell) { owner(bay, @by_cell, @by_bay_id, cell) } else { none }
 }

@@ -1,7 +1,7 @@
 // What each request does, and when it's refused.
 import ./bay { Bay }
 import ./course { Course }
-import ./layout { BadLayout, Layout }
+import ./layout { BadLayout, Layout, is_layout }
 import ./protocol { Description, Refusal, Release, Reply, Request, Started, Trace }
 import ./session { CallId, Session }
 import ./sites { SiteId, Sites }
@@ -41,6 +41,7 @@ pub fn answer(edit session: Session, request: Request) -> Reply? {
     particles = beds.size * asked.particles_per_bed
     (result is some(:started(_)))
       == (are_beds(session.bay.beds, beds)
+        and has_good_rafts(session.bay.value, asked)
         and particles <= max_particles
         and (old session).has_room(asked.call, particles))
   }
@@ -94,6 +95,15 @@ spec fn is_plan_of_release(plan: Plan, bay: Bay, asked: Release) -> Bool {
     and are_named(plan.sources, bay.beds, beds_of(bay, asked))
     and plan.particles_each == asked.particles_per_bed
     and plan.last_day == asked.days
+    and if asked.rafts is some(entries) {
+      plan.course.layout is some(layout) and layout.is_from(bay, entries)
+    } else {
+      plan.course.layout is none
+    }
+}
+
+spec fn has_good_rafts(bay: Bay, asked: Release) -> Bool {
+  if asked.rafts is some(entries) { is_layout(bay, entries) }
 }
 
 spec fn is_plan_of_trace(plan: Plan, bay: Bay, asked: Trace) -> Bool {
@@ -176,6 +186,7 @@ fn plan_release(bay: Bay, release: Release) -> Plan fails BadPlan {
   claim if succeeds { is_plan_of_release(result, bay, release) }
   claim succeeds
     == (are_beds(bay.beds, beds_of(bay, release))
+      and has_good_rafts(bay, release)
       and beds_of(bay, release).size * release.particles_per_bed <= max_particles)
 
   layout: Layout? = if release.rafts is some(entries) {

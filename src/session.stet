@@ -67,7 +67,7 @@ pub fn Session.open(edit self, call: CallId, take plan: Plan, credit: Credit) fa
   claim if fails { identical(self, old self) }
   claim if succeeds {
     @calls[call].credit == credit
-      and @calls[call].study.plan == plan
+      and identical(@calls[call].study.plan, plan)
       and @calls[call].sent.is_empty()
   }
 
@@ -122,7 +122,7 @@ pub fn Session.take_turn(edit self) -> (CallId, Update)? {
     before = (old @calls)[call]
     update_of(@bay, before.study.plan, before.sent.size) == update
       and if @calls.get(call) is some(after) {
-        after.study.plan == before.study.plan and after.sent == before.sent + [update]
+        identical(after.study.plan, before.study.plan) and after.sent == before.sent + [update]
       }
   }
 

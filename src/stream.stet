@@ -37,7 +37,7 @@ spec fn study_after(bay: Frozen<Bay>, plan: Plan, updates: Int) -> Study? {
 fn first_study(bay: Frozen<Bay>, plan: Plan) -> Study? { Study.new(bay, plan) }
 
 pub fn Stream.new(take bay: Frozen<Bay>, take plan: Plan, credit: Credit) -> Stream {
-  claim identical(result.study.bay, bay) and result.study.plan == plan
+  claim identical(result.study.bay, bay) and identical(result.study.plan, plan)
   claim result.credit == credit and result.sent.is_empty()
 
   Stream { study: Study.new(bay, plan), credit }

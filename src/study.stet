@@ -98,7 +98,7 @@ pub type Study {
   }
 
 pub fn Study.new(take bay: Frozen<Bay>, take plan: Plan) -> Study uses nothing {
-  claim identical(result.bay, bay) and result.plan == plan
+  claim identical(result.bay, bay) and identical(result.plan, plan)
   claim result.day == 0 and result.moved == 0 and not result.is_over
 
   particles = List.filled_by(plan.particle_count(), at => {
@@ -114,7 +114,7 @@ pub fn Study.new(take bay: Frozen<Bay>, take plan: Plan) -> Study uses nothing {
 
 // Does the next piece of work. After the table, a study has nothing more to say.
 pub fn Study.advance(edit self) -> Update uses nothing {
-  claim identical(@bay, old @bay) and @plan == old @plan
+  claim identical(@bay, old @bay) and identical(@plan, old @plan)
   claim (result is :table(_)) == old @is_over
 
   // A day's batches list each particle once and in order, and then its counts are of those.
