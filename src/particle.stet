@@ -29,7 +29,10 @@ pub type Particle {
 }
 
 pub spec fn Particle.is_lawful(self, bay: Bay, course: Course) -> Bool {
-  @came_by_water(bay, course.direction) and @has_earned_its_fate(bay, course)
+  @came_by_water(bay, course.direction)
+    and @has_earned_its_fate(bay, course)
+    and @stopped_when_due(bay, course)
+    and @knows_what_it_reached(bay, course)
 }
 
 // The particle got from its source to where it is by one move for each step of its age, and none of
@@ -55,6 +58,54 @@ pub spec fn Particle.has_earned_its_fate(self, bay: Bay, course: Course) -> Bool
       and youngest <= @age_seconds <= oldest
     :expired => bay.chart.is_water(cell) and @age_seconds >= oldest
     :at_sea => not bay.chart.has(cell)
+  }
+}
+
+// A particle reaches a site when it ends a step in one of its cells, at an age to settle.
+spec fn reaches(bay: Bay, course: Course, site: Int, position: Point, age_seconds: Int) -> Bool {
+  bay.settling_ages.from * 3600 <= age_seconds <= bay.settling_ages.until * 3600
+    and course.is_in_target(bay, site, position.cell())
+}
+
+// A particle that ends a step here is on the chart, isn't too old, and isn't caught.
+spec fn drifts_on(bay: Bay, course: Course, luck: u64, position: Point, age_seconds: Int) -> Bool {
+  bay.chart.has(position.cell())
+    and age_seconds < bay.settling_ages.until * 3600
+    and is_uncaught(bay, course, luck, position, age_seconds)
+}
+
+spec fn is_uncaught(
+  bay: Bay,
+  course: Course,
+  luck: u64,
+  position: Point,
+  age_seconds: Int,
+) -> Bool {
+  every site: SiteId {
+    not (reaches(bay, course, site, position, age_seconds) and course.catches(site, luck))
+  }
+}
+
+// The particle went on after each step but its last. It has settled just if it was caught there.
+spec fn Particle.stopped_when_due(self, bay: Bay, course: Course) -> Bool {
+  (every at in 1..@track.size - 1 {
+    drifts_on(bay, course, @luck, @track[at], at * bay.tide.step_seconds)
+  })
+    and if @track.size <= 1 {
+      @fate is :drifting
+    } else if @fate is :settled(site) {
+      reaches(bay, course, site, @position, @age_seconds) and course.catches(site, @luck)
+    } else {
+      is_uncaught(bay, course, @luck, @position, @age_seconds)
+    }
+}
+
+// In a layout, `reached` has just the rafts that the particle reached at the end of some step.
+spec fn Particle.knows_what_it_reached(self, bay: Bay, course: Course) -> Bool {
+  course.layout is none or every site: SiteId {
+    @reached.has(site) == any at in 1..@track.size {
+      reaches(bay, course, site, @track[at], at * bay.tide.step_seconds)
+    }
   }
 }
 
