@@ -1,4 +1,6 @@
 // One larva, and the rules for what becomes of it.
+part proofs/particle
+
 import bitset { BitSet }
 import random { Rng }
 import ./bay { Bay }
@@ -10,6 +12,9 @@ import ./tide { Direction }
 pub const day_seconds = 86_400
 
 pub type Fate = drifting | settled(SiteId) | expired | at_sea
+
+// All that decides where a particle drifts next, besides the bay and the time.
+pub data Drift { position: Point, rng: Rng }
 
 // Going backward, a particle starts at a raft and settles on a bed. Its age is then how long ago it
 // was there, which is the age at which a larva from that bed would have reached the raft.
@@ -25,12 +30,14 @@ pub type Particle {
   pub readonly fate: Fate = :drifting,
   pub readonly reached: BitSet = BitSet.new(),
   pub readonly track: ProofOnly<List<Point>>,
+  pub readonly released: ProofOnly<Drift>,
   rng: Rng,
 }
 
 pub spec fn Particle.is_lawful(self, bay: Bay, course: Course) -> Bool {
   @came_by_water(bay, course.direction)
     and @has_earned_its_fate(bay, course)
+    and @drifted_freely(bay, course.direction, course.start_seconds)
     and @stopped_when_due(bay, course)
     and @knows_what_it_reached(bay, course)
 }
@@ -59,6 +66,38 @@ pub spec fn Particle.has_earned_its_fate(self, bay: Bay, course: Course) -> Bool
     :expired => bay.chart.is_water(cell) and @age_seconds >= oldest
     :at_sea => not bay.chart.has(cell)
   }
+}
+
+// The particle's track is the start of the one that it would have if nothing ever stopped it. No
+// layout has any part in that.
+spec fn Particle.drifted_freely(self, bay: Bay, direction: Direction, start_seconds: Int) -> Bool {
+  (every at, point in @track {
+    drift_after(bay, direction, start_seconds, @released, at) is some(drift)
+      and drift.position == point
+  })
+    and drift_after(bay, direction, start_seconds, @released, @track.size - 1) is some(latest)
+    and latest.rng == @rng
+}
+
+spec fn drift_after(
+  bay: Bay,
+  direction: Direction,
+  start_seconds: Int,
+  released: Drift,
+  steps: Int,
+) -> Drift? {
+  if steps <= 0 { return released }
+  before = try drift_after(bay, direction, start_seconds, released, steps - 1)
+  now = start_seconds + direction.sign * ((steps - 1) * bay.tide.step_seconds)
+  if not Int.min_value() <= now <= Int.max_value() { return none }
+  before.next(bay, direction, now)
+}
+
+// To a claim, this is none if the step wouldn't return.
+fn Drift.next(self, bay: Bay, direction: Direction, now: Int) -> Drift? {
+  var rng = copy @rng
+  shift = bay.tide.shift(bay.chart, @position, now, direction, edit rng)
+  Drift { position: bay.chart.carry(@position, shift), rng }
 }
 
 // A particle reaches a site when it ends a step in one of its cells, at an age to settle.
@@ -127,12 +166,21 @@ pub fn Particle.new(bay: Bay, course: Course, source: SiteId, take rng: Rng) -> 
     y: cell.row * units_per_cell + rng.below(units_per_cell),
   }
 
-  Particle { source, luck, position, track: proof_only([position]), rng }
+  spec drift = Drift { position, rng }
+  Particle {
+    source,
+    luck,
+    position,
+    track: proof_only([position]),
+    released: proof_only(drift),
+    rng,
+  }
 }
 
 pub fn Particle.drift_for_a_day(edit self, bay: Bay, course: Course) {
   proved require @is_lawful(bay, course)
   claim @is_lawful(bay, course) and @source == old @source
+  claim @luck == old @luck and @released == old @released
   claim (old @track).is_prefix_of(@track)
   claim @age_seconds <= old @age_seconds + day_seconds
   claim if @fate is :drifting { @age_seconds == old @age_seconds + day_seconds }
@@ -155,6 +203,7 @@ fn Particle.step(edit self, bay: Bay, course: Course) {
   proved require @is_lawful(bay, course) and @fate is :drifting
   claim bay.chart.is_one_move(old @position, @position) and @track == old @track + [@position]
   claim @is_lawful(bay, course) and @source == old @source
+  claim @luck == old @luck and @released == old @released
   claim @age_seconds == old @age_seconds + bay.tide.step_seconds
 
   // A particle of the right age doesn't miss a site that it has reached, unless that's a raft

@@ -1,7 +1,7 @@
 // A study: the particles of one call, which are moved a batch at a time so that other work can run
 // in between. Nothing here reads a clock or shares state, so what a study reports depends only on
 // its bay and its plan.
-part proofs/study
+part proofs/study, proofs/layouts
 
 import json { Json }
 import random
@@ -10,7 +10,7 @@ import ./chart { Chart, units_per_cell }
 import ./connections { Table, are_links_of, is_ranking_of }
 import ./counts { Counts }
 import ./course { Course }
-import ./particle { Particle, day_seconds }
+import ./particle { Particle, are_twins, day_seconds, twins_keep_together }
 import ./sites { SiteId }
 
 pub const max_particles = 100_000
@@ -86,6 +86,22 @@ pub type Study {
     @plan.sources.get(at / @plan.particles_each) == particle.source
   }
 
+  // Each particle has the start and the luck that the plan gives its number.
+  claim every at, particle in @particles {
+    first_particle(@bay.value, @plan, at) is some(first)
+      and particle.released == first.released
+      and particle.luck == first.luck
+  }
+
+  // A study ends with its last day, or sooner if nothing is drifting.
+  claim if @is_over {
+    @moved == 0
+      and @day <= @plan.last_day + 1
+      and (@day > @plan.last_day or every particle in @particles { particle.fate is not :drifting })
+  } else {
+    @day <= @plan.last_day
+  }
+
   // Each particle is shown once a day, as it is.
   claim @shown.size == if @is_over { @particles.size } else { @moved }
   claim every at, shown in @shown { shows(shown, @bay.chart, @particles[at]) }
@@ -101,16 +117,20 @@ pub fn Study.new(take bay: Frozen<Bay>, take plan: Plan) -> Study uses nothing {
   claim identical(result.bay, bay) and identical(result.plan, plan)
   claim result.day == 0 and result.moved == 0 and not result.is_over
 
-  particles = List.filled_by(plan.particle_count(), at => {
-    // The generator is chosen by the source and the number within it, so that adding sources or
-    // particles to a plan leaves the others' tracks as they were.
-    source = plan.sources[at / plan.particles_each]
-    rng = random.stream(plan.seed, source * max_particles + at % plan.particles_each)
-    Particle.new(bay.value, plan.course, source, rng)
-  })
-
+  particles = List.filled_by(plan.particle_count(), at => release(bay.value, plan, at))
   Study { bay, plan, particles }
 }
+
+// The generator is chosen by the source and the number within it, so that adding sources or
+// particles to a plan leaves the others' tracks and luck as they were.
+fn release(bay: Bay, plan: Plan, at: Int) -> Particle {
+  source = plan.sources[at / plan.particles_each]
+  rng = random.stream(plan.seed, source * max_particles + at % plan.particles_each)
+  Particle.new(bay, plan.course, source, rng)
+}
+
+// To a claim, this is none if `release` wouldn't return.
+fn first_particle(bay: Bay, plan: Plan, at: Int) -> Particle? { release(bay, plan, at) }
 
 // Does the next piece of work. After the table, a study has nothing more to say.
 pub fn Study.advance(edit self) -> Update uses nothing {
