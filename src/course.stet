@@ -51,3 +51,8 @@ pub fn Course.catches(self, id: SiteId, luck: u64) -> Bool {
 
   if @layout is some(layout) { layout.rafts[id].catches(luck) } else { true }
 }
+
+// This target would take a larva of the right age, with this luck, in this cell.
+pub spec fn Course.takes(self, bay: Bay, id: SiteId, cell: Cell, luck: u64) -> Bool {
+  @is_in_target(bay, id, cell) and @catches(id, luck)
+}

@@ -4,7 +4,7 @@ part proofs/particle
 import bitset { BitSet }
 import random { Rng }
 import ./bay { Bay }
-import ./chart { Point, units_per_cell }
+import ./chart { Cell, Point, units_per_cell }
 import ./course { Course }
 import ./sites { SiteId }
 import ./tide { Direction }

@@ -10,7 +10,10 @@ import ./chart { Chart, units_per_cell }
 import ./connections { Table, are_links_of, is_ranking_of }
 import ./counts { Counts }
 import ./course { Course }
-import ./particle { Particle, are_twins, day_seconds, twins_keep_together }
+import ./layout { Entry }
+import ./particle {
+  Particle, are_twins, day_seconds, takes_no_more, twin_is_caught_too, twins_keep_together,
+}
 import ./sites { SiteId }
 
 pub const max_particles = 100_000

@@ -36,3 +36,45 @@ pub proof fn twins_keep_together(
     drifts_on(bay, course_b, b.luck, b.track[a.track.size - 1], a.age_seconds)
   }
 }
+
+// Whatever one of course b's targets would take, so would one of course a's.
+pub spec fn takes_no_more(bay: Bay, course_b: Course, course_a: Course, luck: u64) -> Bool {
+  every site: SiteId {
+    every cell: Cell {
+      if course_b.takes(bay, site, cell, luck) {
+        any other: SiteId { course_a.takes(bay, other, cell, luck) }
+      }
+    }
+  }
+}
+
+// Twin b gets as far as a, since nothing let a by that would take b. So it's caught there too.
+pub proof fn twin_is_caught_too(
+  bay: Bay,
+  course_a: Course,
+  a: Particle,
+  site_a: SiteId,
+  course_b: Course,
+  b: Particle,
+  site_b: SiteId,
+) {
+  require are_twins(bay, course_a, a, course_b, b)
+    and takes_no_more(bay, course_b, course_a, a.luck)
+  require a.fate == :settled(site_a) and course_b.takes(bay, site_b, a.position.cell(), a.luck)
+  require b.fate is not :drifting or b.age_seconds >= a.age_seconds
+  claim b.fate == :settled(site_b)
+
+  twins_keep_together(bay, course_a, a, course_b, b)
+  twins_keep_together(bay, course_b, b, course_a, a)
+  prove (a.age_seconds < b.age_seconds) == (a.track.size < b.track.size)
+  prove (a.age_seconds == b.age_seconds) == (a.track.size == b.track.size)
+  prove if 1 < b.track.size < a.track.size {
+    drifts_on(bay, course_a, a.luck, b.position, b.age_seconds)
+  }
+
+  prove if 1 < a.track.size < b.track.size {
+    drifts_on(bay, course_b, b.luck, a.position, a.age_seconds)
+  }
+
+  prove a.age_seconds == b.age_seconds
+}
