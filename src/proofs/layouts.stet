@@ -24,6 +24,7 @@ pub proof fn layouts_share_tracks(a: Study, b: Study, larva: Size) {
     a.shown[larva].2 is :settled or b.shown[larva].2 is :settled or a.shown[larva] == b.shown[larva]
   }
 
+  // A larva is released alike in both, and drifts freely from there.
   larva_has_a_twin(a, b, larva)
   twins_keep_together(a.bay.value, a.plan.course, in_a, b.plan.course, in_b)
   twins_keep_together(a.bay.value, b.plan.course, in_b, a.plan.course, in_a)

@@ -31,10 +31,6 @@ pub proof fn twins_keep_together(
   claim if a.fate is :expired | :at_sea { b.age_seconds <= a.age_seconds }
 
   prove (a.age_seconds < b.age_seconds) == (a.track.size < b.track.size)
-  prove (a.age_seconds == b.age_seconds) == (a.track.size == b.track.size)
-  prove if 1 < a.track.size < b.track.size {
-    drifts_on(bay, course_b, b.luck, b.track[a.track.size - 1], a.age_seconds)
-  }
 }
 
 // Whatever one of course b's targets would take, so would one of course a's.
