@@ -47,7 +47,12 @@ pub fn Course.target_at(self, bay: Bay, cell: Cell) -> SiteId? {
 
 // Whether a target takes a particle that has reached it. The bay's own sites take every one.
 pub fn Course.catches(self, id: SiteId, luck: u64) -> Bool {
-  claim if @layout is none { result }
+  claim if @layout is some(layout) {
+    percent = layout.rafts[id].catch_percent
+    if percent == 0 or percent == 100 { result == (percent == 100) }
+  } else {
+    result
+  }
 
   if @layout is some(layout) { layout.rafts[id].catches(luck) } else { true }
 }

@@ -21,7 +21,8 @@ pub data Drift { position: Point, rng: Rng }
 //
 // Each particle has its own generator, so its track doesn't depend on when any other is moved.
 // `luck` decides which of a layout's rafts would catch it, and `reached` has those that it has
-// reached. `track` has where it was released, and where it was after each step.
+// reached. `track` has where it was released, and where it was after each step. `released` is how
+// it began to drift.
 pub type Particle {
   pub readonly source: SiteId,
   pub readonly luck: u64,
