@@ -14,19 +14,29 @@ None.
 7. With the rest of my request the same, taking a raft away or lowering its percent never lowers
    what any other raft catches.
 8. Until it settles, each larva follows the same track in every layout, and without one.
+9. In open water, my particles move by the current and the whole of the drift that I asked for.
+10. A study with no drift, or with 0 in both parts, answers byte for byte as it did before there
+    were winds, and as fast.
 
 ## Other rules
 - The water is one flat layer. Larvae don't swim, and die only of age.
 - All of a study's particles are released at once, anywhere in their source's cells. Every bed
   releases the same number, whatever its size.
-- A particle's track depends on the bay, the seed, the start, its source and its number within that
-  source. Releasing more particles, or from more beds, doesn't change it.
+- A particle's track depends on the bay, the seed, the start, the wind, its source and its number
+  within that source. Releasing more particles, or from more beds, doesn't change it.
 - Currents are blended between cell centers and between frames. Any that are given on land count
-  as 0.
+  as 0. A wind's drift is at full strength right up to the shore.
 - The server picks the step: the longest, up to 10 minutes and one frame, that divides an hour and
   in which neither the current nor the mixing goes over half a cell. A bay in which one second is
   too long is refused. So is one whose frames make the step shorter than about a second for each
   kilometer of a cell's side, since slow currents would be rounded away.
+- If the bay's fastest current and the larger part of a study's drift would together go over half a
+  cell in that step, the study takes the longest shorter one in which they don't, down to half a
+  second. So no drift in range is refused or cut down, in any bay. Such a study takes longer, and
+  its larvae mix as strongly but by other random moves.
+- A drift is never rounded away, however wide the cells. What's too fine for one step is carried
+  over to the next.
+- A part of a `wind_drift` that's null is refused, since it isn't a whole number.
 - A particle that meets the shore slides along it, or waits. It's never stranded. That gathers
   particles in corners, by about 5% in narrow channels, which is accepted.
 - A particle that leaves the chart is gone for good, even if the next flood would have brought it
