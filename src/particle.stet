@@ -9,7 +9,8 @@ import ./course { Course }
 import ./sites { SiteId }
 import ./tide { Direction }
 
-pub const day_seconds = 86_400
+const hour_ms = 3_600_000
+pub const day_ms = 24 * hour_ms
 
 pub type Fate = drifting | settled(SiteId) | expired | at_sea
 
@@ -27,7 +28,7 @@ pub type Particle {
   pub readonly source: SiteId,
   pub readonly luck: u64,
   pub readonly position: Point,
-  pub readonly age_seconds: Int = 0,
+  pub readonly age_ms: Int = 0,
   pub readonly fate: Fate = :drifting,
   pub readonly reached: BitSet = BitSet.new(),
   pub readonly track: ProofOnly<List<Point>>,
@@ -48,7 +49,7 @@ pub spec fn Particle.is_lawful(self, bay: Bay, course: Course) -> Bool {
 pub spec fn Particle.came_by_water(self, bay: Bay, direction: Direction) -> Bool {
   sources = bay.sources(direction).all
   @track.size >= 1
-    and (@track.size - 1) * bay.tide.step_seconds == @age_seconds
+    and (@track.size - 1) * bay.tide.step_ms() == @age_ms
     and @source < sources.size
     and sources[@source].cells.has(@track[0].cell())
     and @track[@track.size - 1] == @position
@@ -58,13 +59,13 @@ pub spec fn Particle.came_by_water(self, bay: Bay, direction: Direction) -> Bool
 // The particle isn't on land, and its place and age bear out its fate.
 pub spec fn Particle.has_earned_its_fate(self, bay: Bay, course: Course) -> Bool {
   cell = @position.cell()
-  (youngest, oldest) = (bay.settling_ages.from * 3600, bay.settling_ages.until * 3600)
+  (youngest, oldest) = (bay.settling_ages.from * hour_ms, bay.settling_ages.until * hour_ms)
   match @fate {
-    :drifting => bay.chart.is_water(cell) and @age_seconds < oldest
+    :drifting => bay.chart.is_water(cell) and @age_ms < oldest
     :settled(site) => bay.chart.is_water(cell)
       and course.is_in_target(bay, site, cell)
-      and youngest <= @age_seconds <= oldest
-    :expired => bay.chart.is_water(cell) and @age_seconds >= oldest
+      and youngest <= @age_ms <= oldest
+    :expired => bay.chart.is_water(cell) and @age_ms >= oldest
     :at_sea => not bay.chart.has(cell)
   }
 }
@@ -89,7 +90,7 @@ spec fn drift_after(
 ) -> Drift? {
   if steps <= 0 { return released }
   before = try drift_after(bay, direction, start_seconds, released, steps - 1)
-  now = start_seconds + direction.sign * ((steps - 1) * bay.tide.step_seconds)
+  now = start_seconds * 1000 + direction.sign * ((steps - 1) * bay.tide.step_ms())
   if not Int.min_value() <= now <= Int.max_value() { return none }
   before.next(bay, direction, now)
 }
@@ -102,41 +103,35 @@ fn Drift.next(self, bay: Bay, direction: Direction, now: Int) -> Drift? {
 }
 
 // A particle reaches a site when it ends a step in one of its cells, at an age to settle.
-spec fn reaches(bay: Bay, course: Course, site: Int, position: Point, age_seconds: Int) -> Bool {
-  bay.settling_ages.from * 3600 <= age_seconds <= bay.settling_ages.until * 3600
+spec fn reaches(bay: Bay, course: Course, site: Int, position: Point, age_ms: Int) -> Bool {
+  bay.settling_ages.from * hour_ms <= age_ms <= bay.settling_ages.until * hour_ms
     and course.is_in_target(bay, site, position.cell())
 }
 
 // A particle that ends a step here is on the chart, isn't too old, and isn't caught.
-spec fn drifts_on(bay: Bay, course: Course, luck: u64, position: Point, age_seconds: Int) -> Bool {
+spec fn drifts_on(bay: Bay, course: Course, luck: u64, position: Point, age_ms: Int) -> Bool {
   bay.chart.has(position.cell())
-    and age_seconds < bay.settling_ages.until * 3600
-    and is_uncaught(bay, course, luck, position, age_seconds)
+    and age_ms < bay.settling_ages.until * hour_ms
+    and is_uncaught(bay, course, luck, position, age_ms)
 }
 
-spec fn is_uncaught(
-  bay: Bay,
-  course: Course,
-  luck: u64,
-  position: Point,
-  age_seconds: Int,
-) -> Bool {
+spec fn is_uncaught(bay: Bay, course: Course, luck: u64, position: Point, age_ms: Int) -> Bool {
   every site: SiteId {
-    not (reaches(bay, course, site, position, age_seconds) and course.catches(site, luck))
+    not (reaches(bay, course, site, position, age_ms) and course.catches(site, luck))
   }
 }
 
 // The particle went on after each step but its last. It has settled just if it was caught there.
 spec fn Particle.stopped_when_due(self, bay: Bay, course: Course) -> Bool {
   (every at in 1..@track.size - 1 {
-    drifts_on(bay, course, @luck, @track[at], at * bay.tide.step_seconds)
+    drifts_on(bay, course, @luck, @track[at], at * bay.tide.step_ms())
   })
     and if @track.size <= 1 {
       @fate is :drifting
     } else if @fate is :settled(site) {
-      reaches(bay, course, site, @position, @age_seconds) and course.catches(site, @luck)
+      reaches(bay, course, site, @position, @age_ms) and course.catches(site, @luck)
     } else {
-      is_uncaught(bay, course, @luck, @position, @age_seconds)
+      is_uncaught(bay, course, @luck, @position, @age_ms)
     }
 }
 
@@ -144,7 +139,7 @@ spec fn Particle.stopped_when_due(self, bay: Bay, course: Course) -> Bool {
 spec fn Particle.knows_what_it_reached(self, bay: Bay, course: Course) -> Bool {
   course.layout is none or every site: SiteId {
     @reached.has(site) == any at in 1..@track.size {
-      reaches(bay, course, site, @track[at], at * bay.tide.step_seconds)
+      reaches(bay, course, site, @track[at], at * bay.tide.step_ms())
     }
   }
 }
@@ -153,7 +148,7 @@ spec fn Particle.knows_what_it_reached(self, bay: Bay, course: Course) -> Bool {
 pub fn Particle.new(bay: Bay, course: Course, source: SiteId, take rng: Rng) -> Particle {
   require source < bay.sources(course.direction).all.size
   claim result.is_lawful(bay, course)
-  claim result.source == source and result.fate == :drifting and result.age_seconds == 0
+  claim result.source == source and result.fate == :drifting and result.age_ms == 0
   claim bay.sources(course.direction).all[source].cells.has(result.position.cell())
 
   // This is drawn from a copy of the generator, so that it takes nothing from the track's numbers.
@@ -183,16 +178,16 @@ pub fn Particle.drift_for_a_day(edit self, bay: Bay, course: Course) {
   claim @is_lawful(bay, course) and @source == old @source
   claim @luck == old @luck and @released == old @released
   claim (old @track).is_prefix_of(@track)
-  claim @age_seconds <= old @age_seconds + day_seconds
-  claim if @fate is :drifting { @age_seconds == old @age_seconds + day_seconds }
+  claim @age_ms <= old @age_ms + day_ms
+  claim if @fate is :drifting { @age_ms == old @age_ms + day_ms }
 
   // A fate is final.
   claim if old @fate is not :drifting { identical(self, old self) }
 
-  step_seconds = bay.tide.step_seconds
-  prove day_seconds / step_seconds * step_seconds == day_seconds
-  for steps in 0..day_seconds / step_seconds {
-    invariant @age_seconds == old @age_seconds + steps * step_seconds
+  step_ms = bay.tide.step_ms()
+  prove day_ms / step_ms * step_ms == day_ms
+  for steps in 0..day_ms / step_ms {
+    invariant @age_ms == old @age_ms + steps * step_ms
 
     if @fate is not :drifting { return }
     @step(bay, course)
@@ -205,41 +200,41 @@ fn Particle.step(edit self, bay: Bay, course: Course) {
   claim bay.chart.is_one_move(old @position, @position) and @track == old @track + [@position]
   claim @is_lawful(bay, course) and @source == old @source
   claim @luck == old @luck and @released == old @released
-  claim @age_seconds == old @age_seconds + bay.tide.step_seconds
+  claim @age_ms == old @age_ms + bay.tide.step_ms()
 
   // A particle of the right age doesn't miss a site that it has reached, unless that's a raft
   // which lets it by.
   claim every id: SiteId {
     if course.is_in_target(bay, id, @position.cell())
         and course.catches(id, @luck)
-        and bay.settling_ages.from * 3600 <= @age_seconds <= bay.settling_ages.until * 3600 {
+        and bay.settling_ages.from * hour_ms <= @age_ms <= bay.settling_ages.until * hour_ms {
       @fate == :settled(id)
     }
   }
 
-  now = course.start_seconds + course.direction.sign * @age_seconds
+  now = course.start_seconds * 1000 + course.direction.sign * @age_ms
   shift = bay.tide.shift(bay.chart, @position, now, course.direction, edit @rng)
   @position = bay.chart.carry(@position, shift)
   @track = proof_only(@track + [@position])
-  @age_seconds += bay.tide.step_seconds
+  @age_ms += bay.tide.step_ms()
 
-  site = site_reached(bay, course, @position, @age_seconds)
+  site = site_reached(bay, course, @position, @age_ms)
   if site is some(id) and course.layout is not none { @reached.add(id) }
   @fate = if site is some(id) and course.catches(id, @luck) {
     :settled(id)
   } else {
-    fate_if_uncaught(bay, @position, @age_seconds)
+    fate_if_uncaught(bay, @position, @age_ms)
   }
 }
 
 // Returns the site that a particle reaches by ending a step here, at this age.
-fn site_reached(bay: Bay, course: Course, position: Point, age_seconds: Int) -> SiteId? {
+fn site_reached(bay: Bay, course: Course, position: Point, age_ms: Int) -> SiteId? {
   ages = bay.settling_ages
-  can_settle = ages.from * 3600 <= age_seconds <= ages.until * 3600
+  can_settle = ages.from * hour_ms <= age_ms <= ages.until * hour_ms
   if can_settle { course.target_at(bay, position.cell()) } else { none }
 }
 
-fn fate_if_uncaught(bay: Bay, position: Point, age_seconds: Int) -> Fate {
+fn fate_if_uncaught(bay: Bay, position: Point, age_ms: Int) -> Fate {
   if not bay.chart.has(position.cell()) { return :at_sea }
-  if age_seconds >= bay.settling_ages.until * 3600 { :expired } else { :drifting }
+  if age_ms >= bay.settling_ages.until * hour_ms { :expired } else { :drifting }
 }

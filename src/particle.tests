@@ -20,12 +20,12 @@ test "a particle settles at the first raft that it meets when it's old enough" (
 
 test "a particle can settle at the youngest age and at the oldest" {
   particle = follow(conveyor(20, 20), :forward, 0, each(0..20))
-  expect particle.fate == :settled(0) and particle.age_seconds == 20 * 3600
+  expect particle.fate == :settled(0) and particle.age_ms == 20 * hour_ms
 }
 
 test "a particle expires at the oldest age, or goes to sea before then" (seed: Int) {
   too_old = follow(conveyor(31, 69), :forward, 0, seed)
-  expect too_old.fate == :expired and too_old.age_seconds == 69 * 3600
+  expect too_old.fate == :expired and too_old.age_ms == 69 * hour_ms
 
   gone = follow(conveyor(91, 200), :forward, 0, seed)
   expect gone.fate == :at_sea and gone.position.cell().column == 12
@@ -47,7 +47,7 @@ test "going backward retraces a changing tide" {
   there.drift_for_a_day(bay, forward)
   expect (there.position.x - released.position.x).abs() > units_per_cell / 10
 
-  var back = Particle { ..there, age_seconds: 0 }
+  var back = Particle { ..there, age_ms: 0 }
   back.drift_for_a_day(bay, Course { direction: :backward, start_seconds: start_seconds + 86_400 })
   expect back.position == released.position
 }

@@ -12,7 +12,7 @@ import ./counts { Counts }
 import ./course { Course }
 import ./layout { Entry }
 import ./particle {
-  Particle, are_twins, day_seconds, takes_no_more, twin_is_caught_too, twins_keep_together,
+  Particle, are_twins, day_ms, takes_no_more, twin_is_caught_too, twins_keep_together,
 }
 import ./sites { SiteId }
 
@@ -112,8 +112,8 @@ pub type Study {
   // A particle's age keeps to the study's calendar.
   claim every at, particle in @particles {
     days = if at < @moved { @day } else { max(@day - 1, 0) }
-    particle.age_seconds <= days * day_seconds
-      and (particle.fate is not :drifting or particle.age_seconds == days * day_seconds)
+    particle.age_ms <= days * day_ms
+      and (particle.fate is not :drifting or particle.age_ms == days * day_ms)
   }
 
 pub fn Study.new(take bay: Frozen<Bay>, take plan: Plan) -> Study uses nothing {
@@ -235,7 +235,7 @@ fn Study.move_batch(edit self) -> Positions uses nothing {
 fn batch_size(bay: Bay) -> Int {
   claim result >= 1
 
-  min(max_batch_steps * bay.tide.step_seconds / day_seconds, max_batch_size)
+  min(max_batch_steps * bay.tide.step_ms() / day_ms, max_batch_size)
 }
 
 fn sighting(bay: Bay, particle: Particle) -> Sighting {

@@ -197,23 +197,25 @@ fn to_units(chart: Chart, millimeters: Int) -> Int {
   millimeters * units_per_cell / (chart.cell_meters * 1000)
 }
 
-// Returns how far the water carries a particle in the step that begins `seconds` after the first
+pub fn Tide.step_ms(self) -> Int { @step_seconds * 1000 }
+
+// Returns how far the water carries a particle in the step that begins `now_ms` after the first
 // frame. It uses the current halfway through the step, since the one at the start would fling
 // particles out of every eddy.
 pub fn Tide.shift(
   self,
   chart: Chart,
   from: Point,
-  seconds: Int,
+  now_ms: Int,
   direction: Direction,
   edit rng: Rng,
 ) -> Shift {
   claim result.is_within(units_per_cell)
 
   sign = direction.sign
-  at_start = @current(chart, from, seconds * 1000)
+  at_start = @current(chart, from, now_ms)
   halfway = Point { x: from.x + sign * at_start.east / 2, y: from.y + sign * at_start.north / 2 }
-  current = @current(chart, halfway, seconds * 1000 + sign * @step_seconds * 500)
+  current = @current(chart, halfway, now_ms + sign * @step_ms() / 2)
   Shift {
     east: sign * current.east + rng.between(-@mixing_reach, @mixing_reach),
     north: sign * current.north + rng.between(-@mixing_reach, @mixing_reach),

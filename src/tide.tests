@@ -44,7 +44,7 @@ fn follow(
   var rng = random.new(seed)
   for step in 0..seconds / tide.step_seconds {
     now = start + direction.sign * step * tide.step_seconds
-    at = chart.carry(at, tide.shift(chart, at, now, direction, edit rng))
+    at = chart.carry(at, tide.shift(chart, at, now * 1000, direction, edit rng))
   }
 
   chart.meters(at)
@@ -173,7 +173,7 @@ test "a step matches a plain model, anywhere in any bay and at any time" (
     )
 
     // The server rounds to whole units, which are millionths of a cell, at about ten points.
-    shift = tide.shift(chart, from, seconds, direction, edit rng)
+    shift = tide.shift(chart, from, seconds * 1000, direction, edit rng)
     expect (F64(shift.east) - east * step * cell).abs() < 10.0
     expect (F64(shift.north) - north * step * cell).abs() < 10.0
   }

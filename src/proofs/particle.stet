@@ -27,10 +27,10 @@ pub proof fn twins_keep_together(
 ) {
   require are_twins(bay, course_a, a, course_b, b)
   claim every at in 0..min(a.track.size, b.track.size) { a.track[at] == b.track[at] }
-  claim if a.age_seconds == b.age_seconds { a.position == b.position }
-  claim if a.fate is :expired | :at_sea { b.age_seconds <= a.age_seconds }
+  claim if a.age_ms == b.age_ms { a.position == b.position }
+  claim if a.fate is :expired | :at_sea { b.age_ms <= a.age_ms }
 
-  prove (a.age_seconds < b.age_seconds) == (a.track.size < b.track.size)
+  prove (a.age_ms < b.age_ms) == (a.track.size < b.track.size)
 }
 
 // Whatever one of course b's targets would take, so would one of course a's.
@@ -57,20 +57,20 @@ pub proof fn twin_is_caught_too(
   require are_twins(bay, course_a, a, course_b, b)
     and takes_no_more(bay, course_b, course_a, a.luck)
   require a.fate == :settled(site_a) and course_b.takes(bay, site_b, a.position.cell(), a.luck)
-  require b.fate is not :drifting or b.age_seconds >= a.age_seconds
+  require b.fate is not :drifting or b.age_ms >= a.age_ms
   claim b.fate == :settled(site_b)
 
   twins_keep_together(bay, course_a, a, course_b, b)
   twins_keep_together(bay, course_b, b, course_a, a)
-  prove (a.age_seconds < b.age_seconds) == (a.track.size < b.track.size)
-  prove (a.age_seconds == b.age_seconds) == (a.track.size == b.track.size)
+  prove (a.age_ms < b.age_ms) == (a.track.size < b.track.size)
+  prove (a.age_ms == b.age_ms) == (a.track.size == b.track.size)
   prove if 1 < b.track.size < a.track.size {
-    drifts_on(bay, course_a, a.luck, b.position, b.age_seconds)
+    drifts_on(bay, course_a, a.luck, b.position, b.age_ms)
   }
 
   prove if 1 < a.track.size < b.track.size {
-    drifts_on(bay, course_b, b.luck, a.position, a.age_seconds)
+    drifts_on(bay, course_b, b.luck, a.position, a.age_ms)
   }
 
-  prove a.age_seconds == b.age_seconds
+  prove a.age_ms == b.age_ms
 }
