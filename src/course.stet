@@ -3,12 +3,22 @@ import ./bay { Bay }
 import ./chart { Cell }
 import ./layout { Layout }
 import ./sites { SiteId }
-import ./tide { Direction }
+import ./tide { Direction, Flow, StepMs }
+import ./wind { Wind, calm }
 
-// Which way time runs for a study's particles, and from how long after the tide's first frame.
-// Its targets are the sites where they can settle: its layout's rafts, or else the bay's own sites.
-pub data Course { direction: Direction, start_seconds: Int, layout: Layout? = none }
-  where layout is none or direction is :forward
+// Which way time runs for a study's particles, from how long after the tide's first frame, and in
+// what wind. Its targets are the sites where they can settle: its layout's rafts, or else the bay's
+// own sites.
+pub data Course {
+  direction: Direction,
+  start_seconds: Int,
+  wind: Wind = calm,
+  layout: Layout? = none,
+} where layout is none or direction is :forward
+
+pub fn Course.flow(self, bay: Bay) -> Flow { bay.tide.flow(bay.chart, @wind) }
+
+pub fn Course.step_ms(self, bay: Bay) -> StepMs { bay.tide.step_ms(bay.chart, @wind) }
 
 pub spec fn Course.is_in_target(self, bay: Bay, id: Int, cell: Cell) -> Bool {
   if @layout is some(layout) { return layout.covering(bay, cell) == id }

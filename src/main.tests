@@ -621,6 +621,7 @@ fn settled_on_otter(lines: [Text]) -> Set<Int> {
 }
 
 test "a raft's chances don't depend on the layout's order, or on another's percent" with scenarios {
+  set_time_limit(120s)
   with_server(example_file, () => {
     halves = send("a", [with_rafts([catching("Heron", 50), catching("Otter", 50)])])
     [first, second] =

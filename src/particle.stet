@@ -7,14 +7,14 @@ import ./bay { Bay }
 import ./chart { Cell, Point, units_per_cell }
 import ./course { Course }
 import ./sites { SiteId }
-import ./tide { Direction }
+import ./tide { Direction, Flow }
 
 const hour_ms = 3_600_000
 pub const day_ms = 24 * hour_ms
 
 pub type Fate = drifting | settled(SiteId) | expired | at_sea
 
-// All that decides where a particle drifts next, besides the bay and the time.
+// All that decides where a particle drifts next, besides the bay, the wind and the time.
 pub data Drift { position: Point, rng: Rng }
 
 // Going backward, a particle starts at a raft and settles on a bed. Its age is then how long ago it
@@ -37,19 +37,19 @@ pub type Particle {
 }
 
 pub spec fn Particle.is_lawful(self, bay: Bay, course: Course) -> Bool {
-  @came_by_water(bay, course.direction)
+  @came_by_water(bay, course)
     and @has_earned_its_fate(bay, course)
-    and @drifted_freely(bay, course.direction, course.start_seconds)
+    and @drifted_freely(bay, course.flow(bay), course.direction, course.start_seconds)
     and @stopped_when_due(bay, course)
     and @knows_what_it_reached(bay, course)
 }
 
 // The particle got from its source to where it is by one move for each step of its age, and none of
 // those moves crossed land or skipped a cell.
-pub spec fn Particle.came_by_water(self, bay: Bay, direction: Direction) -> Bool {
-  sources = bay.sources(direction).all
+pub spec fn Particle.came_by_water(self, bay: Bay, course: Course) -> Bool {
+  sources = bay.sources(course.direction).all
   @track.size >= 1
-    and (@track.size - 1) * bay.tide.step_ms() == @age_ms
+    and (@track.size - 1) * course.step_ms(bay) == @age_ms
     and @source < sources.size
     and sources[@source].cells.has(@track[0].cell())
     and @track[@track.size - 1] == @position
@@ -72,33 +72,41 @@ pub spec fn Particle.has_earned_its_fate(self, bay: Bay, course: Course) -> Bool
 
 // The particle's track is the start of the one that it would have if nothing ever stopped it. No
 // layout has any part in that.
-spec fn Particle.drifted_freely(self, bay: Bay, direction: Direction, start_seconds: Int) -> Bool {
+spec fn Particle.drifted_freely(
+  self,
+  bay: Bay,
+  flow: Flow,
+  direction: Direction,
+  start_seconds: Int,
+) -> Bool {
   (every at, point in @track {
-    drift_after(bay, direction, start_seconds, @released, at) is some(drift)
+    drift_after(bay, flow, direction, start_seconds, @released, at) is some(drift)
       and drift.position == point
   })
-    and drift_after(bay, direction, start_seconds, @released, @track.size - 1) is some(latest)
+    and drift_after(bay, flow, direction, start_seconds, @released, @track.size - 1) is some(latest)
     and latest.rng == @rng
 }
 
 spec fn drift_after(
   bay: Bay,
+  flow: Flow,
   direction: Direction,
   start_seconds: Int,
   released: Drift,
   steps: Int,
 ) -> Drift? {
   if steps <= 0 { return released }
-  before = try drift_after(bay, direction, start_seconds, released, steps - 1)
-  now = start_seconds * 1000 + direction.sign * ((steps - 1) * bay.tide.step_ms())
-  if not Int.min_value() <= now <= Int.max_value() { return none }
-  before.next(bay, direction, now)
+  before = try drift_after(bay, flow, direction, start_seconds, released, steps - 1)
+  age_ms = (steps - 1) * flow.step_ms
+  now = start_seconds * 1000 + direction.sign * age_ms
+  if age_ms > Int.max_value() or not Int.min_value() <= now <= Int.max_value() { return none }
+  before.next(bay, flow, direction, now, age_ms)
 }
 
 // To a claim, this is none if the step wouldn't return.
-fn Drift.next(self, bay: Bay, direction: Direction, now: Int) -> Drift? {
+fn Drift.next(self, bay: Bay, flow: Flow, direction: Direction, now: Int, age_ms: Int) -> Drift? {
   var rng = copy @rng
-  shift = bay.tide.shift(bay.chart, @position, now, direction, edit rng)
+  shift = bay.tide.shift(bay.chart, flow, @position, now, age_ms, direction, edit rng)
   Drift { position: bay.chart.carry(@position, shift), rng }
 }
 
@@ -124,7 +132,7 @@ spec fn is_uncaught(bay: Bay, course: Course, luck: u64, position: Point, age_ms
 // The particle went on after each step but its last. It has settled just if it was caught there.
 spec fn Particle.stopped_when_due(self, bay: Bay, course: Course) -> Bool {
   (every at in 1..@track.size - 1 {
-    drifts_on(bay, course, @luck, @track[at], at * bay.tide.step_ms())
+    drifts_on(bay, course, @luck, @track[at], at * course.step_ms(bay))
   })
     and if @track.size <= 1 {
       @fate is :drifting
@@ -139,7 +147,7 @@ spec fn Particle.stopped_when_due(self, bay: Bay, course: Course) -> Bool {
 spec fn Particle.knows_what_it_reached(self, bay: Bay, course: Course) -> Bool {
   course.layout is none or every site: SiteId {
     @reached.has(site) == any at in 1..@track.size {
-      reaches(bay, course, site, @track[at], at * bay.tide.step_ms())
+      reaches(bay, course, site, @track[at], at * course.step_ms(bay))
     }
   }
 }
@@ -184,23 +192,24 @@ pub fn Particle.drift_for_a_day(edit self, bay: Bay, course: Course) {
   // A fate is final.
   claim if old @fate is not :drifting { identical(self, old self) }
 
-  step_ms = bay.tide.step_ms()
+  flow = course.flow(bay)
+  step_ms = flow.step_ms
   prove day_ms / step_ms * step_ms == day_ms
   for steps in 0..day_ms / step_ms {
     invariant @age_ms == old @age_ms + steps * step_ms
 
     if @fate is not :drifting { return }
-    @step(bay, course)
+    @step(bay, course, flow)
   }
 }
 
 // This is the only function that moves a particle.
-fn Particle.step(edit self, bay: Bay, course: Course) {
-  proved require @is_lawful(bay, course) and @fate is :drifting
+fn Particle.step(edit self, bay: Bay, course: Course, flow: Flow) {
+  proved require @is_lawful(bay, course) and @fate is :drifting and flow == course.flow(bay)
   claim bay.chart.is_one_move(old @position, @position) and @track == old @track + [@position]
   claim @is_lawful(bay, course) and @source == old @source
   claim @luck == old @luck and @released == old @released
-  claim @age_ms == old @age_ms + bay.tide.step_ms()
+  claim @age_ms == old @age_ms + course.step_ms(bay)
 
   // A particle of the right age doesn't miss a site that it has reached, unless that's a raft
   // which lets it by.
@@ -213,10 +222,10 @@ fn Particle.step(edit self, bay: Bay, course: Course) {
   }
 
   now = course.start_seconds * 1000 + course.direction.sign * @age_ms
-  shift = bay.tide.shift(bay.chart, @position, now, course.direction, edit @rng)
+  shift = bay.tide.shift(bay.chart, flow, @position, now, @age_ms, course.direction, edit @rng)
   @position = bay.chart.carry(@position, shift)
   @track = proof_only(@track + [@position])
-  @age_ms += bay.tide.step_ms()
+  @age_ms += flow.step_ms
 
   site = site_reached(bay, course, @position, @age_ms)
   if site is some(id) and course.layout is not none { @reached.add(id) }

@@ -15,6 +15,7 @@ import ./particle {
   Particle, are_twins, day_ms, takes_no_more, twin_is_caught_too, twins_keep_together,
 }
 import ./sites { SiteId }
+import ./tide { StepMs }
 
 pub const max_particles = 100_000
 
@@ -221,7 +222,7 @@ fn Study.move_batch(edit self) -> Positions uses nothing {
   }
 
   first = @moved
-  end = min(first + batch_size(@bay.value), @particles.size)
+  end = min(first + batch_size(@plan.course.step_ms(@bay.value)), @particles.size)
   if @day > 0 {
     for at in first..end { @particles[at].drift_for_a_day(@bay.value, @plan.course) }
   }
@@ -232,10 +233,11 @@ fn Study.move_batch(edit self) -> Positions uses nothing {
   Positions { day: @day, first, particles }
 }
 
-fn batch_size(bay: Bay) -> Int {
+// With the shortest step, one particle's day is more steps than a batch should have.
+fn batch_size(step_ms: StepMs) -> Int {
   claim result >= 1
 
-  min(max_batch_steps * bay.tide.step_ms() / day_ms, max_batch_size)
+  (max_batch_steps * step_ms / day_ms).clamp(1, max_batch_size)
 }
 
 fn sighting(bay: Bay, particle: Particle) -> Sighting {

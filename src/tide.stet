@@ -1,10 +1,12 @@
-// How the water moves: the supplied currents, and the mixing by eddies that are too small for them
-// to show.
+// How the water moves: the supplied currents, a study's wind, and the mixing by eddies that are too
+// small for the currents to show.
 import json { Json }
 import random { Rng }
 import ./chart { Cell, Chart, Point, Shift, units_per_cell }
+import ./wind { Wind }
 
 const max_step_seconds = 600
+const min_step_ms = 500
 const half_cell = units_per_cell / 2
 
 // In millimeters a second. The fastest tidal race on Earth runs at about half of the limit.
@@ -25,25 +27,30 @@ pub data TideSurvey is Json {
 
 // A step divides an hour, so every day and every settling age ends exactly on one.
 pub type StepSeconds = Int where 1 <= it <= max_step_seconds and 3600 % it == 0
+pub type StepMs = Int where min_step_ms <= it <= max_step_seconds * 1000 and 3_600_000 % it == 0
 
 pub table Direction | sign: Int {
   forward           | 1
   backward          | -1
 }
 
-// A frame holds how far each cell's current goes in one step.
+// A frame holds how far each cell's current goes in one step, and none goes beyond `current_reach`.
 pub type Tide {
   pub readonly step_seconds: StepSeconds,
   frame_seconds: FrameSeconds,
   frames: List<List<Shift>>,
+  current_reach: Int,
   mixing_reach: Int,
 } where not frames.is_empty()
   // In one step, neither the current nor the mixing goes over half a cell.
   claim every frame in @frames {
-    every shift in frame { shift.is_within(half_cell) }
+    every shift in frame { shift.is_within(@current_reach) }
   }
 
-  claim @mixing_reach <= half_cell
+  claim 0 <= @current_reach <= half_cell and @mixing_reach <= half_cell
+
+// A tide's steps in one study's wind, which may be shorter than its own.
+pub type Flow { pub readonly wind: Wind, pub readonly step_ms: StepMs, mixing_reach: Int }
 
 pub type BadTide = no_frames | wrong_shape(frame: Int) | too_fast | too_frequent
 
@@ -94,7 +101,8 @@ pub fn Tide.new(chart: Chart, survey: TideSurvey) -> Tide fails BadTide {
     speeds.push(speeds_in_water(chart, frame) else fail BadTide.wrong_shape(at))
   }
 
-  step_seconds = longest_step(chart, survey, fastest(speeds)) else fail BadTide.too_fast
+  top_speed = fastest(speeds)
+  step_seconds = longest_step(chart, survey, top_speed) else fail BadTide.too_fast
 
   // Even 1 mm/s has to go somewhere in a step.
   if to_units(chart, step_seconds) == 0 { fail BadTide.too_frequent }
@@ -104,8 +112,9 @@ pub fn Tide.new(chart: Chart, survey: TideSurvey) -> Tide fails BadTide {
     north: to_units(chart, north * step_seconds),
   }))
 
+  current_reach = to_units(chart, top_speed * step_seconds)
   mixing_reach = to_units(chart, mixing_millimeters(survey.mixing_m2_per_s, step_seconds))
-  Tide { step_seconds, frame_seconds: survey.frame_seconds, frames, mixing_reach }
+  Tide { step_seconds, frame_seconds: survey.frame_seconds, frames, current_reach, mixing_reach }
 }
 
 // Returns each cell's speeds east and north, which are 0 on land whatever the frame says. Returns
@@ -197,34 +206,69 @@ fn to_units(chart: Chart, millimeters: Int) -> Int {
   millimeters * units_per_cell / (chart.cell_meters * 1000)
 }
 
-pub fn Tide.step_ms(self) -> Int { @step_seconds * 1000 }
+pub fn Tide.flow(self, chart: Chart, wind: Wind) -> Flow {
+  step_ms = @step_ms(chart, wind)
 
-// Returns how far the water carries a particle in the step that begins `now_ms` after the first
-// frame. It uses the current halfway through the step, since the one at the start would fling
-// particles out of every eddy.
+  // The mixing's variance goes with the time, so its reach goes with the square root of that.
+  mixing_reach = @scale(@mixing_reach * @mixing_reach, step_ms).isqrt()
+  Flow { wind, step_ms, mixing_reach }
+}
+
+// Returns the longest step, up to the tide's own, in which the current and the wind together go at
+// most half a cell. Neither goes over that in a second, so half a second is always short enough.
+pub fn Tide.step_ms(self, chart: Chart, wind: Wind) -> StepMs {
+  for seconds in reverse 1..=@step_seconds {
+    step_ms = StepMs.of(seconds * 1000) else continue
+    if @scale(@current_reach, step_ms) + wind.reach(chart, step_ms) <= half_cell { return step_ms }
+  }
+
+  min_step_ms
+}
+
+// Scales an amount for the tide's own step to one of this length.
+fn Tide.scale(self, amount: Int, step_ms: StepMs) -> Int {
+  own_ms = @step_seconds * 1000
+  if step_ms == own_ms { amount } else { amount * step_ms / own_ms }
+}
+
+// Returns how far the water carries a particle of this age in the step that begins `now_ms` after
+// the first frame. It uses the current halfway through the step, since the one at the start would
+// fling particles out of every eddy.
 pub fn Tide.shift(
   self,
   chart: Chart,
+  flow: Flow,
   from: Point,
   now_ms: Int,
+  age_ms: Int,
   direction: Direction,
   edit rng: Rng,
 ) -> Shift {
   claim result.is_within(units_per_cell)
 
   sign = direction.sign
-  at_start = @current(chart, from, now_ms)
+  push = flow.wind.push(chart, age_ms, flow.step_ms)
+  at_start = @with_wind(@current(chart, from, now_ms), flow.step_ms, push)
   halfway = Point { x: from.x + sign * at_start.east / 2, y: from.y + sign * at_start.north / 2 }
-  current = @current(chart, halfway, now_ms + sign * @step_ms() / 2)
+  current = @current(chart, halfway, now_ms + sign * flow.step_ms / 2)
+  water = @with_wind(current, flow.step_ms, push)
   Shift {
-    east: sign * current.east + rng.between(-@mixing_reach, @mixing_reach),
-    north: sign * current.north + rng.between(-@mixing_reach, @mixing_reach),
+    east: sign * water.east + rng.between(-flow.mixing_reach, flow.mixing_reach),
+    north: sign * water.north + rng.between(-flow.mixing_reach, flow.mixing_reach),
+  }
+}
+
+// Returns how far a current and the wind's push go together, in a step of this length.
+fn Tide.with_wind(self, current: Shift, step_ms: StepMs, push: Shift) -> Shift {
+  Shift {
+    east: @scale(current.east, step_ms) + push.east,
+    north: @scale(current.north, step_ms) + push.north,
   }
 }
 
 // Blends the two frames around a time. The tide repeats both ways, so the time may be negative.
 fn Tide.current(self, chart: Chart, at: Point, milliseconds: Int) -> Shift {
-  claim result.is_within(half_cell)
+  claim result.is_within(@current_reach)
 
   frame_milliseconds = @frame_seconds * 1000
   earlier = milliseconds.floor_div(frame_milliseconds).floor_mod(@frames.size)
@@ -236,8 +280,9 @@ fn Tide.current(self, chart: Chart, at: Point, milliseconds: Int) -> Shift {
 // Blends the four cells whose centers are around a point. The cells at the chart's edge also stand
 // for the sea beyond them.
 fn sample(chart: Chart, frame: [Shift], at: Point) -> Shift {
-  proved require every shift in frame { shift.is_within(half_cell) }
-  claim result.is_within(half_cell)
+  claim every reach: Int {
+    if (every shift in frame { shift.is_within(reach) }) { result.is_within(reach) }
+  }
 
   offset = Point { x: at.x - units_per_cell / 2, y: at.y - units_per_cell / 2 }
   Cell { column, row } = offset.cell()

@@ -1,6 +1,7 @@
 import ./bay { Survey }
 import ./chart { CellMeters }
 import ./random_bays { is_water, random_survey }
+import ./wind { calm }
 
 fn open_water(cell_meters: Int, size: Size) -> Chart {
   Chart.new(cell_meters, List.filled(size, ".".repeat(size)))
@@ -39,12 +40,15 @@ fn follow(
   seconds: Int,
   direction: Direction = :forward,
   seed: Int = 0,
+  wind: Wind = calm,
 ) -> (Int, Int) {
   var at = Point { x: to_units(chart, from.0 * 1000), y: to_units(chart, from.1 * 1000) }
   var rng = random.new(seed)
-  for step in 0..seconds / tide.step_seconds {
-    now = start + direction.sign * step * tide.step_seconds
-    at = chart.carry(at, tide.shift(chart, at, now * 1000, direction, edit rng))
+  flow = tide.flow(chart, wind)
+  for step in 0..seconds * 1000 / flow.step_ms {
+    age_ms = step * flow.step_ms
+    now_ms = start * 1000 + direction.sign * age_ms
+    at = chart.carry(at, tide.shift(chart, flow, at, now_ms, age_ms, direction, edit rng))
   }
 
   chart.meters(at)
@@ -61,6 +65,15 @@ test "the step is the longest that goes at most half a cell, and skips no frame"
   expect Tide.new(chart, survey_of(steady(501))).step_seconds == 90
   expect Tide.new(chart, survey_of(steady(0), mixing: 10.0)).step_seconds == 40
   expect Tide.new(chart, survey_of(steady(0), frame_seconds: 7)).step_seconds == 6
+}
+
+test "a wind shortens the step only if it and the current would go over half a cell" {
+  chart = open_water(100, 2)
+  tide = Tide.new(chart, survey_of(steady(400)))
+  expect tide.step_ms(chart, calm) == 120_000
+  expect tide.step_ms(chart, Wind { east: 16, north: -16 }) == 120_000
+  expect tide.step_ms(chart, Wind { north: 17 }) == 100_000
+  expect tide.step_ms(chart, Wind { east: -500 }) == 50_000
 }
 
 test "a tide that doesn't suit its chart is refused" {
@@ -80,6 +93,29 @@ test "a steady current carries a point at its speed, and back again" {
   tide = Tide.new(chart, survey_of([frame_of(10, (_, _) => (500, -250))]))
   expect is_within(1, follow(chart, tide, (5000, 5000), 0, 3600), (6800, 4100))
   expect is_within(1, follow(chart, tide, (5000, 5000), 0, 3600, :backward), (3200, 5900))
+}
+
+test "a wind's drift is added to the current, and a trace goes back against both" {
+  // The wind takes the step from 600 seconds to 450.
+  chart = open_water(1000, 10)
+  tide = Tide.new(chart, survey_of([frame_of(10, (_, _) => (500, -250))]))
+  wind = Wind { east: 500, north: 100 }
+  expect is_within(1, follow(chart, tide, (5000, 5000), 0, 3600, wind: wind), (8600, 4460))
+  expect is_within(1, follow(chart, tide, (5000, 5000), 0, 3600, :backward, 0, wind), (1400, 5540))
+}
+
+test "the strongest wind is added to the fastest current that the narrowest cells can have" {
+  chart = open_water(1, 2)
+  (tide, wind) = (Tide.new(chart, survey_of(steady(500))), Wind { east: -500, north: 500 })
+  expect tide.step_ms(chart, wind) == 500
+  expect follow(chart, tide, (1, 1), 0, 100, wind: wind) == (-49, 101)
+}
+
+test "a wind is at full strength beside the shore" {
+  chart = Chart.new(1000, ["##", ".."])
+  tide = Tide.new(chart, survey_of(steady(0)))
+  wind = Wind { east: 250, north: 250 }
+  expect is_within(1, follow(chart, tide, (100, 990), 0, 3600, wind: wind), (1000, 990))
 }
 
 test "frames so close that a slow current would be rounded away are refused" {
@@ -122,14 +158,24 @@ test "mixing spreads points as its diffusivity says" {
   expect is_within(10, (ends.sum(end => end.0) / 2000, ends.sum(end => end.1) / 2000), (5000, 5000))
 }
 
-// A plain model of the current, in cells a second. Each frame and each cell's center has a weight
-// that falls evenly from 1 to 0, over one frame's time or one cell's width.
-fn plain_current(survey: Survey, x: F64, y: F64, seconds: F64) -> (F64, F64) {
+test "mixing is as strong in a wind that shortens the step" {
+  chart = open_water(200, 2)
+  (tide, wind) = (Tide.new(chart, survey_of(steady(0), mixing: 2.0)), Wind { east: 500 })
+  expect (tide.step_ms(chart, calm), tide.step_ms(chart, wind)) == (600_000, 200_000)
+
+  ends = List.filled_by(2000, seed => follow(chart, tide, (0, 0), 0, 3600, seed: seed, wind: wind))
+  expect 13_000 < ends.sum(end => (end.0 - 1800).pow(2)) / 2000 < 15_800
+  expect 13_000 < ends.sum(end => end.1.pow(2)) / 2000 < 15_800
+}
+
+// A plain model of the current with the wind's drift, in cells a second. Each frame and each cell's
+// center has a weight that falls evenly from 1 to 0, over one frame's time or one cell's width.
+fn plain_current(survey: Survey, wind: Wind, x: F64, y: F64, seconds: F64) -> (F64, F64) {
   (columns, rows) = (survey.coast[0].size, survey.coast.size)
   frames = survey.tide.frames
   turns = seconds / F64(survey.tide.frame_seconds * frames.size)
   phase = (turns - turns.floor()) * F64(frames.size)
-  var east = 0.0, north = 0.0
+  var east = F64(wind.east), north = F64(wind.north)
   for frame in 0..=frames.size {
     for row in 0..rows {
       for column in 0..columns {
@@ -147,15 +193,18 @@ fn plain_current(survey: Survey, x: F64, y: F64, seconds: F64) -> (F64, F64) {
 
 fn nearness(place: F64, to: Int) -> F64 { max(1.0 - (place - F64(to)).abs(), 0.0) }
 
-test "a step matches a plain model, anywhere in any bay and at any time" (
+test "a step matches a plain model, anywhere in any bay, at any time and in any wind" (
   seed: Int,
   direction: Direction,
+  any_wind: Wind,
 ) {
   var survey = random_survey(seed), rng = random.stream(seed, 1)
   survey.tide.mixing_m2_per_s = 0.0
   chart = Chart.new(survey.cell_meters, survey.coast)
   tide = Tide.new(chart, survey.tide)
-  (cell, step) = (F64(units_per_cell), F64(direction.sign * tide.step_seconds))
+  wind = each(calm, any_wind)
+  flow = tide.flow(chart, wind)
+  (cell, step) = (F64(units_per_cell), F64(direction.sign * flow.step_ms) / 1000.0)
   for _ in 0..20 {
     from = Point {
       x: rng.below(chart.columns * units_per_cell),
@@ -164,16 +213,18 @@ test "a step matches a plain model, anywhere in any bay and at any time" (
 
     seconds = rng.between(-100_000_000, 100_000_000)
     (x, y) = (F64(from.x) / cell, F64(from.y) / cell)
-    first = plain_current(survey, x, y, F64(seconds))
+    first = plain_current(survey, wind, x, y, F64(seconds))
     (east, north) = plain_current(
       survey,
+      wind,
       x + first.0 * step / 2.0,
       y + first.1 * step / 2.0,
       F64(seconds) + step / 2.0,
     )
 
     // The server rounds to whole units, which are millionths of a cell, at about ten points.
-    shift = tide.shift(chart, from, seconds * 1000, direction, edit rng)
+    age_ms = rng.below(10_000) * flow.step_ms
+    shift = tide.shift(chart, flow, from, seconds * 1000, age_ms, direction, edit rng)
     expect (F64(shift.east) - east * step * cell).abs() < 10.0
     expect (F64(shift.north) - north * step * cell).abs() < 10.0
   }

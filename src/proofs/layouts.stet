@@ -5,6 +5,7 @@ spec fn differ_only_in_layout(a: Study, b: Study) -> Bool {
   identical(a.bay, b.bay)
     and a.plan.course.direction == b.plan.course.direction
     and a.plan.course.start_seconds == b.plan.course.start_seconds
+    and a.plan.course.wind == b.plan.course.wind
     and a.plan.seed == b.plan.seed
     and a.plan.sources == b.plan.sources
     and a.plan.particles_each == b.plan.particles_each

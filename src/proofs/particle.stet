@@ -13,6 +13,7 @@ pub spec fn are_twins(
     and b.is_lawful(bay, course_b)
     and course_a.direction == course_b.direction
     and course_a.start_seconds == course_b.start_seconds
+    and course_a.wind == course_b.wind
     and a.released == b.released
     and a.luck == b.luck
 }
