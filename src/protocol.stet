@@ -7,6 +7,7 @@ import ./layout { Entry }
 import ./session { CallId }
 import ./stream { Credit }
 import ./study { Day, DayEnd, ParticleCount, Positions, Update }
+import ./wind { Wind }
 
 pub type Request = describe(Call) | release(Release) | trace(Trace) | credit(Grant) | cancel(Call)
 pub Request is Json { tag = :member("type") }
@@ -23,17 +24,20 @@ pub data Release {
   beds: List<Text>? = none,
   rafts: List<Entry>? = none,
   particles_per_bed: ParticleCount,
+  wind_drift: Wind? = none,
   start_minute: StartMinute = 0,
   days: Day = max_days,
   credit: Credit = 0,
 }
 
-// `start_minute` is when the larvae reach the raft, and time runs back from there.
+// `start_minute` is when the larvae reach the raft, and time runs back from there. `wind_drift` is
+// the wind that blew while they drifted.
 pub data Trace {
   call: CallId,
   seed: Int,
   raft: Text,
   particles: ParticleCount,
+  wind_drift: Wind? = none,
   start_minute: StartMinute = 0,
   days: Day = max_days,
   credit: Credit = 0,

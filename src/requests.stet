@@ -7,6 +7,7 @@ import ./session { CallId, Session }
 import ./sites { SiteId, Sites }
 import ./stream { Credit }
 import ./study { Plan, max_particles }
+import ./wind { calm }
 
 // Returns the request's reply, if it has one.
 pub fn answer(edit session: Session, request: Request) -> Reply? {
@@ -91,6 +92,7 @@ spec fn has_started(session: Session, call: CallId, credit: Int, started: Starte
 spec fn is_plan_of_release(plan: Plan, bay: Bay, asked: Release) -> Bool {
   plan.course.direction is :forward
     and plan.course.start_seconds == asked.start_minute * 60
+    and plan.course.wind == (asked.wind_drift else calm)
     and plan.seed == asked.seed
     and are_named(plan.sources, bay.beds, beds_of(bay, asked))
     and plan.particles_each == asked.particles_per_bed
@@ -109,6 +111,7 @@ spec fn has_good_rafts(bay: Bay, asked: Release) -> Bool {
 spec fn is_plan_of_trace(plan: Plan, bay: Bay, asked: Trace) -> Bool {
   plan.course.direction is :backward
     and plan.course.start_seconds == asked.start_minute * 60
+    and plan.course.wind == (asked.wind_drift else calm)
     and plan.seed == asked.seed
     and are_named(plan.sources, bay.rafts, [asked.raft])
     and plan.particles_each == asked.particles
@@ -196,7 +199,12 @@ fn plan_release(bay: Bay, release: Release) -> Plan fails BadPlan {
   }
 
   plan = Plan {
-    course: Course { direction: :forward, start_seconds: release.start_minute * 60, layout },
+    course: Course {
+      direction: :forward,
+      start_seconds: release.start_minute * 60,
+      wind: release.wind_drift else calm,
+      layout,
+    },
     seed: release.seed,
     sources: find_beds(bay.beds, release.beds else bay.beds.names()),
     particles_each: release.particles_per_bed,
@@ -226,7 +234,11 @@ fn find_beds(beds: Sites, names: [Text]) -> List<SiteId> fails BadPlan {
 fn plan_trace(bay: Bay, asked: Trace) -> Plan fails BadPlan {
   raft = bay.rafts.find(asked.raft) else fail BadPlan.unknown_raft(asked.raft)
   Plan {
-    course: Course { direction: :backward, start_seconds: asked.start_minute * 60 },
+    course: Course {
+      direction: :backward,
+      start_seconds: asked.start_minute * 60,
+      wind: asked.wind_drift else calm,
+    },
     seed: asked.seed,
     sources: [raft],
     particles_each: asked.particles,

@@ -2,6 +2,7 @@
 import json
 import ./bay { Bay, SettlingAges, Survey }
 import ./sites { SiteSurvey }
+import ./tide { FrameSurvey, Speed, TideSurvey }
 
 // A channel 12 km long, whose water runs east. From the west it has the bed West, the raft Near,
 // the bed Middle and the raft Far, in the cells 0, 2, 6 and 8.
@@ -23,6 +24,24 @@ pub fn pond_file() -> Text {
   survey.beds = [SiteSurvey { name: "Bed", at: [(1500, 1500)] }]
   survey.rafts = [SiteSurvey { name: "Raft", at: [(1500, 1500)] }]
   json.encode(survey)
+}
+
+// 40 km of water each way, with no mixing and one current to the east. The bed Home is in the
+// middle, and the raft Far is 10 km east of it. Larvae can settle from 48 to 120 hours old.
+pub fn open_sea_file(current: Speed = 0) -> Text {
+  frame = FrameSurvey {
+    east: List.filled(40, List.filled(40, current)),
+    north: List.filled(40, List.filled(40, 0)),
+  }
+
+  json.encode(Survey {
+    cell_meters: 1000,
+    coast: List.filled(40, ".".repeat(40)),
+    tide: TideSurvey { frame_seconds: 3600, frames: [frame], mixing_m2_per_s: 0.0 },
+    settling_age_hours: SettlingAges { from: 48, until: 120 },
+    beds: [SiteSurvey { name: "Home", at: [(20_500, 20_500)] }],
+    rafts: [SiteSurvey { name: "Far", at: [(30_500, 20_500)] }],
+  })
 }
 
 // The strait with no mixing, and a tide that turns every two days.
