@@ -12,6 +12,7 @@ import ./study { DayEnd, Plan, Positions, Sighting, Study, Update }
 import ./samples {
   example_file, open_sea_file, pond_file, strait, strait_file, turning_strait_file,
 }
+import ./wind { Wind, calm }
 
 fn with_server(bay_file: Str = strait_file, scenario: fn()) {
   scenarios.run(
@@ -340,7 +341,15 @@ test "the server doesn't start with a bad bay, and says why" with scenarios {
 type Two = Int where 0 <= it <= 1
 type Few = Int where 0 <= it <= 3
 
-data Order { is_trace: Bool, seed: Int, start_minute: u16, each: Few, days: Few, credit: Few }
+data Order {
+  is_trace: Bool,
+  seed: Int,
+  start_minute: u16,
+  wind: Wind?,
+  each: Few,
+  days: Few,
+  credit: Few,
+}
 
 type Ask = start(Order) | grant(Few) | cancel | bad_grant
 data Move { client: Two, call: Two, ask: Ask }
@@ -351,7 +360,9 @@ data OpenCall { days: List<List<Text>>, table: Text, credit: Int }
 
 // A release is from every bed, and a trace is from the last raft.
 fn Order.line(self, survey: Survey, call: Int) -> Text {
-  common = "\"seed\":{@seed},\"start_minute\":{@start_minute},\"days\":{@days},\"credit\":{@credit}"
+  var common =
+    "\"seed\":{@seed},\"start_minute\":{@start_minute},\"days\":{@days},\"credit\":{@credit}"
+  if @wind is some(wind) { common.add(",\"wind_drift\":{json.encode(wind)}") }
   if not @is_trace {
     return request("release", call, "{common},\"particles_per_bed\":{@each + 1}")
   }
@@ -365,6 +376,7 @@ fn Order.plan(self, survey: Survey) -> Plan {
     course: Course {
       direction: if @is_trace { :backward } else { :forward },
       start_seconds: Int(@start_minute) * 60,
+      wind: @wind else calm,
     },
     seed: @seed,
     sources: if @is_trace {

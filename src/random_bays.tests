@@ -5,6 +5,7 @@ import ./bay { SettlingAges, Survey }
 import ./layout { Entry, Percent }
 import ./sites { SiteSurvey }
 import ./tide { FrameSurvey, Speed, TideSurvey }
+import ./wind { DriftSpeed, Wind }
 
 // A cell's column from the west, and its row from the south.
 pub type Square = (Int, Int)
@@ -101,6 +102,13 @@ pub fn random_layout(survey: Survey, seed: Int) -> List<Entry> {
 
   rng.shuffle(edit entries)
   entries
+}
+
+// This pushes the water at most about 1 or 40 cells a day, or else is up to the strongest.
+pub fn random_wind(survey: Survey, seed: Int) -> Wind {
+  var rng = random.stream(seed, 3)
+  top = min(pick(edit rng, [survey.cell_meters / 80, survey.cell_meters / 2]), 500)
+  Wind { east: DriftSpeed(rng.between(-top, top)), north: DriftSpeed(rng.between(-top, top)) }
 }
 
 // The bay's file, edited to have a layout's rafts in place of its own.

@@ -2,16 +2,18 @@
 // streamed, and work out what's right from the survey.
 import random
 import ./bay { SettlingAges, Survey, max_days }
+import ./chart { CellMeters }
 import ./connections { Link, Score, Table }
 import ./counts { Counts }
 import ./course { Course }
 import ./layout { Entry, Layout, Percent }
 import ./random_bays {
-  edited, is_on_chart, random_layout, random_survey, reachable, site_in, square_at,
+  edited, is_on_chart, random_layout, random_survey, random_wind, reachable, site_in, square_at,
 }
 import ./sites { SiteId, SiteSurvey }
 import ./study { Sighting }
-import ./tide { Direction, FrameSurvey, TideSurvey }
+import ./tide { Direction, FrameSurvey, Speed, TideSurvey }
+import ./wind { DriftSpeed, Wind, calm }
 
 // Each day's particles, and the table.
 data Watched { days: List<List<Sighting>>, table: Table }
@@ -125,14 +127,14 @@ fn watch_and_check(survey: Survey, plan: Plan) -> Watched {
 }
 
 // Releases up to 12 particles from each of some sources, in any order and at any minute.
-fn random_plan(survey: Survey, direction: Direction, seed: Int) -> Plan {
+fn random_plan(survey: Survey, direction: Direction, seed: Int, wind: Wind = calm) -> Plan {
   var rng = random.stream(seed, 1)
   site_count = if direction is :forward { survey.beds.size } else { survey.rafts.size }
   var sources = List.filled_by(site_count, id => SiteId(id))
   rng.shuffle(edit sources)
   sources.truncate(rng.between(1, site_count))
   Plan {
-    course: Course { direction, start_seconds: 60 * rng.between(0, 1_000_000_000) },
+    course: Course { direction, start_seconds: 60 * rng.between(0, 1_000_000_000), wind },
     seed,
     sources,
     particles_each: rng.between(1, 12),
@@ -140,12 +142,13 @@ fn random_plan(survey: Survey, direction: Direction, seed: Int) -> Plan {
   }
 }
 
-test "the rules hold in a bay of any shape, with any currents and start" (
+test "the rules hold in a bay of any shape, with any currents, wind and start" (
   seed: Int,
   direction: Direction,
 ) {
   survey = random_survey(seed)
-  _ = watch_and_check(survey, random_plan(survey, direction, seed))
+  wind = each(calm, random_wind(survey, seed))
+  _ = watch_and_check(survey, random_plan(survey, direction, seed, wind))
 }
 
 // The test above would show little if nearly every particle went straight out to sea.
@@ -234,8 +237,8 @@ fn Sketch.survey(self) -> Survey {
   }
 }
 
-fn Sketch.watch_and_check(self, direction: Direction, seed: Int) -> Watched {
-  course = Course { direction, start_seconds: 0 }
+fn Sketch.watch_and_check(self, direction: Direction, seed: Int, wind: Wind) -> Watched {
+  course = Course { direction, start_seconds: 0, wind }
   plan = Plan { course, seed, sources: [0, 1], particles_each: 4, last_day: max_days }
   watch_and_check(@survey(), plan)
 }
@@ -244,8 +247,9 @@ test "particles keep to the water that they can reach, and the table is of those
   sketch: Sketch,
   direction: Direction,
   seed: Int,
+  wind: Wind,
 ) {
-  _ = sketch.watch_and_check(direction, seed)
+  _ = sketch.watch_and_check(direction, seed, each(calm, wind))
 }
 
 test "the fastest tide doesn't get a particle through a diagonal wall" {
@@ -258,8 +262,66 @@ test "the fastest tide doesn't get a particle through a diagonal wall" {
     ages: (49, 50),
   }
 
-  table = sketch.watch_and_check(:forward, each(0..10)).table
+  wind = each(calm, Wind { east: 500, north: 500 })
+  table = sketch.watch_and_check(:forward, each(0..10), wind).table
   expect table.links.any(link => link.bed == "west bed")
+}
+
+// Follows a particle for an hour along a strip of open water, which runs north or else east, and
+// checks how far it's shown to have gone.
+fn check_hour_in_open_water(
+  cell_meters: CellMeters,
+  current: Speed,
+  drift: DriftSpeed,
+  runs_north: Bool,
+  direction: Direction,
+) {
+  meters = direction.sign * (Int(current) + drift) * 3600 / 1000
+  middle = meters.abs() / cell_meters + 3
+  (east, north) = if runs_north { (0, 1) } else { (1, 0) }
+  (columns, rows) = (1 + east * 2 * middle, 1 + north * 2 * middle)
+  frame = FrameSurvey {
+    east: List.filled(rows, List.filled(columns, Speed(east * current))),
+    north: List.filled(rows, List.filled(columns, Speed(north * current))),
+  }
+
+  at = (east * middle * cell_meters, north * middle * cell_meters)
+  survey = Survey {
+    cell_meters,
+    coast: List.filled(rows, ".".repeat(columns)),
+    tide: TideSurvey { frame_seconds: 3600, frames: [frame], mixing_m2_per_s: 0.0 },
+    settling_age_hours: SettlingAges { from: 1, until: 1 },
+    beds: [SiteSurvey { name: "bed", at: [at] }],
+    rafts: [SiteSurvey { name: "raft", at: [at] }],
+  }
+
+  wind = Wind { east: DriftSpeed(east * drift), north: DriftSpeed(north * drift) }
+  course = Course { direction, start_seconds: 0, wind }
+  plan = Plan { course, seed: 1, sources: [0], particles_each: 1, last_day: 1 }
+  [[before], [after]] = watch(survey, plan).days else panic("expected two days of one particle")
+
+  // Positions are shown in whole meters, and the widest cells round away 0.6 m of a current.
+  expect (after.0 - before.0 - east * meters).abs() <= 2
+  expect (after.1 - before.1 - north * meters).abs() <= 2
+}
+
+test "in open water, a particle moves by the current and the whole of any drift" (
+  any_cell_meters: CellMeters,
+  any_current: Speed,
+  drift: DriftSpeed,
+  runs_north: Bool,
+  direction: Direction,
+) {
+  cell_meters = CellMeters(each(any_cell_meters, any_cell_meters % 50 + 1))
+  current = Speed(any_current % (cell_meters * 500 + 1))  // A bay with a faster one is refused.
+  check_hour_in_open_water(cell_meters, current, drift, runs_north, direction)
+}
+
+test "the strongest wind is whole, even with the fastest current that a bay can have" {
+  cell_meters = CellMeters(each(1, 2, 40, 1000, 100_000))
+  current = Speed(min(cell_meters * 500, 20_000))
+  drift = DriftSpeed(each(-500, 500))
+  check_hour_in_open_water(cell_meters, current, drift, each(false, true), each(Direction.all))
 }
 
 // A release with a layout, in a random bay.
@@ -274,6 +336,13 @@ fn Trial.watch(self) -> Watched {
   var plan = copy @plan
   plan.course.layout = Layout.new(Bay.new(@survey), @entries)
   watch(@survey, plan)
+}
+
+// The trial with no wind, and with a random one.
+fn Trial.calm_and_windy(seed: Int) -> [Trial; 2] {
+  var windy = Trial.new(seed)
+  windy.plan.course.wind = random_wind(windy.survey, seed)
+  [Trial.new(seed), windy]
 }
 
 fn Trial.with_percent(self, raft: Int, percent: Percent) -> Trial {
@@ -297,7 +366,7 @@ test "a layout that catches everything is like editing the bay's file" (seed: In
 }
 
 test "the rules hold in any layout, and a raft is reached by all that it could catch" (seed: Int) {
-  trial = Trial.new(seed)
+  trial = each(Trial.calm_and_windy(seed))
   reached = List.filled_by(trial.entries.size, raft => {
     trial.with_percent(raft, 100).watch().score(trial.entries[raft].name).particles
   })
@@ -320,7 +389,7 @@ test "taking a raft away or lowering its percent costs no other raft a larva" (
   pick: u8,
   lower_to: Percent?,
 ) {
-  trial = Trial.new(seed)
+  trial = each(Trial.calm_and_windy(seed))
   raft = pick % trial.entries.size
   var weaker = trial.with_percent(raft, min(lower_to else 0, trial.entries[raft].catch_percent))
   if lower_to is none and trial.entries.size > 1 { _ = weaker.entries.remove(raft) }
@@ -334,7 +403,7 @@ test "taking a raft away or lowering its percent costs no other raft a larva" (
 }
 
 test "until it settles, a larva follows the same track in a layout as without one" (seed: Int) {
-  trial = Trial.new(seed)
+  trial = each(Trial.calm_and_windy(seed))
   (plain, tried) = (watch(trial.survey, trial.plan), trial.watch())
   for day in 0..min(plain.days.size, tried.days.size) {
     for at, shown in tried.days[day] {

@@ -24,6 +24,7 @@ fn main() {
 
   check_busy_core()
   check_largest_layouts()
+  check_many_winds()
 }
 
 // Returns the server and the port that it's listening on.
@@ -86,6 +87,28 @@ fn check_largest_layouts() {
     scores = client.next_table().at("ranking").items().list()
     reached = scores.map(score => score.at("reached").int())
     if scores.size != 100 or reached.sum() < 3125 { panic("wrong ranking") }
+  }
+
+  stop_server(server)
+}
+
+// A connection can use all of its calls and particles in a bay of a million cells, each in its own
+// wind. These cut the step from ten minutes to a second, and blow every larva out to sea.
+fn check_many_winds() {
+  (server, port) = start_server(large_bay(), 0)
+  var client = Client.new(port)
+  for call in 0..64 {
+    fields = "\"seed\":1,\"particles_per_bed\":3125,\"wind_drift\":\{\"east\":{call - 500}}"
+    client.send("\{\"type\":\"release\",\"call\":{call},{fields}}")
+    if not is_of_type(client.read_line(), "started") { panic("a wind was refused") }
+  }
+
+  for call in 0..64 {
+    client.send("\{\"type\":\"credit\",\"call\":{call},\"days\":9}")
+  }
+
+  for _ in 0..64 {
+    if client.next_table().at("counts").at("at_sea").int() != 3125 { panic("wrong counts") }
   }
 
   stop_server(server)
