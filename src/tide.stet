@@ -3,7 +3,7 @@
 import json { Json }
 import random { Rng }
 import ./chart { Cell, Chart, Point, Shift, units_per_cell }
-import ./wind { Wind }
+import ./wind { Wind, calm }
 
 const max_step_seconds = 600
 const min_step_ms = 500
@@ -247,22 +247,25 @@ pub fn Tide.shift(
   claim result.is_within(units_per_cell)
 
   sign = direction.sign
-  push = flow.wind.push(chart, age_ms, flow.step_ms)
-  at_start = @with_wind(@current(chart, from, now_ms), flow.step_ms, push)
+  at_start = @with_wind(chart, flow, age_ms, @current(chart, from, now_ms))
   halfway = Point { x: from.x + sign * at_start.east / 2, y: from.y + sign * at_start.north / 2 }
   current = @current(chart, halfway, now_ms + sign * flow.step_ms / 2)
-  water = @with_wind(current, flow.step_ms, push)
+  water = @with_wind(chart, flow, age_ms, current)
   Shift {
     east: sign * water.east + rng.between(-flow.mixing_reach, flow.mixing_reach),
     north: sign * water.north + rng.between(-flow.mixing_reach, flow.mixing_reach),
   }
 }
 
-// Returns how far a current and the wind's push go together, in a step of this length.
-fn Tide.with_wind(self, current: Shift, step_ms: StepMs, push: Shift) -> Shift {
+// Returns how far a current and the wind go together, in the step that begins at this age.
+inline fn Tide.with_wind(self, chart: Chart, flow: Flow, age_ms: Int, current: Shift) -> Shift {
+  // A calm has the tide's own step and no push, so this only saves time.
+  if flow.wind == calm { return current }
+
+  push = flow.wind.push(chart, age_ms, flow.step_ms)
   Shift {
-    east: @scale(current.east, step_ms) + push.east,
-    north: @scale(current.north, step_ms) + push.north,
+    east: @scale(current.east, flow.step_ms) + push.east,
+    north: @scale(current.north, flow.step_ms) + push.north,
   }
 }
 
