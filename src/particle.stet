@@ -100,11 +100,14 @@ spec fn drift_after(
   age_ms = (steps - 1) * flow.step_ms
   now = start_seconds * 1000 + direction.sign * age_ms
   if age_ms > Int.max_value() or not Int.min_value() <= now <= Int.max_value() { return none }
+  if not bay.tide.suits(bay.chart, flow) { return none }
   before.next(bay, flow, direction, now, age_ms)
 }
 
 // To a claim, this is none if the step wouldn't return.
 fn Drift.next(self, bay: Bay, flow: Flow, direction: Direction, now: Int, age_ms: Int) -> Drift? {
+  proved require bay.tide.suits(bay.chart, flow)
+
   var rng = copy @rng
   shift = bay.tide.shift(bay.chart, flow, @position, now, age_ms, direction, edit rng)
   Drift { position: bay.chart.carry(@position, shift), rng }

@@ -47,7 +47,7 @@ pub type Tide {
     every shift in frame { shift.is_within(@current_reach) }
   }
 
-  claim 0 <= @current_reach <= half_cell and @mixing_reach <= half_cell
+  claim 0 <= @current_reach <= half_cell and 0 <= @mixing_reach <= half_cell
 
 // A tide's steps in one study's wind, which may be shorter than its own.
 pub type Flow { pub readonly wind: Wind, pub readonly step_ms: StepMs, mixing_reach: Int }
@@ -113,6 +113,12 @@ pub fn Tide.new(chart: Chart, survey: TideSurvey) -> Tide fails BadTide {
   }))
 
   current_reach = to_units(chart, top_speed * step_seconds)
+  prove every speed: Speed {
+    if speed.abs() <= top_speed {
+      (speed * step_seconds * units_per_cell / (chart.cell_meters * 1000)).abs() <= current_reach
+    }
+  }
+
   mixing_reach = to_units(chart, mixing_millimeters(survey.mixing_m2_per_s, step_seconds))
   Tide { step_seconds, frame_seconds: survey.frame_seconds, frames, current_reach, mixing_reach }
 }
@@ -196,7 +202,7 @@ fn longest_step(chart: Chart, survey: TideSurvey, top_speed: Int) -> StepSeconds
 
 // A diffusivity K adds 2Kt to the variance along each axis, and an even spread from -a to a has a
 // variance of a²/3. This returns the a that matches.
-fn mixing_millimeters(mixing: Mixing, step: StepSeconds) -> Int {
+fn mixing_millimeters(mixing: Mixing, step: StepSeconds) -> Size {
   (1000.0 * (6.0 * mixing * F64(step)).sqrt()).round().to_int() else panic("mixing is bounded")
 }
 
@@ -206,7 +212,16 @@ fn to_units(chart: Chart, millimeters: Int) -> Int {
   millimeters * units_per_cell / (chart.cell_meters * 1000)
 }
 
+// In the flow's step, neither the current with the wind nor the mixing goes over half a cell.
+pub spec fn Tide.suits(self, chart: Chart, flow: Flow) -> Bool {
+  @is_short_enough(chart, flow.wind, flow.step_ms)
+    and 0 <= flow.mixing_reach <= half_cell
+    and (flow.wind != calm or flow.step_ms == @step_seconds * 1000)
+}
+
 pub fn Tide.flow(self, chart: Chart, wind: Wind) -> Flow {
+  claim result.wind == wind and result.step_ms == @step_ms(chart, wind) and @suits(chart, result)
+
   step_ms = @step_ms(chart, wind)
 
   // The mixing's variance goes with the time, so its reach goes with the square root of that.
@@ -217,12 +232,19 @@ pub fn Tide.flow(self, chart: Chart, wind: Wind) -> Flow {
 // Returns the longest step, up to the tide's own, in which the current and the wind together go at
 // most half a cell. Neither goes over that in a second, so half a second is always short enough.
 pub fn Tide.step_ms(self, chart: Chart, wind: Wind) -> StepMs {
+  claim result <= @step_seconds * 1000 and @is_short_enough(chart, wind, result)
+  claim if wind == calm { result == @step_seconds * 1000 }
+
   for seconds in reverse 1..=@step_seconds {
     step_ms = StepMs.of(seconds * 1000) else continue
-    if @scale(@current_reach, step_ms) + wind.reach(chart, step_ms) <= half_cell { return step_ms }
+    if @is_short_enough(chart, wind, step_ms) { return step_ms }
   }
 
   min_step_ms
+}
+
+fn Tide.is_short_enough(self, chart: Chart, wind: Wind, step_ms: StepMs) -> Bool {
+  @scale(@current_reach, step_ms) + wind.reach(chart, step_ms) <= half_cell
 }
 
 // Scales an amount for the tide's own step to one of this length.
@@ -244,6 +266,7 @@ pub fn Tide.shift(
   direction: Direction,
   edit rng: Rng,
 ) -> Shift {
+  proved require @suits(chart, flow)
   claim result.is_within(units_per_cell)
 
   sign = direction.sign
@@ -259,10 +282,15 @@ pub fn Tide.shift(
 
 // Returns how far a current and the wind go together, in the step that begins at this age.
 inline fn Tide.with_wind(self, chart: Chart, flow: Flow, age_ms: Int, current: Shift) -> Shift {
+  proved require @suits(chart, flow) and current.is_within(@current_reach)
+  claim result.is_within(half_cell)
+
   // A calm has the tide's own step and no push, so this only saves time.
   if flow.wind == calm { return current }
 
   push = flow.wind.push(chart, age_ms, flow.step_ms)
+  prove @scale(current.east, flow.step_ms).abs() <= @scale(@current_reach, flow.step_ms)
+  prove @scale(current.north, flow.step_ms).abs() <= @scale(@current_reach, flow.step_ms)
   Shift {
     east: @scale(current.east, flow.step_ms) + push.east,
     north: @scale(current.north, flow.step_ms) + push.north,

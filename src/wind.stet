@@ -13,6 +13,9 @@ pub const calm = Wind {}
 // Returns how far the wind pushes a particle in the step that begins at this age. Each step takes
 // up what the ones before it rounded away, which in wide cells can be nearly half of a light wind.
 pub fn Wind.push(self, chart: Chart, age_ms: Int, step_ms: Int) -> Shift {
+  proved require step_ms >= 0
+  claim result.is_within(@reach(chart, step_ms))
+
   Shift {
     east: distance(chart, @east, age_ms + step_ms) - distance(chart, @east, age_ms),
     north: distance(chart, @north, age_ms + step_ms) - distance(chart, @north, age_ms),
