@@ -1,13 +1,14 @@
 // One larva, and the rules for what becomes of it.
-part proofs/particle
+part proofs/particle, proofs/wind
 
 import bitset { BitSet }
 import random { Rng }
 import ./bay { Bay }
-import ./chart { Cell, Point, units_per_cell }
+import ./chart { Cell, Point, Shift, units_per_cell }
 import ./course { Course }
 import ./sites { SiteId }
 import ./tide { Direction, Flow }
+import ./wind { units_at }
 
 const hour_ms = 3_600_000
 pub const day_ms = 24 * hour_ms

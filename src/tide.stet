@@ -3,7 +3,7 @@
 import json { Json }
 import random { Rng }
 import ./chart { Cell, Chart, Point, Shift, units_per_cell }
-import ./wind { Wind, calm }
+import ./wind { Wind, calm, units_at }
 
 const max_step_seconds = 600
 const min_step_ms = 500
@@ -50,7 +50,11 @@ pub type Tide {
   claim 0 <= @current_reach <= half_cell and 0 <= @mixing_reach <= half_cell
 
 // A tide's steps in one study's wind, which may be shorter than its own.
-pub type Flow { pub readonly wind: Wind, pub readonly step_ms: StepMs, mixing_reach: Int }
+pub type Flow {
+  pub readonly wind: Wind,
+  pub readonly step_ms: StepMs,
+  pub readonly mixing_reach: Int,
+}
 
 pub type BadTide = no_frames | wrong_shape(frame: Int) | too_fast | too_frequent
 
@@ -221,6 +225,7 @@ pub spec fn Tide.suits(self, chart: Chart, flow: Flow) -> Bool {
 
 pub fn Tide.flow(self, chart: Chart, wind: Wind) -> Flow {
   claim result.wind == wind and result.step_ms == @step_ms(chart, wind) and @suits(chart, result)
+  claim if wind == calm { result.mixing_reach == @mixing_reach }
 
   step_ms = @step_ms(chart, wind)
 
@@ -253,6 +258,27 @@ fn Tide.scale(self, amount: Int, step_ms: StepMs) -> Int {
   if step_ms == own_ms { amount } else { amount * step_ms / own_ms }
 }
 
+// Every cell has the same current in every frame, which goes this far in the tide's own step.
+pub spec fn Tide.is_steady(self, current: Shift) -> Bool {
+  every frame in @frames {
+    every shift in frame { shift == current }
+  }
+}
+
+// How far a steady current and the wind go along one axis, in the step that begins at this age.
+pub spec fn Tide.units_in_step(
+  self,
+  chart: Chart,
+  flow: Flow,
+  current: Int,
+  drift: Int,
+  age_ms: Int,
+) -> Int {
+  current * flow.step_ms / (@step_seconds * 1000)
+    + units_at(chart, drift, age_ms + flow.step_ms)
+    - units_at(chart, drift, age_ms)
+}
+
 // Returns how far the water carries a particle of this age in the step that begins `now_ms` after
 // the first frame. It uses the current halfway through the step, since the one at the start would
 // fling particles out of every eddy.
@@ -269,6 +295,16 @@ pub fn Tide.shift(
   proved require @suits(chart, flow)
   claim result.is_within(units_per_cell)
 
+  // Apart from the mixing, it goes by the current and the wind, or back against them.
+  claim every steady: Shift {
+    east = @units_in_step(chart, flow, steady.east, flow.wind.east, age_ms)
+    north = @units_in_step(chart, flow, steady.north, flow.wind.north, age_ms)
+    if @is_steady(steady) {
+      (result.east - direction.sign * east).abs() <= flow.mixing_reach
+        and (result.north - direction.sign * north).abs() <= flow.mixing_reach
+    }
+  }
+
   sign = direction.sign
   at_start = @with_wind(chart, flow, age_ms, @current(chart, from, now_ms))
   halfway = Point { x: from.x + sign * at_start.east / 2, y: from.y + sign * at_start.north / 2 }
@@ -284,6 +320,8 @@ pub fn Tide.shift(
 inline fn Tide.with_wind(self, chart: Chart, flow: Flow, age_ms: Int, current: Shift) -> Shift {
   proved require @suits(chart, flow) and current.is_within(@current_reach)
   claim result.is_within(half_cell)
+  claim result.east == @units_in_step(chart, flow, current.east, flow.wind.east, age_ms)
+  claim result.north == @units_in_step(chart, flow, current.north, flow.wind.north, age_ms)
 
   // A calm has the tide's own step and no push, so this only saves time.
   if flow.wind == calm { return current }
@@ -300,6 +338,9 @@ inline fn Tide.with_wind(self, chart: Chart, flow: Flow, age_ms: Int, current: S
 // Blends the two frames around a time. The tide repeats both ways, so the time may be negative.
 fn Tide.current(self, chart: Chart, at: Point, milliseconds: Int) -> Shift {
   claim result.is_within(@current_reach)
+  claim every steady: Shift {
+    if @is_steady(steady) { result == steady }
+  }
 
   frame_milliseconds = @frame_seconds * 1000
   earlier = milliseconds.floor_div(frame_milliseconds).floor_mod(@frames.size)
@@ -313,6 +354,10 @@ fn Tide.current(self, chart: Chart, at: Point, milliseconds: Int) -> Shift {
 fn sample(chart: Chart, frame: [Shift], at: Point) -> Shift {
   claim every reach: Int {
     if (every shift in frame { shift.is_within(reach) }) { result.is_within(reach) }
+  }
+
+  claim every steady: Shift {
+    if (every shift in frame { shift == steady }) { result == steady }
   }
 
   offset = Point { x: at.x - units_per_cell / 2, y: at.y - units_per_cell / 2 }

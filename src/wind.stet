@@ -10,11 +10,18 @@ pub data Wind is Json { east: DriftSpeed = 0, north: DriftSpeed = 0 }
 
 pub const calm = Wind {}
 
+// The whole units that something goes in this time, at this many millimeters a second.
+pub spec fn units_at(chart: Chart, speed: Int, milliseconds: Int) -> Int {
+  speed * milliseconds * units_per_cell / (chart.cell_meters * 1000 * 1000)
+}
+
 // Returns how far the wind pushes a particle in the step that begins at this age. Each step takes
 // up what the ones before it rounded away, which in wide cells can be nearly half of a light wind.
 pub fn Wind.push(self, chart: Chart, age_ms: Int, step_ms: Int) -> Shift {
   proved require step_ms >= 0
   claim result.is_within(@reach(chart, step_ms))
+  claim result.east == units_at(chart, @east, age_ms + step_ms) - units_at(chart, @east, age_ms)
+  claim result.north == units_at(chart, @north, age_ms + step_ms) - units_at(chart, @north, age_ms)
 
   Shift {
     east: distance(chart, @east, age_ms + step_ms) - distance(chart, @east, age_ms),
@@ -30,5 +37,7 @@ pub fn Wind.reach(self, chart: Chart, step_ms: Int) -> Int {
 
 // In units. The fraction is reduced by 64, since a year of the strongest wind would overflow.
 fn distance(chart: Chart, speed: DriftSpeed, milliseconds: Int) -> Int {
+  claim result == units_at(chart, speed, milliseconds)
+
   speed * milliseconds * (units_per_cell / 64) / (chart.cell_meters * (1_000_000 / 64))
 }
