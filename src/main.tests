@@ -196,17 +196,60 @@ test "a connection can't touch another's calls" with scenarios {
   })
 }
 
-fn main_with_one_place() -> u8 {
-  bay = Frozen.of(strait() catch _ { panic("the strait is a good bay") })
+// Serves a bay as main does, but with only this many places.
+fn serve_places(bay_file: Str, places: Int) -> u8 {
+  bay = Frozen.of(Bay.new(json.decode<Survey>(bay_file)) catch _ { panic("that's a bad bay") })
   _ = listener.serve(
     "127.0.0.1",
     8090,
-    listener.Options { ..talk.options, max_connections: 1 },
+    listener.Options { ..talk.options, max_connections: places },
     _ => {},
     connection => talk.handle_connection(edit connection, bay),
     talk.send_goodbye,
   )
   0
+}
+
+fn main_with_one_place() -> u8 { serve_places(strait_file, 1) }
+
+fn example_with_nine_places() -> u8 { serve_places(example_file, 9) }
+
+// Reads lines until a table or the connection's end, and may give a day of credit after each day.
+fn read_study(socket: net.Conn, gives_credit: Bool) -> List<Text> {
+  var lines = List<Text>(), unread = List<u8>()
+  while socket.next() is some(more) {
+    unread.extend(more)
+    while unread.find('\n') is some(end) {
+      line = unread[..end].utf8_lossy()
+      unread.remove_range(0, end + 1)
+      lines.push(line)
+      if line.starts_with(`{"type":"table"`) { return lines }
+      if gives_credit and line.starts_with(`{"type":"day"`) { socket.add("{credit(1, 1)}\n".bytes) }
+    }
+  }
+
+  lines
+}
+
+// slow/paused_reader.py does this on real sockets, and with a larger study too.
+test "readers that pause while the server fills get their whole studies" with scenarios {
+  set_time_limit(120s)
+  scenarios.run(example_with_nine_places, () => {
+    (gives_credit, pause) = each((true, 20s), (false, 400s))
+    releases = [1, 30, 60, 100, 150, 200, 300].map(per_bed => {
+      request("release", 1, "\"seed\":1,\"particles_per_bed\":{per_bed},\"credit\":99")
+    })
+
+    unpaused = releases.map(release => send("alone", [release]))
+    sockets = List.filled_by(releases.size, _ => net.connect("127.0.0.1", 8090))
+    for at, socket in sockets { socket.add("{releases[at]}\n".bytes) }
+    wait(80s)
+
+    newcomers = List.filled_by(41, at => send("new-{at}", [request("release", 1, small_release)]))
+    wait(pause)
+    for at, socket in sockets { expect read_study(socket, gives_credit) == unpaused[at] }
+    expect newcomers.count(lines => lines == [goodbye("the server is full")]) == 40
+  })
 }
 
 test "a silent client gives up its place in a full server, a minute after its last call's end"
