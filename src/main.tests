@@ -2,7 +2,7 @@
 import json
 import net
 import tasks
-import server/scenarios { checkpoint, run_command, send_sigterm, wait, write_bytes }
+import server/scenarios { checkpoint, close, run_command, send_sigterm, wait, write_bytes }
 import ./connections { Table }
 import ./counts { Counts }
 import ./course { Course }
@@ -512,21 +512,31 @@ table Pause | time: Duration {
   overnight | 12h
 }
 
-type Pace = grant(Few) | pause(Pause) | read(u16)
+type Pace = grant(Few) | grant_slowly(Few) | pause(Pause) | read(u16)
 type Paces = List<Pace> where it.size <= 8
 
 // From a study that the network holds all of, to one that's several times too large for that.
 type Hundreds = Int where 1 <= it <= 8
 
-test "a reader gets its whole study, however it gives credit, reads and pauses" (
+// Waits, and then has a newcomer ask for a place. Returns whether it was told that there's none.
+fn is_full_after(pause: Duration) -> Bool {
+  wait(pause)
+  lines = send("newcomer", [`{"type":"describe","call":1}`])
+  close("newcomer")
+  lines == [goodbye("the server is full")]
+}
+
+test "a reader gets its whole study, however it gives credit, reads and pauses in a full server" (
   per_bed: Hundreds,
   paces: Paces,
   last_pause: Pause,
   half_closes_early: Bool,
 ) with scenarios {
-  with_server(() => {
+  scenarios.run(main_with_one_place, () => {
     release = request("release", 1, "\"seed\":1,\"particles_per_bed\":{per_bed * 100}")
     whole = send("alone", [release, credit(1, 99)]).join("\n") + "\n"
+    close("alone")
+    wait(1s)
 
     socket = net.connect("127.0.0.1", 8090)
     socket.add("{release}\n".bytes)
@@ -534,13 +544,19 @@ test "a reader gets its whole study, however it gives credit, reads and pauses" 
     for pace in paces + [Pace.grant(3), Pace.grant(3)] {
       match pace {
         :grant(days) => socket.add("{credit(1, days)}\n".bytes)
-        :pause(pause) => wait(pause.time)
+        :grant_slowly(days) => for piece in "{credit(1, days)}\n".bytes.chunks(10) {
+          socket.add(piece)
+          expect is_full_after(40s)
+        }
+        :pause(pause) => expect is_full_after(pause.time)
         :read(size) => _ = Net.read_some(socket, edit read, size)
       }
     }
 
+    // One that has closed its sending side loses its place once all of its study has been
+    // delivered.
     if half_closes_early { Net.shutdown(socket) }
-    wait(last_pause.time)
+    expect is_full_after(last_pause.time) or half_closes_early
     Net.shutdown(socket)
     read.extend(read_to_end(socket))
     expect read == whole
