@@ -8,7 +8,8 @@ None.
    sea.
 2. No particle crosses land, or is shown on it.
 3. No particle settles too young.
-4. My study comes out the same however I pause it, and whatever other studies run beside it.
+4. My study comes out the same however I pause it, and whatever other studies run beside it. It
+   reaches me whole however long I pause, and however full the server gets.
 5. I'm never sent a day that I haven't given credit for.
 6. The table says where the particles that I watched really settled.
 7. With the rest of my request the same, taking a raft away or lowering its percent never lowers
@@ -66,8 +67,8 @@ None.
 - To pause, withhold credit or stop reading, for as long as you like. Not reading pauses all of the
   connection's calls, and its requests wait too.
 - There's no quota for a caller, so one can take all of the server's places, one for each 128 MB of
-  memory, and keep them by pausing.
+  memory, and keep them by staying connected.
 - A connection is closed after 60 seconds of silence partway through a line, or before its first
-  study. Once it has had a study, it's closed for silence only to make room in a full server, and
-  only after more than 60 seconds with no call open.
+  study. Once it has had a study, it's never closed for silence between lines, and never to make
+  room for a newcomer.
 - A shutdown ends open studies without a table. A client that's reading gets a `goodbye`.

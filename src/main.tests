@@ -252,25 +252,21 @@ test "readers that pause while the server fills get their whole studies" with sc
   })
 }
 
-test "a silent client gives up its place in a full server, a minute after its last call's end"
+test "a client that has had a study keeps its place in a full server until it closes"
     with scenarios {
   scenarios.run(main_with_one_place, () => {
-    describe = `{"type":"describe","call":1}`
-    full = [goodbye("the server is full")]
-    for round in 0..2 {
-      _ = send("a", [request("release", 1, small_release)])
-      wait(5m)
-      expect send("paused-{round}", [describe]) == full
+    _ = send("a", [request("release", 1, small_release)])
+    expect is_full_after(5m)
 
-      expect types(send("a", [credit(1, 100)])).ends_with("table")
-      wait(55s)
-      expect send("early-{round}", [describe]) == full
-      wait(1h)
-      expect receive("a") == []
-    }
+    (ending, reply) = each((credit(1, 100), "table"), (`{"type":"cancel","call":1}`, "canceled"))
+    expect types(send("a", [ending])).ends_with(reply)
+    expect is_full_after(55s) and is_full_after(1h)
+    expect receive("a") == []
+    expect types(send("a", [`{"type":"describe","call":1}`])) == "bay"
 
-    expect types(send("late", [describe])) == "bay"
-    expect receive("a") == [goodbye("the connection was silent for too long")]
+    close("a")
+    wait(1s)
+    expect types(send("late", [request("release", 1, small_release)])) == "started"
   })
 }
 

@@ -84,20 +84,15 @@ fn wait_for_delivery(edit connection: Connection) {
 fn next_line(edit connection: Connection, session: Session) -> List<u8>? {
   connection.mark_idle()  // Between messages, a shutdown doesn't wait for the connection.
 
-  // Once it has started a study, a client may pause for as long as it likes, even after the table
-  // is sent, since it may not have read that far. TCP keepalive drops one that has died.
-  if not session.calls.is_empty() { connection.idle_timeout = forever }
-
-  connection.evict_when_full = options.evict_when_full
-  if session.has_work() {
-    return connection.read_line_or(max_line_size, never_woken, () => true)
+  // Once it has started a study, a client keeps its place for as long as it likes, even after the
+  // table is sent, since it may not have read that far. TCP keepalive drops one that has died.
+  if not session.calls.is_empty() {
+    connection.idle_timeout = forever
+    connection.evict_when_full = :never
   }
 
-  // A client that seems to have finished keeps its place only until a new one needs it.
-  has_had_study = connection.idle_timeout == forever
-  if has_had_study and session.calls.is_empty() {
-    waited = connection.wait_for_input_or(never_woken, max_silence, () => false)
-    if waited is :timed_out { connection.evict_when_full = :any_idle }
+  if session.has_work() {
+    return connection.read_line_or(max_line_size, never_woken, () => true)
   }
 
   connection.read_line(max_line_size)
