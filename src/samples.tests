@@ -2,7 +2,7 @@
 import json
 import ./bay { Bay, SettlingAges, Survey }
 import ./sites { SiteSurvey }
-import ./tide { FrameSurvey, Speed, TideSurvey }
+import ./tide { FrameSurvey, Mixing, Speed, TideSurvey }
 
 // A channel 12 km long, whose water runs east. From the west it has the bed West, the raft Near,
 // the bed Middle and the raft Far, in the cells 0, 2, 6 and 8.
@@ -66,4 +66,32 @@ pub fn conveyor(from: Int, until: Int, middle_column: Int = 6) -> Bay {
   survey.beds[1].at = [(middle_column * 900, 1500)]
   survey.rafts[1].at = [(8 * 900, 1500)]
   Bay.new(survey)
+}
+
+// Still water of 40 by 20 cells of 500 meters, with land in the columns and rows that are chosen.
+// Larvae can settle from 12 to 96 hours old.
+pub fn still_shore(
+  bed: (Int, Int),
+  raft: (Int, Int),
+  mixing: Mixing,
+  is_land: fn(Int, Int) -> Bool,
+) -> Survey {
+  coast = List.filled_by(20, line => {
+    List.filled_by(40, column => if is_land(column, 19 - line) { "#" } else { "." }).join("")
+  })
+
+  Survey {
+    cell_meters: 500,
+    coast,
+    tide: still_tide(coast, mixing),
+    settling_age_hours: SettlingAges { from: 12, until: 96 },
+    beds: [SiteSurvey { name: "bed", at: [bed] }],
+    rafts: [SiteSurvey { name: "raft", at: [raft] }],
+  }
+}
+
+pub fn still_tide(coast: [Text], mixing: Mixing) -> TideSurvey {
+  still = List.filled(coast.size, List<Speed>.filled(coast[0].size, 0))
+  frame = FrameSurvey { east: still, north: still }
+  TideSurvey { frame_seconds: 3600, frames: [frame], mixing_m2_per_s: mixing }
 }

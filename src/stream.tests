@@ -8,10 +8,12 @@ import ./counts { Counts }
 import ./course { Course }
 import ./layout { Entry, Layout, Percent }
 import ./random_bays {
-  edited, is_on_chart, random_layout, random_survey, random_wind, reachable, site_in, square_at,
+  edited, is_on_chart, is_water, random_layout, random_survey, random_wind, reachable, site_in,
+  square_at,
 }
+import ./samples { still_shore, still_tide }
 import ./sites { SiteId, SiteSurvey }
-import ./study { Sighting }
+import ./study { ParticleCount, Sighting }
 import ./tide { Direction, FrameSurvey, Speed, TideSurvey }
 import ./wind { DriftSpeed, Wind, calm }
 
@@ -427,4 +429,73 @@ test "a larva's luck doesn't depend on what else is released" (seed: Int) {
   alone = Plan { ..trial.plan, sources: [sources[sources.size - 1]], particles_each: 1 }
   expect Trial { ..trial, plan: alone }.watch().last_day()[0]
     == trial.watch().last_day()[(sources.size - 1) * trial.plan.particles_each]
+}
+
+// The next tests are of a wind at the shore.
+
+// Releases larvae from the first bed, with seed 1.
+fn release_in(survey: Survey, wind: Wind, particles_each: ParticleCount = 1000) -> Watched {
+  course = Course { direction: :forward, start_seconds: 0, wind }
+  plan = Plan { course, seed: 1, sources: [0], particles_each, last_day: max_days }
+  watch_and_check(survey, plan)
+}
+
+// A way to turn a bay of still water, and its wind with it. East is mirrored for west first, and
+// then east and north are exchanged.
+data Turn { mirrors: Bool = false, exchanges: Bool = false }
+
+fn Turn.survey(self, survey: Survey) -> Survey {
+  var turned = copy survey
+  (columns, rows) = (survey.coast[0].size, survey.coast.size)
+  (across, up) = if @exchanges { (rows, columns) } else { (columns, rows) }
+  turned.coast = List.filled_by(up, line => {
+    marks = List.filled_by(across, x => {
+      (column, row) = if @exchanges { (up - 1 - line, x) } else { (x, up - 1 - line) }
+      square = (if @mirrors { columns - 1 - column } else { column }, row)
+      if is_water(survey.coast, square) { "." } else { "#" }
+    })
+
+    marks.join("")
+  })
+
+  turned.tide = still_tide(turned.coast, survey.tide.mixing_m2_per_s)
+  width = columns * survey.cell_meters
+  turned.beds[0].at = survey.beds[0].at.map(((x, y)) => @pair(x, width - 1 - x, y))
+  turned.rafts[0].at = survey.rafts[0].at.map(((x, y)) => @pair(x, width - 1 - x, y))
+  turned
+}
+
+fn Turn.wind(self, wind: Wind) -> Wind {
+  (east, north) = @pair(wind.east, -wind.east, wind.north)
+  Wind { east: DriftSpeed(east), north: DriftSpeed(north) }
+}
+
+fn Turn.pair(self, east: Int, mirrored: Int, north: Int) -> (Int, Int) {
+  x = if @mirrors { mirrored } else { east }
+  if @exchanges { (north, x) } else { (x, north) }
+}
+
+test "a wind carries larvae along a slanting shore" {
+  survey =
+    still_shore((750, 750), (10_750, 3250), each(1.0, 0.0), (column, row) => row <= column / 4)
+  turn = Turn { mirrors: each(false, true), exchanges: each(false, true) }
+  expect release_in(turn.survey(survey), turn.wind(Wind { east: 100 })).table.counts.settled >= 950
+}
+
+test "a wind carries larvae along a diagonal line of land, and never through it" {
+  survey = still_shore((750, 750), (7250, 7250), each(1.0, 0.0), (column, row) => row == column - 1)
+  watched = release_in(survey, Wind { east: 100 })
+  expect watched.table.counts.settled >= 950
+  expect watched.days.all(day => day.all(((east, north, _)) => north / 500 >= east / 500))
+}
+
+test "a wind carries larvae along a straight shore" {
+  survey = still_shore((750, 750), (11_250, 750), each(1.0, 0.0), (_, row) => row == 0)
+  expect release_in(survey, Wind { east: 97, north: -24 }).table.counts.settled == 1000
+}
+
+test "a wind holds larvae against a wall that faces it" {
+  survey = still_shore((750, 5250), (7250, 5250), each(1.0, 0.0), (column, _) => column == 10)
+  last_day = release_in(survey, Wind { east: 100 }).last_day()
+  expect last_day.all(((east, _, state)) => east / 500 == 9 and state is :expired)
 }
