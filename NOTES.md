@@ -1,12 +1,15 @@
 # Notes
 
 ## Open questions
-None.
+- Should the smaller part of a drift make a slide too? The ticket says "the east or the north part",
+  and doesn't say what happens when a slide and the other part pull different ways. Adding them
+  would hold larvae at any island in a diagonal wind, so the larger part wins, or east in a tie. The
+  smaller could then never get a larva anywhere, so it makes no slide.
 
 ## Rules that must always hold
 1. Every particle that I release is counted exactly once: as drifting, settled, expired or gone to
    sea.
-2. No particle crosses land, or is shown on it.
+2. No particle crosses land, or is shown on it, in any wind.
 3. No particle settles too young.
 4. My study comes out the same however I pause it, and whatever other studies run beside it. It
    reaches me whole however long I pause, and however full the server gets.
@@ -38,8 +41,13 @@ None.
 - A drift is never rounded away, however wide the cells. What's too fine for one step is carried
   over to the next.
 - A part of a `wind_drift` that's null is refused, since it isn't a whole number.
-- A particle that meets the shore slides along it, or waits. It's never stranded. That gathers
-  particles in corners, by about 5% in narrow channels, which is accepted.
+- A particle that meets the shore goes along it by the part of its move that isn't blocked, or
+  waits. It's never stranded. In a calm that gathers particles in corners, by about 5% in narrow
+  channels, which is accepted.
+- A slide around a step is at the speed of the wind's drift alone, so a light wind makes a slow one
+  in any tide. The current and the mixing still act during it. A larva slides only while the land
+  is within reach of one step and its mixing. With a mixing of 1, that's about half of the time in a
+  drift of 10 mm/s, and nearly all of it in one of 100.
 - A particle that leaves the chart is gone for good, even if the next flood would have brought it
   back. So the chart should reach well out to sea.
 - A particle can settle at exactly the youngest or the oldest age, but not before its first step.

@@ -834,6 +834,14 @@ test "a light westerly puts Heron ahead, in its own call alone" with scenarios {
   })
 }
 
+test "a trace in a wind doesn't slide along the example's shores" with scenarios {
+  with_server(example_file, () => {
+    fields = `"seed":1,"raft":"Seal","particles":1000,"credit":99`
+    expect ranking(send("a", [in_wind(`{"east":-5}`, fields, "trace")]))
+      == ["Long Sand 269", "North Cove 187", "Church Rocks 143"]
+  })
+}
+
 test "a drift of nothing gives the same messages as none" with scenarios {
   set_time_limit(120s)
   with_server(example_file, () => {

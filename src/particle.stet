@@ -6,6 +6,7 @@ import random { Rng }
 import ./bay { Bay }
 import ./chart { Cell, Point, Shift, units_per_cell }
 import ./course { Course }
+import ./shore { with_slide }
 import ./sites { SiteId }
 import ./tide { Direction, Flow }
 import ./wind { units_at }
@@ -110,7 +111,8 @@ fn Drift.next(self, bay: Bay, flow: Flow, direction: Direction, now: Int, age_ms
   proved require bay.tide.suits(bay.chart, flow)
 
   var rng = copy @rng
-  shift = bay.tide.shift(bay.chart, flow, @position, now, age_ms, direction, edit rng)
+  water = bay.tide.shift(bay.chart, flow, @position, now, age_ms, direction, edit rng)
+  shift = with_slide(bay.chart, flow, direction, @position, age_ms, water)
   Drift { position: bay.chart.carry(@position, shift), rng }
 }
 
@@ -226,7 +228,8 @@ fn Particle.step(edit self, bay: Bay, course: Course, flow: Flow) {
   }
 
   now = course.start_seconds * 1000 + course.direction.sign * @age_ms
-  shift = bay.tide.shift(bay.chart, flow, @position, now, @age_ms, course.direction, edit @rng)
+  water = bay.tide.shift(bay.chart, flow, @position, now, @age_ms, course.direction, edit @rng)
+  shift = with_slide(bay.chart, flow, course.direction, @position, @age_ms, water)
   @position = bay.chart.carry(@position, shift)
   @track = proof_only(@track + [@position])
   @age_ms += flow.step_ms
