@@ -1,5 +1,6 @@
 // These tests check the rules from a reader's side, in generated bays. They look only at what's
 // streamed, and work out what's right from the survey.
+import math { tau }
 import random
 import ./bay { AgeHours, SettlingAges, Survey, max_days }
 import ./chart { CellMeters }
@@ -13,8 +14,8 @@ import ./random_bays {
 }
 import ./samples { still_shore, still_tide }
 import ./sites { SiteId, SiteSurvey }
-import ./study { ParticleCount, Sighting }
-import ./tide { Direction, FrameSurvey, Speed, TideSurvey }
+import ./study { Day, ParticleCount, Sighting }
+import ./tide { Direction, FrameSeconds, FrameSurvey, Speed, TideSurvey }
 import ./wind { DriftSpeed, Wind, calm }
 
 // Each day's particles, and the table.
@@ -587,4 +588,50 @@ test "no wind holds larvae at an island" (along: Strength, any_across: DriftSpee
   north = DriftSpeed(each(along, along - 1, any_across % along))
   wind = turn.wind(Wind { east: along, north })
   expect release_in(turn.survey(survey), wind, 20).table.counts == Counts { at_sea: 20 }
+}
+
+// The next tests are of tides that go to and fro along 400 by 3 cells of water, with no mixing.
+
+// Returns how many meters east each of 20 particles has gone on a day.
+fn gone_east(
+  cell_meters: CellMeters,
+  frame_seconds: FrameSeconds,
+  speeds: [Int],
+  day: Day,
+  wind: Wind = calm,
+) -> List<Int> {
+  frames = speeds.map(east => FrameSurvey {
+    east: List.filled(3, List.filled(400, Speed(east))),
+    north: List.filled(3, List.filled(400, 0)),
+  })
+
+  survey = Survey {
+    cell_meters,
+    coast: List.filled(3, ".".repeat(400)),
+    tide: TideSurvey { frame_seconds, frames, mixing_m2_per_s: 0.0 },
+    settling_age_hours: SettlingAges { from: 671, until: 672 },
+    beds: [SiteSurvey { name: "bed", at: [(200 * cell_meters, cell_meters)] }],
+    rafts: [SiteSurvey { name: "raft", at: [(0, 0)] }],
+  }
+
+  days = release_in(survey, wind, 20).days
+  List.filled_by(20, at => days[day][at].0 - days[0][at].0)
+}
+
+test "a quick tide that only goes to and fro carries larvae nowhere" {
+  expect gone_east(2000, each(900, 2700), [1000, -1000], 28).all(meters => meters.abs() <= 4838)
+}
+
+test "a quick tide takes nothing from a wind's drift" {
+  gone = gone_east(1300, 600, [1000, -1000], 2, Wind { east: 500 })
+  expect gone.all(meters => (meters - 86_400).abs() <= 346)
+}
+
+test "a smooth tide carries larvae as far as its frames say" {
+  sine = List.filled_by(50, at => {
+    (1000.0 * (tau * F64(at) / 50.0).sin()).round().to_int() else panic("a sine is bounded")
+  })
+
+  expect gone_east(2000, 900, sine, 28).all(meters => (meters - 6704).abs() <= 50)
+  expect gone_east(2000, 11_178, [0, 1000, 0, -1000], 28).all(meters => (meters - 1010).abs() <= 50)
 }
