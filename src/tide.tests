@@ -1,3 +1,4 @@
+import math { tau }
 import ./bay { Survey }
 import ./chart { CellMeters }
 import ./random_bays { is_water, random_survey }
@@ -227,5 +228,78 @@ test "a step matches a plain model, anywhere in any bay, at any time and in any 
     shift = tide.shift(chart, flow, from, seconds * 1000, age_ms, direction, edit rng)
     expect (F64(shift.east) - east * step * cell).abs() < 10.0
     expect (F64(shift.north) - north * step * cell).abs() < 10.0
+  }
+}
+
+// How many meters a current has gone by this time, if it changes evenly from one speed to the next.
+fn plain_distance(speeds: [Int], frame_seconds: Int, seconds: Int) -> F64 {
+  (frames, rest) = (seconds.floor_div(frame_seconds), seconds.floor_mod(frame_seconds))
+  at = frames.floor_mod(speeds.size)
+  (first, now, next) = (speeds[0], speeds[at], speeds[(at + 1) % speeds.size])
+  sum = frames.floor_div(speeds.size) * speeds.sum() + speeds[..at].sum()
+  in_frames = F64(frame_seconds) * (F64(sum) + F64(now - first) / 2.0)
+  in_rest = F64(rest) * (F64(now) + F64((next - now) * rest) / F64(2 * frame_seconds))
+  (in_frames + in_rest) / 1000.0
+}
+
+// A tide that's the same in every cell, with its speeds in each frame.
+data EvenTide { cell_meters: CellMeters, frame_seconds: Int, east: List<Int>, north: List<Int> }
+
+// Most have frames that keep time with some step, or nearly do.
+fn EvenTide.random(edit rng: Rng) -> EvenTide {
+  frame_seconds = match rng.below(4) {
+    0 => rng.between(1, 120)
+    1 => rng.between(1, 40_000)
+    2 => 50 * rng.between(1, 60)
+    else => 300 * rng.between(1, 24) + rng.between(-1, 1)
+  }
+
+  (size, top) = (rng.between(2, 6), 20_000 >> rng.below(12))
+  east = List.filled_by(size, _ => rng.between(-top, top))
+  north = List.filled_by(size, _ => rng.between(-top, top) / 8)
+
+  // The server refuses cells that are wider than this for their step.
+  var step = min(frame_seconds, 600)
+  while 3600 % step != 0 { step -= 1 }
+  widest = min(1048 * step, 100_000)
+  cell_meters = CellMeters(max(widest >> rng.below(8), 40))
+  EvenTide { cell_meters, frame_seconds, east, north }
+}
+
+fn EvenTide.check_days(self, days: Int, start: Int, direction: Direction, wind: Wind) {
+  chart = open_water(@cell_meters, 1)
+  frames = List.filled_by(@east.size, at => frame_of(1, (_, _) => (@east[at], @north[at])))
+  tide = Tide.new(chart, survey_of(frames, frame_seconds: @frame_seconds))
+  seconds = direction.sign * days * 86_400
+  gone = follow(chart, tide, (0, 0), start, days * 86_400, direction, wind: wind)
+  for (meters, speeds, drift) in [(gone.0, @east, wind.east), (gone.1, @north, wind.north)] {
+    by_tide = plain_distance(speeds, @frame_seconds, start + seconds)
+      - plain_distance(speeds, @frame_seconds, start)
+    expect (F64(meters) - by_tide - F64(drift * seconds) / 1000.0).abs() <= F64(173 * days)
+  }
+}
+
+test "in open water, each day ends within 2 mm/s of where the frames and the drift say" (
+  seed: Int,
+  direction: Direction,
+  any_wind: Wind,
+) {
+  var rng = random.new(seed)
+  for _ in 0..5 {
+    tide = EvenTide.random(edit rng)
+    start = 60 * rng.between(0, 1_000_000_000)
+    for wind in [calm, any_wind] { tide.check_days(rng.between(1, 2), start, direction, wind) }
+  }
+}
+
+test "a smooth tide of 12.4 hours is accepted and followed, however fast and finely framed" {
+  (size, top, cell_meters) = (each(3, 4, 12, 31, 62, 372), each(1000, 20_000), each(2000, 100_000))
+  east = List.filled_by(size, at => {
+    (F64(top) * (tau * F64(at) / F64(size)).sin()).round().to_int() else panic("a sine is bounded")
+  })
+
+  tide = EvenTide { cell_meters, frame_seconds: 44_640 / size, east, north: east.reversed() }
+  for minute in 0..744 by 37 {
+    tide.check_days(1, 60 * minute, :forward, Wind { east: 500 })
   }
 }
