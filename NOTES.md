@@ -5,6 +5,9 @@
   and doesn't say what happens when a slide and the other part pull different ways. Adding them
   would hold larvae at any island in a diagonal wind, so the larger part wins, or east in a tie. The
   smaller could then never get a larva anywhere, so it makes no slide.
+- The ticket says that a smooth tide of 12.4 hours mustn't be refused. I took that to leave alone
+  the older refusal of frames that are too close for their cells, such as 5 seconds in cells of
+  10 km. Is a tide ever surveyed that finely?
 
 ## Rules that must always hold
 1. Every particle that I release is counted exactly once: as drifting, settled, expired or gone to
@@ -19,8 +22,10 @@
    what any other raft catches.
 8. Until it settles, each larva follows the same track in every layout, and without one.
 9. In open water, my particles move by the current and the whole of the drift that I asked for.
+   With no mixing and the same current in every cell, each day ends within 2 mm/s of that.
 10. A study with no drift, or with 0 in both parts, answers byte for byte as it did before there
-    were winds, and as fast.
+    were winds, and a trace as it did before there were slides. Both are as fast. The exception is a
+    bay whose tide could creep, and the example isn't one.
 
 ## Other rules
 - The water is one flat layer. Larvae don't swim, and die only of age.
@@ -38,6 +43,10 @@
   cell in that step, the study takes the longest shorter one in which they don't, down to half a
   second. So no drift in range is refused or cut down, in any bay. Such a study takes longer, and
   its larvae mix as strongly but by other random moves.
+- A step takes the current at its halfway time. But if that could be out by over 2 mm/s in a day, in
+  any one cell, from any start and in any wind, every study of that bay takes the step's mean. The
+  server works that out as it starts, allowing for the worst rounding. If a large and jagged tide
+  would need more than a few seconds of that, it's averaged too.
 - A drift is never rounded away, however wide the cells. What's too fine for one step is carried
   over to the next.
 - A part of a `wind_drift` that's null is refused, since it isn't a whole number.

@@ -3,7 +3,8 @@
 import json { Json }
 import random { Rng }
 import ./chart { Cell, Chart, Point, Shift, units_per_cell }
-import ./wind { Wind, calm, units_at }
+import ./creep { could_creep }
+import ./wind { Wind, calm, strongest, units_at }
 
 const max_step_seconds = 600
 const min_step_ms = 500
@@ -35,12 +36,14 @@ pub table Direction | sign: Int {
 }
 
 // A frame holds how far each cell's current goes in one step, and none goes beyond `current_reach`.
+// In a tide that `is_averaged`, a step takes the current's mean and not its halfway value.
 pub type Tide {
   pub readonly step_seconds: StepSeconds,
   frame_seconds: FrameSeconds,
   frames: List<List<Shift>>,
   current_reach: Int,
   mixing_reach: Int,
+  is_averaged: Bool = false,
 } where not frames.is_empty()
   // In one step, neither the current nor the mixing goes over half a cell.
   claim every frame in @frames {
@@ -124,7 +127,21 @@ pub fn Tide.new(chart: Chart, survey: TideSurvey) -> Tide fails BadTide {
   }
 
   mixing_reach = to_units(chart, mixing_millimeters(survey.mixing_m2_per_s, step_seconds))
-  Tide { step_seconds, frame_seconds: survey.frame_seconds, frames, current_reach, mixing_reach }
+  frame_seconds = survey.frame_seconds
+  var tide = Tide { step_seconds, frame_seconds, frames, current_reach, mixing_reach }
+  tide.is_averaged = could_creep(chart, speeds, frame_seconds, top_speed, tide.whole_steps(chart))
+  tide
+}
+
+// The steps that winds can give, longest first. One of half a second is left out, since no frame
+// falls inside it.
+fn Tide.whole_steps(self, chart: Chart) -> List<StepSeconds> {
+  var steps = List<StepSeconds>()
+  for seconds in reverse @step_ms(chart, strongest).ceil_div(1000)..=@step_seconds {
+    if StepSeconds.of(seconds) is some(step) { steps.push(step) }
+  }
+
+  steps
 }
 
 // Returns each cell's speeds east and north, which are 0 on land whatever the frame says. Returns
@@ -308,7 +325,12 @@ pub fn Tide.shift(
   sign = direction.sign
   at_start = @with_wind(chart, flow, age_ms, @current(chart, from, now_ms))
   halfway = Point { x: from.x + sign * at_start.east / 2, y: from.y + sign * at_start.north / 2 }
-  current = @current(chart, halfway, now_ms + sign * flow.step_ms / 2)
+  current = if @is_averaged {
+    @mean_current(chart, halfway, min(now_ms, now_ms + sign * flow.step_ms), flow.step_ms)
+  } else {
+    @current(chart, halfway, now_ms + sign * flow.step_ms / 2)
+  }
+
   water = @with_wind(chart, flow, age_ms, current)
   Shift {
     east: sign * water.east + rng.between(-flow.mixing_reach, flow.mixing_reach),
@@ -347,6 +369,34 @@ fn Tide.current(self, chart: Chart, at: Point, milliseconds: Int) -> Shift {
   later = if earlier + 1 == @frames.size { 0 } else { earlier + 1 }
   lateness = milliseconds.floor_mod(frame_milliseconds) * whole / frame_milliseconds
   blend(sample(chart, @frames[earlier], at), sample(chart, @frames[later], at), lateness)
+}
+
+// Returns the mean of the blended frames over the step that begins at a time. A step is no longer
+// than the time between frames, so it has a share of three at most.
+fn Tide.mean_current(self, chart: Chart, at: Point, from_ms: Int, step_ms: StepMs) -> Shift {
+  frame_ms = @frame_seconds * 1000
+  number = from_ms.floor_div(frame_ms)
+  first = sample(chart, @frames[number.floor_mod(@frames.size)], at)
+  middle = sample(chart, @frames[(number + 1).floor_mod(@frames.size)], at)
+  last = sample(chart, @frames[(number + 2).floor_mod(@frames.size)], at)
+
+  // The first frame counts only before the middle one's time, and the last only after it. Each has
+  // the weight that it has halfway through that part of the step, times the part's share.
+  until_middle = frame_ms - from_ms.floor_mod(frame_ms)
+  before = min(until_middle, step_ms)
+  after = step_ms - before
+  first_weight = (2 * until_middle - before) * whole / (2 * frame_ms) * before / step_ms
+  last_weight = after * whole / (2 * frame_ms) * after / step_ms
+  Shift {
+    east: mix(first.east, middle.east, last.east, first_weight, last_weight),
+    north: mix(first.north, middle.north, last.north, first_weight, last_weight),
+  }
+}
+
+// This rounds just once, and to the nearest unit, since a unit in a step can be as much as 1 mm/s.
+fn mix(first: Int, middle: Int, last: Int, first_weight: Int, last_weight: Int) -> Int {
+  change = (first - middle) * first_weight + (last - middle) * last_weight
+  middle + (change + whole / 2).floor_div(whole)
 }
 
 // Blends the four cells whose centers are around a point. The cells at the chart's edge also stand

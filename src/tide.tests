@@ -1,8 +1,10 @@
+import json
 import math { tau }
 import ./bay { Survey }
 import ./chart { CellMeters }
 import ./random_bays { is_water, random_survey }
-import ./wind { calm }
+import ./samples { example_file }
+import ./wind { DriftSpeed, calm }
 
 fn open_water(cell_meters: Int, size: Size) -> Chart {
   Chart.new(cell_meters, List.filled(size, ".".repeat(size)))
@@ -192,6 +194,16 @@ fn plain_current(survey: Survey, wind: Wind, x: F64, y: F64, seconds: F64) -> (F
   (east / F64(survey.cell_meters * 1000), north / F64(survey.cell_meters * 1000))
 }
 
+// The mean of that between two times, which are cut in two at any frame between them.
+fn plain_mean(survey: Survey, wind: Wind, x: F64, y: F64, a: F64, b: F64) -> (F64, F64) {
+  (from, to, apart) = (min(a, b), max(a, b), F64(survey.tide.frame_seconds))
+  cut = max((to / apart).floor() * apart, from)
+  early = plain_current(survey, wind, x, y, (from + cut) / 2.0)
+  late = plain_current(survey, wind, x, y, (cut + to) / 2.0)
+  share = (cut - from) / (to - from)
+  (share * early.0 + (1.0 - share) * late.0, share * early.1 + (1.0 - share) * late.1)
+}
+
 fn nearness(place: F64, to: Int) -> F64 { max(1.0 - (place - F64(to)).abs(), 0.0) }
 
 test "a step matches a plain model, anywhere in any bay, at any time and in any wind" (
@@ -215,13 +227,12 @@ test "a step matches a plain model, anywhere in any bay, at any time and in any 
     seconds = rng.between(-100_000_000, 100_000_000)
     (x, y) = (F64(from.x) / cell, F64(from.y) / cell)
     first = plain_current(survey, wind, x, y, F64(seconds))
-    (east, north) = plain_current(
-      survey,
-      wind,
-      x + first.0 * step / 2.0,
-      y + first.1 * step / 2.0,
-      F64(seconds) + step / 2.0,
-    )
+    (halfway_x, halfway_y) = (x + first.0 * step / 2.0, y + first.1 * step / 2.0)
+    (east, north) = if tide.is_averaged {
+      plain_mean(survey, wind, halfway_x, halfway_y, F64(seconds), F64(seconds) + step)
+    } else {
+      plain_current(survey, wind, halfway_x, halfway_y, F64(seconds) + step / 2.0)
+    }
 
     // The server rounds to whole units, which are millionths of a cell, at about ten points.
     age_ms = rng.below(10_000) * flow.step_ms
@@ -266,17 +277,28 @@ fn EvenTide.random(edit rng: Rng) -> EvenTide {
   EvenTide { cell_meters, frame_seconds, east, north }
 }
 
-fn EvenTide.check_days(self, days: Int, start: Int, direction: Direction, wind: Wind) {
-  chart = open_water(@cell_meters, 1)
+fn EvenTide.tide(self) -> Tide {
   frames = List.filled_by(@east.size, at => frame_of(1, (_, _) => (@east[at], @north[at])))
-  tide = Tide.new(chart, survey_of(frames, frame_seconds: @frame_seconds))
+  Tide.new(open_water(@cell_meters, 1), survey_of(frames, frame_seconds: @frame_seconds))
+}
+
+// Returns how many meters a point ends from where it should, along the worse axis.
+fn EvenTide.miss(self, tide: Tide, days: Int, start: Int, direction: Direction, wind: Wind) -> F64 {
+  chart = open_water(@cell_meters, 1)
   seconds = direction.sign * days * 86_400
   gone = follow(chart, tide, (0, 0), start, days * 86_400, direction, wind: wind)
+  var worst = 0.0
   for (meters, speeds, drift) in [(gone.0, @east, wind.east), (gone.1, @north, wind.north)] {
     by_tide = plain_distance(speeds, @frame_seconds, start + seconds)
       - plain_distance(speeds, @frame_seconds, start)
-    expect (F64(meters) - by_tide - F64(drift * seconds) / 1000.0).abs() <= F64(173 * days)
+    worst = max(worst, (F64(meters) - by_tide - F64(drift * seconds) / 1000.0).abs())
   }
+
+  worst
+}
+
+fn EvenTide.check_days(self, days: Int, start: Int, direction: Direction, wind: Wind) {
+  expect @miss(@tide(), days, start, direction, wind) <= F64(173 * days)
 }
 
 test "in open water, each day ends within 2 mm/s of where the frames and the drift say" (
@@ -299,7 +321,61 @@ test "a smooth tide of 12.4 hours is accepted and followed, however fast and fin
   })
 
   tide = EvenTide { cell_meters, frame_seconds: 44_640 / size, east, north: east.reversed() }
+  expect top > 1000 or not tide.tide().is_averaged
   for minute in 0..744 by 37 {
     tide.check_days(1, 60 * minute, :forward, Wind { east: 500 })
   }
+}
+
+// The halfway current's worst miss in a day, from every minute and in every step that a wind gives.
+fn EvenTide.worst_halfway_miss(self) -> F64 {
+  (chart, halfway) = (open_water(@cell_meters, 1), Tide { ..@tide(), is_averaged: false })
+  var winds = List.filled_by(501, east => Wind { east: DriftSpeed(east) })
+  winds.dedup_by(wind => halfway.step_ms(chart, wind))
+  cycle = @east.size * @frame_seconds
+  var worst = 0.0
+  for wind in winds {
+    for minute in 0..cycle / cycle.gcd(60) {
+      worst = max(worst, @miss(halfway, 1, 60 * minute, :forward, wind))
+    }
+  }
+
+  worst
+}
+
+// Averaging changes a bay's answers a little, so a tide that's right without it is left alone.
+test "a tide is averaged just if it would creep from some start, in some wind" (seed: Int) {
+  var rng = random.new(seed)
+  (size, top) = (rng.between(2, 4), 2000 >> rng.below(5))
+  tide = EvenTide {
+    cell_meters: CellMeters(rng.between(1000, 3000)),
+    frame_seconds: 30 * rng.between(10, 100),
+    east: List.filled_by(size, _ => rng.between(-top, top)),
+    north: List.filled(size, 0),
+  }
+
+  // Some of the 173 meters are kept for rounding.
+  worst = tide.worst_halfway_miss()
+  expect if tide.tide().is_averaged { worst > 160.0 } else { worst <= 173.0 }
+}
+
+test "a tide that turns sharply is left alone if its misses cancel" {
+  (frame_seconds, is_averaged) =
+    each((900, true), (2700, true), (600, false), (3600, false), (5000, false), (22_500, false))
+  tide = EvenTide { cell_meters: 2000, frame_seconds, east: [1000, -1000], north: [0, 0] }
+  expect tide.tide().is_averaged == is_averaged
+}
+
+test "one cell that could creep has the whole tide averaged" {
+  (east, north) = each((1000, 0), (0, 1000))
+  frames = [1, -1].map(sign => {
+    frame_of(3, (x, y) => if (x, y) == (2, 0) { (sign * east, sign * north) } else { (5, 5) })
+  })
+
+  expect Tide.new(open_water(2000, 3), survey_of(frames, frame_seconds: 900)).is_averaged
+}
+
+test "the example's tide can't creep" {
+  survey = json.decode<Survey>(example_file)
+  expect not Tide.new(Chart.new(survey.cell_meters, survey.coast), survey.tide).is_averaged
 }

@@ -9,6 +9,7 @@ pub type DriftSpeed = Int where -500 <= it <= 500
 pub data Wind is Json { east: DriftSpeed = 0, north: DriftSpeed = 0 }
 
 pub const calm = Wind {}
+pub const strongest = Wind { east: 500, north: 500 }
 
 // The whole units that something goes in this time, at this many millimeters a second.
 pub spec fn units_at(chart: Chart, speed: Int, milliseconds: Int) -> Int {
