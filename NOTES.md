@@ -57,8 +57,6 @@
   in any tide. The current and the mixing still act during it. A larva slides only while the land
   is within reach of one step and its mixing. With a mixing of 1, that's about half of the time in a
   drift of 10 mm/s, and nearly all of it in one of 100.
-- A particle that leaves the chart is gone for good, even if the next flood would have brought it
-  back. So the chart should reach well out to sea.
 - A particle can settle at exactly the youngest or the oldest age, but not before its first step.
   The oldest age is at most 366 days.
 - A larva reaches a raft when it ends a step in one of its cells, still drifting and of an age to
