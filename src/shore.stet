@@ -23,6 +23,14 @@ pub fn with_slide(
   age_ms: Int,
   shift: Shift,
 ) -> Shift {
+  proved require shift.is_within(units_per_cell)
+  proved require flow.has_room_for_any_push(chart, age_ms, direction, shift, units_per_cell)
+  claim result.is_within(units_per_cell)
+
+  // Only a larva in a release with a wind slides, and only beside land.
+  claim if flow.wind == calm or direction is :backward { result == shift }
+  claim result == shift or is_beside_land(chart, from.cell())
+
   if flow.wind == calm or direction is :backward { return shift }
 
   // The mixing keeps throwing a held larva back from the shore, so one that's within its reach is
@@ -38,8 +46,16 @@ pub fn with_slide(
   Shift { east: shift.east + side.east * extra, north: shift.north + side.north * extra }
 }
 
+spec fn is_beside_land(chart: Chart, cell: Cell) -> Bool {
+  any land: Cell {
+    chart.is_land(land) and (land.column - cell.column).abs() + (land.row - cell.row).abs() == 1
+  }
+}
+
 // Returns the nearer of the sides that are open.
 fn open_side(chart: Chart, from: Point, ahead: Heading) -> Heading? {
+  claim if result is some(side) { side == ahead.sides().0 or side == ahead.sides().1 }
+
   (one, other) = ahead.sides()
   is_one_nearer = one.units_to_next_cell(from) < other.units_to_next_cell(from)
   for side in if is_one_nearer { [one, other] } else { [other, one] } {

@@ -52,6 +52,9 @@ pub type Tide {
 
   claim 0 <= @current_reach <= half_cell and 0 <= @mixing_reach <= half_cell
 
+  // No step skips a frame.
+  claim @step_seconds <= @frame_seconds
+
 // A tide's steps in one study's wind, which may be shorter than its own.
 pub type Flow {
   pub readonly wind: Wind,
@@ -207,7 +210,8 @@ fn fastest(frames: [List<(Speed, Speed)>]) -> Int {
 // a raft's cell. Nor may a step skip a frame.
 fn longest_step(chart: Chart, survey: TideSurvey, top_speed: Int) -> StepSeconds? {
   claim if result is some(step) {
-    top_speed * step <= chart.cell_meters * 500
+    step <= survey.frame_seconds
+      and top_speed * step <= chart.cell_meters * 500
       and mixing_millimeters(survey.mixing_m2_per_s, step) <= chart.cell_meters * 500
   }
 
@@ -236,8 +240,25 @@ fn to_units(chart: Chart, millimeters: Int) -> Int {
 // In the flow's step, neither the current with the wind nor the mixing goes over half a cell.
 pub spec fn Tide.suits(self, chart: Chart, flow: Flow) -> Bool {
   @is_short_enough(chart, flow.wind, flow.step_ms)
+    and flow.step_ms <= @step_seconds * 1000
     and 0 <= flow.mixing_reach <= half_cell
     and (flow.wind != calm or flow.step_ms == @step_seconds * 1000)
+}
+
+// The shift would stay within this many units if its wind's push were turned any other way.
+pub spec fn Flow.has_room_for_any_push(
+  self,
+  chart: Chart,
+  age_ms: Int,
+  direction: Direction,
+  shift: Shift,
+  units: Int,
+) -> Bool {
+  room = units - @wind.reach(chart, @step_ms)
+  east = units_at(chart, @wind.east, age_ms + @step_ms) - units_at(chart, @wind.east, age_ms)
+  north = units_at(chart, @wind.north, age_ms + @step_ms) - units_at(chart, @wind.north, age_ms)
+  (shift.east - direction.sign * east).abs() <= room
+    and (shift.north - direction.sign * north).abs() <= room
 }
 
 pub fn Tide.flow(self, chart: Chart, wind: Wind) -> Flow {
@@ -311,6 +332,7 @@ pub fn Tide.shift(
 ) -> Shift {
   proved require @suits(chart, flow)
   claim result.is_within(units_per_cell)
+  claim flow.has_room_for_any_push(chart, age_ms, direction, result, units_per_cell)
 
   // Apart from the mixing, it goes by the current and the wind, or back against them.
   claim every steady: Shift {
@@ -342,6 +364,7 @@ pub fn Tide.shift(
 inline fn Tide.with_wind(self, chart: Chart, flow: Flow, age_ms: Int, current: Shift) -> Shift {
   proved require @suits(chart, flow) and current.is_within(@current_reach)
   claim result.is_within(half_cell)
+  claim flow.has_room_for_any_push(chart, age_ms, :forward, result, half_cell)
   claim result.east == @units_in_step(chart, flow, current.east, flow.wind.east, age_ms)
   claim result.north == @units_in_step(chart, flow, current.north, flow.wind.north, age_ms)
 
@@ -374,6 +397,12 @@ fn Tide.current(self, chart: Chart, at: Point, milliseconds: Int) -> Shift {
 // Returns the mean of the blended frames over the step that begins at a time. A step is no longer
 // than the time between frames, so it has a share of three at most.
 fn Tide.mean_current(self, chart: Chart, at: Point, from_ms: Int, step_ms: StepMs) -> Shift {
+  proved require step_ms <= @frame_seconds * 1000
+  claim result.is_within(@current_reach)
+  claim every steady: Shift {
+    if @is_steady(steady) { result == steady }
+  }
+
   frame_ms = @frame_seconds * 1000
   number = from_ms.floor_div(frame_ms)
   first = sample(chart, @frames[number.floor_mod(@frames.size)], at)
@@ -395,6 +424,9 @@ fn Tide.mean_current(self, chart: Chart, at: Point, from_ms: Int, step_ms: StepM
 
 // This rounds just once, and to the nearest unit, since a unit in a step can be as much as 1 mm/s.
 fn mix(first: Int, middle: Int, last: Int, first_weight: Int, last_weight: Int) -> Int {
+  proved require first_weight >= 0 and last_weight >= 0 and first_weight + last_weight <= whole
+  claim min(first, min(middle, last)) <= result <= max(first, max(middle, last))
+
   change = (first - middle) * first_weight + (last - middle) * last_weight
   middle + (change + whole / 2).floor_div(whole)
 }
