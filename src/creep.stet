@@ -49,9 +49,9 @@ pub fn could_creep(
 // stored, and another as they're blended. The blend's weight and a wind's shorter step lose a few
 // millionths of the fastest that the current and a wind can go.
 fn daily_rounding(chart: Chart, top_speed: Int, step: StepSeconds) -> Int {
-  (2 * chart.cell_meters * 1000 * (day / step) + 6 * (top_speed + strongest.east) * day).ceil_div(
-    units_per_cell
-  )
+  by_units = 2 * chart.cell_meters * 1000 * (day / step)
+  by_speed = 6 * (top_speed + strongest.east) * day
+  (by_units + by_speed).ceil_div(units_per_cell)
 }
 
 fn bends_of(frames: [List<(Speed, Speed)>], speed: fn([(Speed, Speed)]) -> Int) -> List<Int> {
@@ -74,7 +74,7 @@ fn miss_if_none_cancel(bends: [Int], frame_seconds: FrameSeconds, step: StepSeco
 // a study's later days, and a trace's, are the first days of other starts.
 fn worst_miss(bends: [Int], frame_seconds: FrameSeconds, step: StepSeconds) -> Int {
   cycle = bends.size * frame_seconds
-  spacing = start_spacing(cycle)
+  spacing = start_spacing(frame_seconds)
   var worst = 0
   for offset in 0..step by spacing.gcd(step) {
     // These add up the misses before each frame, for steps that begin at this offset.
@@ -98,8 +98,9 @@ fn worst_miss(bends: [Int], frame_seconds: FrameSeconds, step: StepSeconds) -> I
 // About how many times `worst_miss` goes around its inner loops.
 fn work_of(bends: [Int], frame_seconds: FrameSeconds, step: StepSeconds) -> Int {
   cycle = bends.size * frame_seconds
-  step / start_spacing(cycle).gcd(step) * ((cycle + day) / frame_seconds + cycle / step)
+  step / start_spacing(frame_seconds).gcd(step) * ((cycle + day) / frame_seconds + cycle / step)
 }
 
-// A study starts on a whole minute of any cycle, so at a multiple of this many seconds into it.
-fn start_spacing(cycle: Int) -> Int { cycle.gcd(60) }
+// Starts are whole minutes from a frame, so they're multiples of this many seconds. Any frame
+// counts, so that the answer doesn't depend on which one the file lists first.
+fn start_spacing(frame_seconds: FrameSeconds) -> Int { frame_seconds.gcd(60) }

@@ -327,7 +327,8 @@ test "a smooth tide of 12.4 hours is accepted and followed, however fast and fin
   }
 }
 
-// The halfway current's worst miss in a day, from every minute and in every step that a wind gives.
+// The halfway current's worst miss in a day, in every step that a wind gives, and from every start
+// that's a whole number of minutes from some frame.
 fn EvenTide.worst_halfway_miss(self) -> F64 {
   (chart, halfway) = (open_water(@cell_meters, 1), Tide { ..@tide(), is_averaged: false })
   var winds = List.filled_by(501, east => Wind { east: DriftSpeed(east) })
@@ -335,8 +336,8 @@ fn EvenTide.worst_halfway_miss(self) -> F64 {
   cycle = @east.size * @frame_seconds
   var worst = 0.0
   for wind in winds {
-    for minute in 0..cycle / cycle.gcd(60) {
-      worst = max(worst, @miss(halfway, 1, 60 * minute, :forward, wind))
+    for start in 0..cycle by @frame_seconds.gcd(60) {
+      worst = max(worst, @miss(halfway, 1, start, :forward, wind))
     }
   }
 
@@ -373,6 +374,14 @@ test "one cell that could creep has the whole tide averaged" {
   })
 
   expect Tide.new(open_water(2000, 3), survey_of(frames, frame_seconds: 900)).is_averaged
+}
+
+test "whether a tide is averaged doesn't depend on which frame comes first" {
+  survey = random_survey(256)
+  (chart, frames) = (Chart.new(survey.cell_meters, survey.coast), survey.tide.frames)
+  first = each(0..frames.size)
+  turned = TideSurvey { ..survey.tide, frames: frames[first..] + frames[..first] }
+  expect Tide.new(chart, turned).is_averaged
 }
 
 test "the example's tide can't creep" {
