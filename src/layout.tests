@@ -1,5 +1,9 @@
 import random
+import ./bay { Survey }
+import ./random_bays { edited, random_layout, random_survey, random_wind, site_in, square_at }
+import ./reader { Watched, check_table, check_tracks, random_plan, watch }
 import ./samples { strait }
+import ./study { Plan }
 
 // A raft in the strait's channel, with a point in each of these columns.
 fn moored(name: Name, columns: [Int]) -> Entry {
@@ -65,4 +69,105 @@ test "a raft catches its share of larvae, whatever another raft did with them" {
   mean = F64(group.size) * chance
   caught = F64(group.count(luck => second.catches(luck)))
   expect (caught - mean).abs() <= 4.0 * (mean * (1.0 - chance)).sqrt()
+}
+
+// Generated layouts, as a reader sees them.
+
+// A release with a layout, in a random bay.
+data Trial { survey: Survey, plan: Plan, entries: List<Entry> }
+
+fn Trial.new(seed: Int) -> Trial {
+  survey = random_survey(seed)
+  Trial { survey, plan: random_plan(survey, :forward, seed), entries: random_layout(survey, seed) }
+}
+
+fn Trial.watch(self) -> Watched {
+  var plan = copy @plan
+  plan.course.layout = Layout.new(Bay.new(@survey), @entries)
+  watch(@survey, plan)
+}
+
+// The trial with no wind, and with a random one.
+fn Trial.calm_and_windy(seed: Int) -> [Trial; 2] {
+  var windy = Trial.new(seed)
+  windy.plan.course.wind = random_wind(windy.survey, seed)
+  [Trial.new(seed), windy]
+}
+
+fn Trial.with_percent(self, raft: Int, percent: Percent) -> Trial {
+  var trial = copy self
+  trial.entries[raft].catch_percent = percent
+  trial
+}
+
+test "a layout that catches everything is like editing the bay's file" (seed: Int) {
+  var trial = Trial.new(seed)
+  for edit entry in trial.entries { entry.catch_percent = 100 }
+  var expected = watch(edited(trial.survey, trial.entries), trial.plan)
+  for edit score in expected.table.ranking { score.reached = score.particles }
+  expect trial.watch() == expected
+}
+
+test "the rules hold in any layout, and a raft is reached by all that it could catch" (seed: Int) {
+  trial = each(Trial.calm_and_windy(seed))
+  reached = List.filled_by(trial.entries.size, raft => {
+    trial.with_percent(raft, 100).watch().score(trial.entries[raft].name).particles
+  })
+
+  (survey, watched) = (edited(trial.survey, trial.entries), trial.watch())
+  check_tracks(survey, trial.plan, watched.days)
+  check_table(survey, trial.plan, watched.last_day(), watched.table, reached)
+}
+
+// The tests of layouts would show little if few larvae were ever let by.
+test "the random layouts have rafts that catch some larvae and let others by" {
+  rankings = List.filled_by(60, seed => Trial.new(seed).watch().table.ranking)
+  expect rankings.count(ranking => {
+    ranking.any(score => 0 < score.particles < (score.reached else 0))
+  }) >= 15
+}
+
+test "taking a raft away or lowering its percent costs no other raft a larva" (
+  seed: Int,
+  pick: u8,
+  lower_to: Percent?,
+) {
+  trial = each(Trial.calm_and_windy(seed))
+  raft = pick % trial.entries.size
+  var weaker = trial.with_percent(raft, min(lower_to else 0, trial.entries[raft].catch_percent))
+  if lower_to is none and trial.entries.size > 1 { _ = weaker.entries.remove(raft) }
+
+  survey = edited(trial.survey, trial.entries)
+  (before, after) = (trial.watch(), weaker.watch())
+  for at, shown in before.last_day() {
+    owner = site_in(survey, survey.rafts, square_at(survey, shown.0, shown.1))
+    if shown.2 is :settled and owner != raft { expect after.last_day()[at] == shown }
+  }
+}
+
+test "until it settles, a larva follows the same track in a layout as without one" (seed: Int) {
+  trial = each(Trial.calm_and_windy(seed))
+  (plain, tried) = (watch(trial.survey, trial.plan), trial.watch())
+  for day in 0..min(plain.days.size, tried.days.size) {
+    for at, shown in tried.days[day] {
+      without = plain.days[day][at]
+      expect shown.2 is :settled or without.2 is :settled or shown == without
+    }
+  }
+}
+
+test "reordering a layout changes nothing but the order of ties" (seed: Int) {
+  trial = Trial.new(seed)
+  (first, second) = (trial.watch(), Trial { ..trial, entries: trial.entries.reversed() }.watch())
+  expect first.days == second.days
+  expect first.table.links.all(link => second.table.links.has(link))
+  expect first.table.ranking.all(score => second.score(score.name) == score)
+}
+
+test "a larva's luck doesn't depend on what else is released" (seed: Int) {
+  trial = Trial.new(seed)
+  sources = trial.plan.sources
+  alone = Plan { ..trial.plan, sources: [sources[sources.size - 1]], particles_each: 1 }
+  expect Trial { ..trial, plan: alone }.watch().last_day()[0]
+    == trial.watch().last_day()[(sources.size - 1) * trial.plan.particles_each]
 }

@@ -7,11 +7,9 @@ import ./connections { Table }
 import ./counts { Counts }
 import ./course { Course }
 import ./random_bays { random_survey }
+import ./samples { example_file, open_sea_file, pond_file, strait_file, turning_strait_file }
 import ./sites { SiteId }
 import ./study { DayEnd, Plan, Positions, Sighting, Study, Update }
-import ./samples {
-  example_file, open_sea_file, pond_file, strait, strait_file, turning_strait_file,
-}
 import ./wind { Wind, calm }
 
 fn with_server(bay_file: Str = strait_file, scenario: fn()) {

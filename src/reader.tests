@@ -1,27 +1,32 @@
-// These tests check the rules from a reader's side, in generated bays. They look only at what's
-// streamed, and work out what's right from the survey.
+// A checker of studies from a reader's side, and the tests that run it in generated bays. It looks
+// only at what's streamed, and works out what's right from the survey.
 import math { tau }
 import random
-import ./bay { AgeHours, SettlingAges, Survey, max_days }
+import ./bay { AgeHours, Bay, SettlingAges, Survey, max_days }
 import ./chart { CellMeters }
 import ./connections { Link, Score, Table }
 import ./counts { Counts }
 import ./course { Course }
-import ./layout { Entry, Layout, Percent }
 import ./random_bays {
-  edited, is_on_chart, is_water, random_layout, random_survey, random_wind, reachable, site_in,
-  square_at,
+  is_on_chart, is_water, random_survey, random_wind, reachable, site_in, square_at,
 }
 import ./samples { still_shore, still_tide }
 import ./sites { SiteId, SiteSurvey }
-import ./study { Day, ParticleCount, Sighting }
+import ./stream { Stream }
+import ./study { Day, ParticleCount, Plan, Sighting }
 import ./tide { Direction, FrameSeconds, FrameSurvey, Speed, TideSurvey }
 import ./wind { DriftSpeed, Wind, calm }
 
 // Each day's particles, and the table.
-data Watched { days: List<List<Sighting>>, table: Table }
+pub data Watched { days: List<List<Sighting>>, table: Table }
 
-fn watch(survey: Survey, plan: Plan) -> Watched {
+pub fn Watched.last_day(self) -> [Sighting] { @days[@days.size - 1] }
+
+pub fn Watched.score(self, name: Str) -> Score {
+  @table.ranking.first_where(score => score.name == name) else panic("{name} isn't ranked")
+}
+
+pub fn watch(survey: Survey, plan: Plan) -> Watched {
   var stream = Stream.new(Frozen.of(Bay.new(survey)), plan, max_days + 1)
   var days = List<List<Sighting>>(), today = List<Sighting>()
   loop {
@@ -56,7 +61,7 @@ fn sources_and_targets(survey: Survey, plan: Plan) -> (List<SiteSurvey>, List<Si
   }
 }
 
-fn check_tracks(survey: Survey, plan: Plan, days: [List<Sighting>]) {
+pub fn check_tracks(survey: Survey, plan: Plan, days: [List<Sighting>]) {
   (sources, _) = sources_and_targets(survey, plan)
   ages = survey.settling_age_hours
   for at, released in days[0] {
@@ -85,7 +90,7 @@ fn check_tracks(survey: Survey, plan: Plan, days: [List<Sighting>]) {
 }
 
 // With a layout, `reached` is what the ranking should have for each raft.
-fn check_table(
+pub fn check_table(
   survey: Survey,
   plan: Plan,
   last_day: [Sighting],
@@ -122,7 +127,7 @@ fn check_table(
   expect table.ranking == scores.sorted_by(score => (-score.particles, -(score.reached else 0)))
 }
 
-fn watch_and_check(survey: Survey, plan: Plan) -> Watched {
+pub fn watch_and_check(survey: Survey, plan: Plan) -> Watched {
   watched = watch(survey, plan)
   check_tracks(survey, plan, watched.days)
   check_table(survey, plan, watched.days[watched.days.size - 1], watched.table)
@@ -130,7 +135,7 @@ fn watch_and_check(survey: Survey, plan: Plan) -> Watched {
 }
 
 // Releases up to 12 particles from each of some sources, in any order and at any minute.
-fn random_plan(survey: Survey, direction: Direction, seed: Int, wind: Wind = calm) -> Plan {
+pub fn random_plan(survey: Survey, direction: Direction, seed: Int, wind: Wind = calm) -> Plan {
   var rng = random.stream(seed, 1)
   site_count = if direction is :forward { survey.beds.size } else { survey.rafts.size }
   var sources = List.filled_by(site_count, id => SiteId(id))
@@ -325,111 +330,6 @@ test "the strongest wind is whole, even with the fastest current that a bay can 
   current = Speed(min(cell_meters * 500, 20_000))
   drift = DriftSpeed(each(-500, 500))
   check_hour_in_open_water(cell_meters, current, drift, each(false, true), each(Direction.all))
-}
-
-// A release with a layout, in a random bay.
-data Trial { survey: Survey, plan: Plan, entries: List<Entry> }
-
-fn Trial.new(seed: Int) -> Trial {
-  survey = random_survey(seed)
-  Trial { survey, plan: random_plan(survey, :forward, seed), entries: random_layout(survey, seed) }
-}
-
-fn Trial.watch(self) -> Watched {
-  var plan = copy @plan
-  plan.course.layout = Layout.new(Bay.new(@survey), @entries)
-  watch(@survey, plan)
-}
-
-// The trial with no wind, and with a random one.
-fn Trial.calm_and_windy(seed: Int) -> [Trial; 2] {
-  var windy = Trial.new(seed)
-  windy.plan.course.wind = random_wind(windy.survey, seed)
-  [Trial.new(seed), windy]
-}
-
-fn Trial.with_percent(self, raft: Int, percent: Percent) -> Trial {
-  var trial = copy self
-  trial.entries[raft].catch_percent = percent
-  trial
-}
-
-fn Watched.last_day(self) -> [Sighting] { @days[@days.size - 1] }
-
-fn Watched.score(self, name: Str) -> Score {
-  @table.ranking.first_where(score => score.name == name) else panic("{name} isn't ranked")
-}
-
-test "a layout that catches everything is like editing the bay's file" (seed: Int) {
-  var trial = Trial.new(seed)
-  for edit entry in trial.entries { entry.catch_percent = 100 }
-  var expected = watch(edited(trial.survey, trial.entries), trial.plan)
-  for edit score in expected.table.ranking { score.reached = score.particles }
-  expect trial.watch() == expected
-}
-
-test "the rules hold in any layout, and a raft is reached by all that it could catch" (seed: Int) {
-  trial = each(Trial.calm_and_windy(seed))
-  reached = List.filled_by(trial.entries.size, raft => {
-    trial.with_percent(raft, 100).watch().score(trial.entries[raft].name).particles
-  })
-
-  (survey, watched) = (edited(trial.survey, trial.entries), trial.watch())
-  check_tracks(survey, trial.plan, watched.days)
-  check_table(survey, trial.plan, watched.last_day(), watched.table, reached)
-}
-
-// The tests of layouts would show little if few larvae were ever let by.
-test "the random layouts have rafts that catch some larvae and let others by" {
-  rankings = List.filled_by(60, seed => Trial.new(seed).watch().table.ranking)
-  expect rankings.count(ranking => {
-    ranking.any(score => 0 < score.particles < (score.reached else 0))
-  }) >= 15
-}
-
-test "taking a raft away or lowering its percent costs no other raft a larva" (
-  seed: Int,
-  pick: u8,
-  lower_to: Percent?,
-) {
-  trial = each(Trial.calm_and_windy(seed))
-  raft = pick % trial.entries.size
-  var weaker = trial.with_percent(raft, min(lower_to else 0, trial.entries[raft].catch_percent))
-  if lower_to is none and trial.entries.size > 1 { _ = weaker.entries.remove(raft) }
-
-  survey = edited(trial.survey, trial.entries)
-  (before, after) = (trial.watch(), weaker.watch())
-  for at, shown in before.last_day() {
-    owner = site_in(survey, survey.rafts, square_at(survey, shown.0, shown.1))
-    if shown.2 is :settled and owner != raft { expect after.last_day()[at] == shown }
-  }
-}
-
-test "until it settles, a larva follows the same track in a layout as without one" (seed: Int) {
-  trial = each(Trial.calm_and_windy(seed))
-  (plain, tried) = (watch(trial.survey, trial.plan), trial.watch())
-  for day in 0..min(plain.days.size, tried.days.size) {
-    for at, shown in tried.days[day] {
-      without = plain.days[day][at]
-      expect shown.2 is :settled or without.2 is :settled or shown == without
-    }
-  }
-}
-
-test "reordering a layout changes nothing but the order of ties" (seed: Int) {
-  trial = Trial.new(seed)
-  (first, second) = (trial.watch(), Trial { ..trial, entries: trial.entries.reversed() }.watch())
-  expect first.days == second.days
-  expect first.table.links.all(link => second.table.links.has(link))
-  expect first.table.ranking.all(score => second.score(score.name) == score)
-}
-
-test "a larva's luck doesn't depend on what else is released" (seed: Int) {
-  trial = Trial.new(seed)
-  sources = trial.plan.sources
-  alone = Plan { ..trial.plan, sources: [sources[sources.size - 1]], particles_each: 1 }
-  expect Trial { ..trial, plan: alone }.watch().last_day()[0]
-    == trial.watch().last_day()[(sources.size - 1) * trial.plan.particles_each]
 }
 
 // The next tests are of a wind at the shore.
