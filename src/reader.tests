@@ -2,15 +2,12 @@
 // only at what's streamed, and works out what's right from the survey.
 import math { tau }
 import random
-import ./bay { AgeHours, Bay, SettlingAges, Survey, max_days }
+import ./bay { Bay, SettlingAges, Survey, max_days }
 import ./chart { CellMeters }
 import ./connections { Link, Score, Table }
 import ./counts { Counts }
 import ./course { Course }
-import ./random_bays {
-  is_on_chart, is_water, random_survey, random_wind, reachable, site_in, square_at,
-}
-import ./samples { still_shore, still_tide }
+import ./random_bays { is_on_chart, random_survey, random_wind, reachable, site_in, square_at }
 import ./sites { SiteId, SiteSurvey }
 import ./stream { Stream }
 import ./study { Day, ParticleCount, Plan, Sighting }
@@ -132,6 +129,13 @@ pub fn watch_and_check(survey: Survey, plan: Plan) -> Watched {
   check_tracks(survey, plan, watched.days)
   check_table(survey, plan, watched.days[watched.days.size - 1], watched.table)
   watched
+}
+
+// Releases larvae from the first bed, with seed 1.
+pub fn release_in(survey: Survey, wind: Wind, particles_each: ParticleCount = 1000) -> Watched {
+  course = Course { direction: :forward, start_seconds: 0, wind }
+  plan = Plan { course, seed: 1, sources: [0], particles_each, last_day: max_days }
+  watch_and_check(survey, plan)
 }
 
 // Releases up to 12 particles from each of some sources, in any order and at any minute.
@@ -330,164 +334,6 @@ test "the strongest wind is whole, even with the fastest current that a bay can 
   current = Speed(min(cell_meters * 500, 20_000))
   drift = DriftSpeed(each(-500, 500))
   check_hour_in_open_water(cell_meters, current, drift, each(false, true), each(Direction.all))
-}
-
-// The next tests are of a wind at the shore.
-
-// Releases larvae from the first bed, with seed 1.
-fn release_in(survey: Survey, wind: Wind, particles_each: ParticleCount = 1000) -> Watched {
-  course = Course { direction: :forward, start_seconds: 0, wind }
-  plan = Plan { course, seed: 1, sources: [0], particles_each, last_day: max_days }
-  watch_and_check(survey, plan)
-}
-
-// A way to turn a bay of still water, and its wind with it. East is mirrored for west first, and
-// then east and north are exchanged.
-data Turn { mirrors: Bool = false, exchanges: Bool = false }
-
-fn Turn.survey(self, survey: Survey) -> Survey {
-  var turned = copy survey
-  (columns, rows) = (survey.coast[0].size, survey.coast.size)
-  (across, up) = if @exchanges { (rows, columns) } else { (columns, rows) }
-  turned.coast = List.filled_by(up, line => {
-    marks = List.filled_by(across, x => {
-      (column, row) = if @exchanges { (up - 1 - line, x) } else { (x, up - 1 - line) }
-      square = (if @mirrors { columns - 1 - column } else { column }, row)
-      if is_water(survey.coast, square) { "." } else { "#" }
-    })
-
-    marks.join("")
-  })
-
-  turned.tide = still_tide(turned.coast, survey.tide.mixing_m2_per_s)
-  width = columns * survey.cell_meters
-  turned.beds[0].at = survey.beds[0].at.map(((x, y)) => @pair(x, width - 1 - x, y))
-  turned.rafts[0].at = survey.rafts[0].at.map(((x, y)) => @pair(x, width - 1 - x, y))
-  turned
-}
-
-fn Turn.wind(self, wind: Wind) -> Wind {
-  (east, north) = @pair(wind.east, -wind.east, wind.north)
-  Wind { east: DriftSpeed(east), north: DriftSpeed(north) }
-}
-
-fn Turn.pair(self, east: Int, mirrored: Int, north: Int) -> (Int, Int) {
-  x = if @mirrors { mirrored } else { east }
-  if @exchanges { (north, x) } else { (x, north) }
-}
-
-test "a wind carries larvae along a slanting shore" {
-  survey =
-    still_shore((750, 750), (10_750, 3250), each(1.0, 0.0), (column, row) => row <= column / 4)
-  turn = Turn { mirrors: each(false, true), exchanges: each(false, true) }
-  expect release_in(turn.survey(survey), turn.wind(Wind { east: 100 })).table.counts.settled >= 950
-}
-
-test "a wind carries larvae along a diagonal line of land, and never through it" {
-  survey = still_shore((750, 750), (7250, 7250), each(1.0, 0.0), (column, row) => row == column - 1)
-  watched = release_in(survey, Wind { east: 100 })
-  expect watched.table.counts.settled >= 950
-  expect watched.days.all(day => day.all(((east, north, _)) => north / 500 >= east / 500))
-}
-
-test "a wind carries larvae along a straight shore" {
-  survey = still_shore((750, 750), (11_250, 750), each(1.0, 0.0), (_, row) => row == 0)
-  expect release_in(survey, Wind { east: 97, north: -24 }).table.counts.settled == 1000
-}
-
-test "a wind holds larvae against a wall that faces it" {
-  survey = still_shore((750, 5250), (7250, 5250), each(1.0, 0.0), (column, _) => column == 10)
-  last_day = release_in(survey, Wind { east: 100 }).last_day()
-  expect last_day.all(((east, _, state)) => east / 500 == 9 and state is :expired)
-}
-
-type Rise = Int where 0 <= it <= 12
-type Strength = Int where 10 <= it <= 500
-
-test "a wind takes every larva past a straight shore that's within 45 degrees of its larger part" (
-  rise: Rise,
-  turn: Turn,
-  along: Strength,
-  any_across: DriftSpeed,
-) {
-  // The shore rises by up to 12 rows in 12 columns, and then runs level to the chart's edge.
-  var survey = still_shore((750, 1250), (250, 9750), 0.0, (column, row) => {
-    row * 12 <= min(column, 12) * rise
-  })
-
-  // That's time to go 40 cells along and 12 across, with a twentieth to spare.
-  hours = AgeHours((52 * 525_000).ceil_div(along * 3600))
-  survey.settling_age_hours = SettlingAges { from: hours, until: hours }
-  wind = turn.wind(Wind { east: along, north: DriftSpeed(any_across % along) })
-  expect release_in(turn.survey(survey), wind, 5).table.counts == Counts { at_sea: 5 }
-}
-
-// A plain model of the rule at a shore, for a larva in still water whose wind blows along one axis.
-// Returns where it is after this many meters of drift, which it takes ten at a time.
-fn plain_blown(survey: Survey, from: (Int, Int), toward: (Int, Int), meters: Int) -> (Int, Int) {
-  var x = from.0, y = from.1
-  for _ in 0..meters / 10 {
-    (column, row) = square_at(survey, x, y)
-    if not is_on_chart(survey.coast, (column, row)) { break }
-
-    next = square_at(survey, x + 10 * toward.0, y + 10 * toward.1)
-    across = (if toward.0 == 0 { x } else { y }) % survey.cell_meters
-    nearer = if 2 * across < survey.cell_meters { -1 } else { 1 }
-    sides = [nearer, -nearer].map(sign => (sign * toward.1.abs(), sign * toward.0.abs()))
-    way = if is_on_chart(survey.coast, next) and not is_water(survey.coast, next) {
-      sides.first_where(((east, north)) => {
-        is_water(survey.coast, (column + east, row + north))
-          and is_water(survey.coast, (next.0 + east, next.1 + north))
-      }) else (0, 0)
-    } else {
-      toward
-    }
-
-    x += 10 * way.0
-    y += 10 * way.1
-  }
-
-  (x, y)
-}
-
-test "on any coast, a wind takes larvae where a plain model does" (seed: Int) {
-  var survey = random_survey(seed)
-  for edit site in survey.beds { site.at = rescaled(site.at, survey.cell_meters) }
-  for edit site in survey.rafts { site.at = rescaled(site.at, survey.cell_meters) }
-  survey.cell_meters = 10_000
-  survey.tide = still_tide(survey.coast, 0.0)
-  survey.settling_age_hours = SettlingAges { from: 96, until: 96 }
-
-  toward = each((1, 0), (-1, 0), (0, 1), (0, -1))
-  wind = Wind { east: DriftSpeed(100 * toward.0), north: DriftSpeed(100 * toward.1) }
-  days = release_in(survey, wind, 8).days
-  for day, particles in days {
-    for at, (east, north, _) in particles {
-      // The server's steps are of 60 meters, and it can be out by one at each turn.
-      expected = plain_blown(survey, (days[0][at].0, days[0][at].1), toward, day * 8640)
-      expect max((east - expected.0).abs(), (north - expected.1).abs()) <= 300
-    }
-  }
-}
-
-// Returns points in the same columns and rows, for cells of 10 km.
-fn rescaled(points: [(Int, Int)], cell_meters: Int) -> List<(Int, Int)> {
-  points.map(((x, y)) => (x / cell_meters * 10_000, y / cell_meters * 10_000))
-}
-
-// A slide that only canceled the other part of a diagonal wind would hold larvae here for good.
-test "no wind holds larvae at an island" (along: Strength, any_across: DriftSpeed, turn: Turn) {
-  size = each(1, 2)
-  var survey = still_shore((2250, 2250), (250, 9750), 0.0, (column, row) => {
-    5 <= column < 5 + size and 5 <= row < 5 + size
-  })
-
-  survey.beds[0].at = [(2250, 2250), (2250, 2750), (2750, 2250)]
-  hours = AgeHours((40 * 500_000).ceil_div(along * 3600))
-  survey.settling_age_hours = SettlingAges { from: hours, until: hours }
-  north = DriftSpeed(each(along, along - 1, any_across % along))
-  wind = turn.wind(Wind { east: along, north })
-  expect release_in(turn.survey(survey), wind, 20).table.counts == Counts { at_sea: 20 }
 }
 
 // The next tests are of tides that go to and fro along 400 by 3 cells of water, with no mixing.
