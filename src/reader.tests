@@ -1,6 +1,5 @@
 // A checker of studies from a reader's side, and the tests that run it in generated bays. It looks
 // only at what's streamed, and works out what's right from the survey.
-import math { tau }
 import random
 import ./bay { Bay, SettlingAges, Survey, max_days }
 import ./chart { CellMeters }
@@ -10,8 +9,8 @@ import ./course { Course }
 import ./random_bays { is_on_chart, random_survey, random_wind, reachable, site_in, square_at }
 import ./sites { SiteId, SiteSurvey }
 import ./stream { Stream }
-import ./study { Day, ParticleCount, Plan, Sighting }
-import ./tide { Direction, FrameSeconds, FrameSurvey, Speed, TideSurvey }
+import ./study { ParticleCount, Plan, Sighting }
+import ./tide { Direction, FrameSurvey, Speed, TideSurvey }
 import ./wind { DriftSpeed, Wind, calm }
 
 // Each day's particles, and the table.
@@ -334,50 +333,4 @@ test "the strongest wind is whole, even with the fastest current that a bay can 
   current = Speed(min(cell_meters * 500, 20_000))
   drift = DriftSpeed(each(-500, 500))
   check_hour_in_open_water(cell_meters, current, drift, each(false, true), each(Direction.all))
-}
-
-// The next tests are of tides that go to and fro along 400 by 3 cells of water, with no mixing.
-
-// Returns how many meters east each of 20 particles has gone on a day.
-fn gone_east(
-  cell_meters: CellMeters,
-  frame_seconds: FrameSeconds,
-  speeds: [Int],
-  day: Day,
-  wind: Wind = calm,
-) -> List<Int> {
-  frames = speeds.map(east => FrameSurvey {
-    east: List.filled(3, List.filled(400, Speed(east))),
-    north: List.filled(3, List.filled(400, 0)),
-  })
-
-  survey = Survey {
-    cell_meters,
-    coast: List.filled(3, ".".repeat(400)),
-    tide: TideSurvey { frame_seconds, frames, mixing_m2_per_s: 0.0 },
-    settling_age_hours: SettlingAges { from: 671, until: 672 },
-    beds: [SiteSurvey { name: "bed", at: [(200 * cell_meters, cell_meters)] }],
-    rafts: [SiteSurvey { name: "raft", at: [(0, 0)] }],
-  }
-
-  days = release_in(survey, wind, 20).days
-  List.filled_by(20, at => days[day][at].0 - days[0][at].0)
-}
-
-test "a quick tide that only goes to and fro carries larvae nowhere" {
-  expect gone_east(2000, each(900, 2700), [1000, -1000], 28).all(meters => meters.abs() <= 4838)
-}
-
-test "a quick tide takes nothing from a wind's drift" {
-  gone = gone_east(1300, 600, [1000, -1000], 2, Wind { east: 500 })
-  expect gone.all(meters => (meters - 86_400).abs() <= 346)
-}
-
-test "a smooth tide carries larvae as far as its frames say" {
-  sine = List.filled_by(50, at => {
-    (1000.0 * (tau * F64(at) / 50.0).sin()).round().to_int() else panic("a sine is bounded")
-  })
-
-  expect gone_east(2000, 900, sine, 28).all(meters => (meters - 6704).abs() <= 50)
-  expect gone_east(2000, 11_178, [0, 1000, 0, -1000], 28).all(meters => (meters - 1010).abs() <= 50)
 }

@@ -43,7 +43,7 @@ pub type Tide {
   frames: List<List<Shift>>,
   current_reach: Int,
   mixing_reach: Int,
-  is_averaged: Bool = false,
+  pub readonly is_averaged: Bool = false,
 } where not frames.is_empty()
   // In one step, neither the current nor the mixing goes over half a cell.
   claim every frame in @frames {

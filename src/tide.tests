@@ -1,17 +1,14 @@
-import json
-import math { tau }
 import ./bay { Survey }
 import ./chart { CellMeters }
 import ./random_bays { is_water, random_survey }
-import ./samples { example_file }
-import ./wind { DriftSpeed, calm }
+import ./wind { calm }
 
-fn open_water(cell_meters: Int, size: Size) -> Chart {
+pub fn open_water(cell_meters: Int, size: Size) -> Chart {
   Chart.new(cell_meters, List.filled(size, ".".repeat(size)))
 }
 
 // Builds a frame from the speeds east and north at each column and row.
-fn frame_of(size: Size, speeds: fn(Int, Int) -> (Int, Int)) -> FrameSurvey {
+pub fn frame_of(size: Size, speeds: fn(Int, Int) -> (Int, Int)) -> FrameSurvey {
   FrameSurvey {
     east: List.filled_by(
       size,
@@ -24,7 +21,7 @@ fn frame_of(size: Size, speeds: fn(Int, Int) -> (Int, Int)) -> FrameSurvey {
   }
 }
 
-fn survey_of(
+pub fn survey_of(
   take frames: List<FrameSurvey>,
   mixing: Mixing = 0.0,
   frame_seconds: Int = 3600,
@@ -34,8 +31,11 @@ fn survey_of(
 
 fn steady(speed: Int) -> List<FrameSurvey> { [frame_of(2, (_, _) => (0, speed))] }
 
+// The same tide, with steps that take the halfway current even if that creeps.
+pub fn unaveraged(tide: Tide) -> Tide { Tide { ..tide, is_averaged: false } }
+
 // Follows a point from a time for a while, and returns its meters east and north.
-fn follow(
+pub fn follow(
   chart: Chart,
   tide: Tide,
   from: (Int, Int),
@@ -240,151 +240,4 @@ test "a step matches a plain model, anywhere in any bay, at any time and in any 
     expect (F64(shift.east) - east * step * cell).abs() < 10.0
     expect (F64(shift.north) - north * step * cell).abs() < 10.0
   }
-}
-
-// How many meters a current has gone by this time, if it changes evenly from one speed to the next.
-fn plain_distance(speeds: [Int], frame_seconds: Int, seconds: Int) -> F64 {
-  (frames, rest) = (seconds.floor_div(frame_seconds), seconds.floor_mod(frame_seconds))
-  at = frames.floor_mod(speeds.size)
-  (first, now, next) = (speeds[0], speeds[at], speeds[(at + 1) % speeds.size])
-  sum = frames.floor_div(speeds.size) * speeds.sum() + speeds[..at].sum()
-  in_frames = F64(frame_seconds) * (F64(sum) + F64(now - first) / 2.0)
-  in_rest = F64(rest) * (F64(now) + F64((next - now) * rest) / F64(2 * frame_seconds))
-  (in_frames + in_rest) / 1000.0
-}
-
-// A tide that's the same in every cell, with its speeds in each frame.
-data EvenTide { cell_meters: CellMeters, frame_seconds: Int, east: List<Int>, north: List<Int> }
-
-// Most have frames that keep time with some step, or nearly do.
-fn EvenTide.random(edit rng: Rng) -> EvenTide {
-  frame_seconds = match rng.below(4) {
-    0 => rng.between(1, 120)
-    1 => rng.between(1, 40_000)
-    2 => 50 * rng.between(1, 60)
-    else => 300 * rng.between(1, 24) + rng.between(-1, 1)
-  }
-
-  (size, top) = (rng.between(2, 6), 20_000 >> rng.below(12))
-  east = List.filled_by(size, _ => rng.between(-top, top))
-  north = List.filled_by(size, _ => rng.between(-top, top) / 8)
-
-  // The server refuses cells that are wider than this for their step.
-  var step = min(frame_seconds, 600)
-  while 3600 % step != 0 { step -= 1 }
-  widest = min(1048 * step, 100_000)
-  cell_meters = CellMeters(max(widest >> rng.below(8), 40))
-  EvenTide { cell_meters, frame_seconds, east, north }
-}
-
-fn EvenTide.tide(self) -> Tide {
-  frames = List.filled_by(@east.size, at => frame_of(1, (_, _) => (@east[at], @north[at])))
-  Tide.new(open_water(@cell_meters, 1), survey_of(frames, frame_seconds: @frame_seconds))
-}
-
-// Returns how many meters a point ends from where it should, along the worse axis.
-fn EvenTide.miss(self, tide: Tide, days: Int, start: Int, direction: Direction, wind: Wind) -> F64 {
-  chart = open_water(@cell_meters, 1)
-  seconds = direction.sign * days * 86_400
-  gone = follow(chart, tide, (0, 0), start, days * 86_400, direction, wind: wind)
-  var worst = 0.0
-  for (meters, speeds, drift) in [(gone.0, @east, wind.east), (gone.1, @north, wind.north)] {
-    by_tide = plain_distance(speeds, @frame_seconds, start + seconds)
-      - plain_distance(speeds, @frame_seconds, start)
-    worst = max(worst, (F64(meters) - by_tide - F64(drift * seconds) / 1000.0).abs())
-  }
-
-  worst
-}
-
-fn EvenTide.check_days(self, days: Int, start: Int, direction: Direction, wind: Wind) {
-  expect @miss(@tide(), days, start, direction, wind) <= F64(173 * days)
-}
-
-test "in open water, each day ends within 2 mm/s of where the frames and the drift say" (
-  seed: Int,
-  direction: Direction,
-  any_wind: Wind,
-) {
-  var rng = random.new(seed)
-  for _ in 0..5 {
-    tide = EvenTide.random(edit rng)
-    start = 60 * rng.between(0, 1_000_000_000)
-    for wind in [calm, any_wind] { tide.check_days(rng.between(1, 2), start, direction, wind) }
-  }
-}
-
-test "a smooth tide of 12.4 hours is accepted and followed, however fast and finely framed" {
-  (size, top, cell_meters) = (each(3, 4, 12, 31, 62, 372), each(1000, 20_000), each(2000, 100_000))
-  east = List.filled_by(size, at => {
-    (F64(top) * (tau * F64(at) / F64(size)).sin()).round().to_int() else panic("a sine is bounded")
-  })
-
-  tide = EvenTide { cell_meters, frame_seconds: 44_640 / size, east, north: east.reversed() }
-  expect top > 1000 or not tide.tide().is_averaged
-  for minute in 0..744 by 37 {
-    tide.check_days(1, 60 * minute, :forward, Wind { east: 500 })
-  }
-}
-
-// The halfway current's worst miss in a day, in every step that a wind gives, and from every start
-// that's a whole number of minutes from some frame.
-fn EvenTide.worst_halfway_miss(self) -> F64 {
-  (chart, halfway) = (open_water(@cell_meters, 1), Tide { ..@tide(), is_averaged: false })
-  var winds = List.filled_by(501, east => Wind { east: DriftSpeed(east) })
-  winds.dedup_by(wind => halfway.step_ms(chart, wind))
-  cycle = @east.size * @frame_seconds
-  var worst = 0.0
-  for wind in winds {
-    for start in 0..cycle by @frame_seconds.gcd(60) {
-      worst = max(worst, @miss(halfway, 1, start, :forward, wind))
-    }
-  }
-
-  worst
-}
-
-// Averaging changes a bay's answers a little, so a tide that's right without it is left alone.
-test "a tide is averaged just if it would creep from some start, in some wind" (seed: Int) {
-  var rng = random.new(seed)
-  (size, top) = (rng.between(2, 4), 2000 >> rng.below(5))
-  tide = EvenTide {
-    cell_meters: CellMeters(rng.between(1000, 3000)),
-    frame_seconds: 30 * rng.between(10, 100),
-    east: List.filled_by(size, _ => rng.between(-top, top)),
-    north: List.filled(size, 0),
-  }
-
-  // Some of the 173 meters are kept for rounding.
-  worst = tide.worst_halfway_miss()
-  expect if tide.tide().is_averaged { worst > 160.0 } else { worst <= 173.0 }
-}
-
-test "a tide that turns sharply is left alone if its misses cancel" {
-  (frame_seconds, is_averaged) =
-    each((900, true), (2700, true), (600, false), (3600, false), (5000, false), (22_500, false))
-  tide = EvenTide { cell_meters: 2000, frame_seconds, east: [1000, -1000], north: [0, 0] }
-  expect tide.tide().is_averaged == is_averaged
-}
-
-test "one cell that could creep has the whole tide averaged" {
-  (east, north) = each((1000, 0), (0, 1000))
-  frames = [1, -1].map(sign => {
-    frame_of(3, (x, y) => if (x, y) == (2, 0) { (sign * east, sign * north) } else { (5, 5) })
-  })
-
-  expect Tide.new(open_water(2000, 3), survey_of(frames, frame_seconds: 900)).is_averaged
-}
-
-test "whether a tide is averaged doesn't depend on which frame comes first" {
-  survey = random_survey(256)
-  (chart, frames) = (Chart.new(survey.cell_meters, survey.coast), survey.tide.frames)
-  first = each(0..frames.size)
-  turned = TideSurvey { ..survey.tide, frames: frames[first..] + frames[..first] }
-  expect Tide.new(chart, turned).is_averaged
-}
-
-test "the example's tide can't creep" {
-  survey = json.decode<Survey>(example_file)
-  expect not Tide.new(Chart.new(survey.cell_meters, survey.coast), survey.tide).is_averaged
 }
