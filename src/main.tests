@@ -3,13 +3,17 @@ import json
 import net
 import tasks
 import server/scenarios { checkpoint, close, run_command, send_sigterm, wait, write_bytes }
-import ./connections { Table }
+import ./client {
+  catches, catching, credit, daily_counts, daily_particles, example_release, for_call, goodbye,
+  ranking, read_study, read_to_end, receive, request, send, small_release, table_of, types,
+  with_rafts,
+}
 import ./counts { Counts }
 import ./course { Course }
 import ./random_bays { random_survey }
 import ./samples { example_file, open_sea_file, pond_file, strait_file, turning_strait_file }
 import ./sites { SiteId }
-import ./study { DayEnd, Plan, Positions, Sighting, Study, Update }
+import ./study { Plan, Positions, Sighting, Study, Update }
 import ./wind { Wind, calm }
 
 fn with_server(bay_file: Str = strait_file, scenario: fn()) {
@@ -21,16 +25,6 @@ fn with_server(bay_file: Str = strait_file, scenario: fn()) {
   )
 }
 
-// Sends lines on the named connection, which stays open, and returns the lines that come back.
-fn send(connection: Str, lines: [Str]) -> List<Text> {
-  text = lines.map(line => "{line}\n").join("")
-  write_bytes(connection, text, 1s).bytes().utf8_lossy().lines().map(line => "{line}")
-}
-
-fn receive(connection: Str) -> List<Text> { send(connection, []) }
-
-fn goodbye(reason: Str) -> Text { `{"type":"goodbye","reason":"` + reason + `"}` }
-
 test "the server describes its bay" with scenarios {
   with_server(() => {
     expect send("a", [`{"type":"describe","call":7}`]) == [
@@ -40,23 +34,6 @@ test "the server describes its bay" with scenarios {
     ]
   })
 }
-
-// Builds a request from its type, its call and the JSON of its other fields.
-fn request(type_name: Str, call: Int, fields: Str) -> Text {
-  "\{\"type\":\"{type_name}\",\"call\":{call},{fields}}"
-}
-
-fn credit(call: Int, days: Int) -> Text { request("credit", call, "\"days\":{days}") }
-
-fn types(lines: [Text]) -> Text {
-  lines.map(line => json.parse(line).at("type").text()).join(" ")
-}
-
-fn for_call(call: Int, lines: [Text]) -> List<Text> {
-  lines.filter(line => json.parse(line).at("call").int() == call)
-}
-
-const small_release = `"seed":1,"particles_per_bed":20`
 
 test "a release is streamed as its credit allows, and ends with a table" with scenarios {
   with_server(() => {
@@ -99,11 +76,11 @@ test "a trace goes back from a raft to the beds that could have stocked it" with
 
 // Returns how many meters a study's first particle goes east in its first day.
 fn first_day_east(start: Str) -> Int {
-  [_, released, _, moved, _, _] = send("a", [start]) else panic("expected two days and a table")
-  east_in(moved) - east_in(released)
+  lines = send("a", [start])
+  expect types(lines) == "started positions day positions day table"
+  days = daily_particles(lines)
+  days[1][0].0 - days[0][0].0
 }
-
-fn east_in(positions: Str) -> Int { json.parse(positions).at("particles").item(0).item(0).int() }
 
 test "a study starts at its minute of the tide, and a trace runs back from it" with scenarios {
   with_server(turning_strait_file(), () => {
@@ -141,13 +118,6 @@ test "a study that's paused for a day, among others, comes out as it does alone"
     expect paced.has(refusal)
     expect for_call(1, paced).filter(line => line != refusal) == alone
   })
-}
-
-// Reads until the server closes the connection. Unlike `send`, a socket reads only when it's asked.
-fn read_to_end(socket: net.Conn) -> Text {
-  var bytes = List<u8>()
-  while socket.next() is some(more) { bytes.extend(more) }
-  bytes.utf8_lossy()
 }
 
 test "a reader that stops reading for five minutes still gets its table" with scenarios {
@@ -211,23 +181,6 @@ fn serve_places(bay_file: Str, places: Int) -> u8 {
 fn main_with_one_place() -> u8 { serve_places(strait_file, 1) }
 
 fn example_with_nine_places() -> u8 { serve_places(example_file, 9) }
-
-// Reads lines until a table or the connection's end, and may give a day of credit after each day.
-fn read_study(socket: net.Conn, gives_credit: Bool) -> List<Text> {
-  var lines = List<Text>(), unread = List<u8>()
-  while socket.next() is some(more) {
-    unread.extend(more)
-    while unread.find('\n') is some(end) {
-      line = unread[..end].utf8_lossy()
-      unread.remove_range(0, end + 1)
-      lines.push(line)
-      if line.starts_with(`{"type":"table"`) { return lines }
-      if gives_credit and line.starts_with(`{"type":"day"`) { socket.add("{credit(1, 1)}\n".bytes) }
-    }
-  }
-
-  lines
-}
 
 // slow/paused_reader.py does this on real sockets, and with a larger study too.
 test "readers that pause while the server fills get their whole studies" with scenarios {
@@ -557,36 +510,14 @@ test "a reader gets its whole study, however it gives credit, reads and pauses i
   })
 }
 
-// The next tests are of layouts. Most release 1,000 particles from each of the example's
-// beds, with seed 1.
-const example_release = `"seed":1,"particles_per_bed":1000,"credit":99`
-
-fn with_rafts(rafts: [Str], fields: Str = example_release) -> Text {
-  request("release", 1, "{fields},\"rafts\":[{rafts.join(",")}]")
-}
-
-fn table_of(lines: [Text]) -> Table { json.decode<Table>(lines[lines.size - 1]) }
-
-fn ranking(lines: [Text]) -> List<Text> {
-  table_of(lines).ranking.map(score => "{score.name} {score.particles}")
-}
-
-// The ranking, with how many of the larvae that reached each raft it caught.
-fn catches(lines: [Text]) -> List<Text> {
-  table_of(lines).ranking.map(score => {
-    "{score.name} {score.particles}/{score.reached else panic("a layout's rafts have reached")}"
-  })
-}
-
-fn catching(name: Str, percent: Int) -> Text {
-  "\{\"name\":\"{name}\",\"catch_percent\":{percent}}"
-}
-
 const heron = `{"name":"Heron"}`
 const otter = `{"name":"Otter"}`
 const tern = `{"name":"Tern"}`
 const seal = `{"name":"Seal"}`
 const in_herons_cell = `{"name":"New","at":[[7999,4499]]}`
+
+// The next tests are of layouts. Most release 1,000 particles from each of the example's
+// beds, with seed 1.
 
 test "the bay's own rafts, by name, give the study that no layout does" with scenarios {
   with_server(example_file, () => {
@@ -654,10 +585,6 @@ test "a bad layout is refused with the reason, and leaves its call's number free
     expect types(send("a", [trace])) == "refused"
     expect types(send("a", [with_rafts([heron], small_release)])) == "started"
   })
-}
-
-fn daily_counts(lines: [Text]) -> List<Counts> {
-  lines.filter(line => types([line]) == "day").map(line => json.decode<DayEnd>(line).counts)
 }
 
 test "a larva that's let by is never taken, however long it stays" with scenarios {
@@ -741,13 +668,6 @@ const sea_trace = `"seed":1,"raft":"Far","particles":100,"credit":99`
 
 fn in_wind(drift: Str, fields: Str = sea_release, type_name: Str = "release") -> Text {
   request(type_name, 1, "{fields},\"wind_drift\":{drift}")
-}
-
-// Each day has to fit in one message.
-fn daily_particles(lines: [Text]) -> List<List<Sighting>> {
-  lines
-    .filter(line => types([line]) == "positions")
-    .map(line => { json.decode<Positions>(line).particles })
 }
 
 // Every particle went this many meters east and north, to within 5.
