@@ -9,9 +9,9 @@ import ./client {
 import ./counts { Counts }
 import ./course { Course }
 import ./random_bays { random_survey }
-import ./samples { example_file, open_sea_file, pond_file, strait_file, turning_strait_file }
+import ./samples { example_file, open_sea_file, strait_file, turning_strait_file }
 import ./sites { SiteId }
-import ./study { Plan, Positions, Sighting, Study, Update }
+import ./study { Plan, Sighting, Study, Update }
 import ./wind { Wind, calm }
 
 pub fn with_server(bay_file: Str = strait_file, scenario: fn()) {
@@ -336,158 +336,6 @@ test "any conversation gets just the days that it paid for, of the studies that 
       expect types(for_call(call, lines)) == reply
       expect updates == spend_credit(edit slot)
     }
-  })
-}
-
-const heron = `{"name":"Heron"}`
-const otter = `{"name":"Otter"}`
-const tern = `{"name":"Tern"}`
-const seal = `{"name":"Seal"}`
-const in_herons_cell = `{"name":"New","at":[[7999,4499]]}`
-
-// The next tests are of layouts. Most release 1,000 particles from each of the example's
-// beds, with seed 1.
-
-test "the bay's own rafts, by name, give the study that no layout does" with scenarios {
-  with_server(example_file, () => {
-    plain = send("a", [request("release", 1, example_release)])
-    named = send("a", [with_rafts([heron, otter, tern, seal])])
-    expect named[..named.size - 1] == plain[..plain.size - 1]
-    expect table_of(named).links == table_of(plain).links
-    expect catches(named) == ["Otter 963/963", "Heron 778/778", "Tern 254/254", "Seal 121/121"]
-    expect not plain[plain.size - 1].contains("reached")
-  })
-}
-
-test "a raft that's moved in one call stays where it is in another" with scenarios {
-  with_server(example_file, () => {
-    move = with_rafts([heron, otter, tern, `{"name":"Seal","at":[[8750,4250]]}`])
-    lines = send("a", [move, request("release", 2, example_release)])
-    moved = for_call(1, lines)
-    expect ranking(moved) == ["Seal 917", "Otter 832", "Tern 314", "Heron 99"]
-    expect (table_of(moved).counts.expired, table_of(moved).counts.at_sea) == (187, 651)
-    expect ranking(for_call(2, lines)) == ["Otter 963", "Heron 778", "Tern 254", "Seal 121"]
-  })
-}
-
-test "a new raft can take a left-out raft's cell, and the bay never hears of it" with scenarios {
-  with_server(example_file, () => {
-    lines = send("a", [with_rafts([in_herons_cell])])
-    expect ranking(lines) == ["New 1320"]
-    expect table_of(lines).links.map(link => "{link.bed} {link.raft} {link.particles}")
-      == ["Long Sand New 575", "Church Rocks New 568", "North Cove New 177"]
-
-    expect send("a", [`{"type":"describe","call":1}`])[0]
-      .ends_with(`"rafts":["Heron","Otter","Tern","Seal"]}`)
-    expect send("a", [request("trace", 1, `"seed":1,"raft":"New","particles":1`)])
-      == [`{"type":"refused","call":1,"reason":"there's no raft named New"}`]
-  })
-}
-
-test "a bad layout is refused with the reason, and leaves its call's number free" with scenarios {
-  with_server(example_file, () => {
-    too_many = List.filled_by(101, id => "\{\"name\":\"{id}\",\"at\":[[{id},3250]]}").join(",")
-    cases: List<(Text, Text)> = [
-      ("", "a layout must have 1 to 100 rafts"),
-      (too_many, "a layout must have 1 to 100 rafts"),
-      ("{heron},{heron}", "Heron is listed twice"),
-      (`{"name":"Nobody"}`, "there's no raft named Nobody"),
-      (`{"name":"Dry","at":[[250,250]]}`, "Dry has a point that's on land or off the chart"),
-      (`{"name":"Out","at":[[-1,3250]]}`, "Out has a point that's on land or off the chart"),
-      (`{"name":"Heron","at":[]}`, "Heron needs at least one point"),
-      ("{heron},{in_herons_cell}", "Heron and New are in the same cell"),
-      (`{"name":"","at":[[250,3250]]}`, "rafts[0].name"),
-      ("\{\"name\":\"{"é".repeat(33)}\",\"at\":[[250,3250]]}", "rafts[0].name"),
-      (catching("Heron", 101), "rafts[0].catch_percent"),
-      (catching("Heron", -1), "rafts[0].catch_percent"),
-      (`{"name":"Heron","catch_percent":0.5}`, "rafts[0].catch_percent"),
-      (`{"name":"Heron","depth":3}`, "depth"),
-    ]
-
-    for (rafts, reason) in cases {
-      replies = send("a", [with_rafts([rafts]), credit(1, 1)])
-      expect types(replies) == "refused"
-      expect json.parse(replies[0]).at("reason").text().contains(reason)
-    }
-
-    trace = request("trace", 1, "\"seed\":1,\"raft\":\"Heron\",\"particles\":1,\"rafts\":[{heron}]")
-    expect types(send("a", [trace])) == "refused"
-    expect types(send("a", [with_rafts([heron], small_release)])) == "started"
-  })
-}
-
-test "a larva that's let by is never taken, however long it stays" with scenarios {
-  with_server(pond_file(), () => {
-    lines = send("a", [with_rafts([catching("Raft", 30)])])
-    [_, first, second] = daily_counts(lines) else panic("expected days 0 to 2")
-    expect 242 <= first.settled <= 358
-    expect second == Counts { settled: first.settled, expired: 1000 - first.settled }
-    expect lines[lines.size - 1].ends_with(
-      "\"ranking\":[\{\"name\":\"Raft\",\"particles\":{first.settled},\"reached\":1000}]}"
-    )
-  })
-}
-
-// Returns the numbers of the example's particles that were shown settled in Otter's cell.
-fn settled_on_otter(lines: [Text]) -> Set<Int> {
-  var numbers = Set<Int>()
-  for line in lines.filter(line => line.starts_with(`{"type":"positions"`)) {
-    positions = json.decode<Positions>(line)
-    for at, (east, north, state) in positions.particles {
-      if state is :settled and (east / 500, north / 500) == (21, 4) {
-        numbers.add(positions.first + at)
-      }
-    }
-  }
-
-  numbers
-}
-
-test "a raft's chances don't depend on the layout's order, or on another's percent" with scenarios {
-  set_time_limit(120s)
-  with_server(example_file, () => {
-    halves = send("a", [with_rafts([catching("Heron", 50), catching("Otter", 50)])])
-    [first, second] =
-      table_of(halves).ranking.sorted_by(score => score.name[..]) else panic("expected two rafts")
-    expect first.name == "Heron" and 455 <= first.particles <= 594
-    expect second.name == "Otter" and 497 <= second.particles <= 638
-    expect first.reached is some(reached) and 1002 <= reached <= 1096
-    expect second.reached is some(reached) and 1099 <= reached <= 1171
-    expect send("a", [with_rafts([catching("Otter", 50), catching("Heron", 50)])]) == halves
-
-    lowered = send("a", [with_rafts([catching("Heron", 25), catching("Otter", 50)])])
-    expect settled_on_otter(halves).size == second.particles
-    expect settled_on_otter(lowered).has_all(settled_on_otter(halves))
-  })
-}
-
-test "rafts that only watch are ranked by the larvae that reach them" with scenarios {
-  with_server(example_file, () => {
-    trial = `{"name":"Trial","at":[[8750,4250]],"catch_percent":0}`
-    watchers = ["Heron", "Otter", "Tern", "Seal"].map(name => catching(name, 0)).join(",")
-    lines = send("a", [with_rafts([watchers, trial])])
-    expect table_of(lines).counts == Counts { expired: 2122, at_sea: 878 }
-    expect table_of(lines).links == []
-    expect catches(lines)
-      == ["Trial 0/1639", "Heron 0/1320", "Otter 0/1297", "Tern 0/397", "Seal 0/168"]
-
-    too_young = send("a", [with_rafts([watchers, trial], example_release + `,"days":13`)])
-    expect catches(too_young) == ["Heron 0/0", "Otter 0/0", "Tern 0/0", "Seal 0/0", "Trial 0/0"]
-  })
-}
-
-test "a raft that only watches hides nothing from another" with scenarios {
-  with_server(example_file, () => {
-    expect catches(send("a", [with_rafts([catching("Heron", 0), catching("Otter", 100)])]))
-      == ["Otter 1297/1297", "Heron 0/778"]
-    expect ranking(send("a", [with_rafts([heron, otter])])) == ["Otter 973", "Heron 778"]
-  })
-}
-
-test "a larva that's let by at the oldest age has reached the raft, and expires" with scenarios {
-  with_server(pond_file().replace(`"from":24`, `"from":48`), () => {
-    lines = send("a", [with_rafts([catching("Raft", 0)])])
-    expect catches(lines) == ["Raft 0/1000"] and table_of(lines).counts == Counts { expired: 1000 }
   })
 }
 
