@@ -26,6 +26,10 @@ pub fn catching(name: Str, percent: Int) -> Text {
   "\{\"name\":\"{name}\",\"catch_percent\":{percent}}"
 }
 
+pub fn in_wind(drift: Str, fields: Str, type_name: Str = "release") -> Text {
+  request(type_name, 1, "{fields},\"wind_drift\":{drift}")
+}
+
 // Talking to the server.
 
 // Sends lines on the named connection, which stays open, and returns the lines that come back.

@@ -1,17 +1,16 @@
-// These tests run the real main on a simulated network and clock.
+// These tests run the real main on a simulated network and clock. Those of layouts, winds and
+// connections are beside `layout`, `wind` and `talk`.
 import json
 import tasks
 import server/scenarios { run_command, wait }
 import ./client {
-  catches, catching, credit, daily_counts, daily_particles, example_release, for_call, ranking,
-  receive, request, send, small_release, table_of, types, with_rafts,
+  credit, daily_particles, for_call, ranking, receive, request, send, small_release, types,
 }
-import ./counts { Counts }
 import ./course { Course }
 import ./random_bays { random_survey }
-import ./samples { example_file, open_sea_file, strait_file, turning_strait_file }
+import ./samples { strait_file, turning_strait_file }
 import ./sites { SiteId }
-import ./study { Plan, Sighting, Study, Update }
+import ./study { Plan, Study, Update }
 import ./wind { Wind, calm }
 
 pub fn with_server(bay_file: Str = strait_file, scenario: fn()) {
@@ -336,137 +335,5 @@ test "any conversation gets just the days that it paid for, of the studies that 
       expect types(for_call(call, lines)) == reply
       expect updates == spend_credit(edit slot)
     }
-  })
-}
-
-// The tests from here on are of winds. Most have 100 particles in the open sea, with seed 1.
-const sea_release = `"seed":1,"particles_per_bed":100,"credit":99`
-const sea_trace = `"seed":1,"raft":"Far","particles":100,"credit":99`
-
-fn in_wind(drift: Str, fields: Str = sea_release, type_name: Str = "release") -> Text {
-  request(type_name, 1, "{fields},\"wind_drift\":{drift}")
-}
-
-// Every particle went this many meters east and north, to within 5.
-fn all_went(before: [Sighting], after: [Sighting], east: Int, north: Int) -> Bool {
-  misses = List.filled_by(100, at => {
-    max((after[at].0 - before[at].0 - east).abs(), (after[at].1 - before[at].1 - north).abs())
-  })
-
-  misses.all(meters => meters <= 5)
-}
-
-// The daily counts of 100 particles that all drift until they meet their fate on this day.
-fn drifting_until(day: Size, fate: Counts) -> List<Counts> {
-  List.filled(day, Counts { drifting: 100 }) + [fate]
-}
-
-test "in still water, particles go where the wind pushes them" with scenarios {
-  with_server(open_sea_file(), () => {
-    lines = send("a", [in_wind(`{"east":40,"north":-20}`)])
-    expect daily_counts(lines) == drifting_until(5, Counts { expired: 100 })
-
-    days = daily_particles(lines)
-    for day in 1..=5 { expect all_went(days[day - 1], days[day], 3456, -1728) }
-  })
-}
-
-test "a wind can cancel the current" with scenarios {
-  with_server(open_sea_file(50), () => {
-    lines = send("a", [in_wind(`{"east":-50}`)])
-    expect daily_counts(lines) == drifting_until(5, Counts { expired: 100 })
-
-    days = daily_particles(lines)
-    expect days.all(day => all_went(days[0], day, 0, 0))
-  })
-}
-
-test "a wind carries larvae to a raft, alone or with the current" with scenarios {
-  (current, drift) = each((0, `{"east":50}`), (30, `{"east":20}`))
-  with_server(open_sea_file(current), () => {
-    lines = send("a", [in_wind(drift)])
-    expect daily_counts(lines) == drifting_until(3, Counts { settled: 100 })
-    expect ranking(lines) == ["Far 100"]
-  })
-}
-
-test "a wind isn't left over for the next call with its number" with scenarios {
-  with_server(open_sea_file(), () => {
-    _ = send("a", [in_wind(`{"east":50}`)])
-    expect daily_counts(send("a", [request("release", 1, sea_release)]))
-      == drifting_until(5, Counts { expired: 100 })
-  })
-}
-
-test "a wind carries larvae past a layout's raft that lets them by" with scenarios {
-  with_server(open_sea_file(), () => {
-    lines = send("a", [with_rafts([catching("Far", 0)], sea_release + `,"wind_drift":{"east":50}`)])
-    expect catches(lines) == ["Far 0/100"]
-    expect daily_counts(lines) == drifting_until(5, Counts { at_sea: 100 })
-  })
-}
-
-test "a trace goes back against the wind" with scenarios {
-  with_server(open_sea_file(), () => {
-    westerly = send("a", [in_wind(`{"east":50}`, sea_trace, "trace")])
-    expect daily_counts(westerly) == drifting_until(3, Counts { settled: 100 })
-    expect ranking(westerly) == ["Home 100"]
-
-    easterly = send("a", [in_wind(`{"east":-50}`, sea_trace, "trace")])
-    expect daily_counts(easterly) == drifting_until(3, Counts { at_sea: 100 })
-  })
-}
-
-test "a light westerly puts Heron ahead, in its own call alone" with scenarios {
-  set_time_limit(120s)
-  with_server(example_file, () => {
-    westerly = in_wind(`{"east":5}`, example_release)
-    lines = send("a", [westerly, request("release", 2, example_release)])
-    [first, second, ..] = table_of(for_call(1, lines)).ranking else panic("expected four rafts")
-    expect first.name == "Heron" and 1420 <= first.particles <= 1770
-    expect second.name == "Otter" and 500 <= second.particles <= 800
-    expect ranking(for_call(2, lines)) == ["Otter 963", "Heron 778", "Tern 254", "Seal 121"]
-  })
-}
-
-test "a trace in a wind doesn't slide along the example's shores" with scenarios {
-  with_server(example_file, () => {
-    fields = `"seed":1,"raft":"Seal","particles":1000,"credit":99`
-    expect ranking(send("a", [in_wind(`{"east":-5}`, fields, "trace")]))
-      == ["Long Sand 269", "North Cove 187", "Church Rocks 143"]
-  })
-}
-
-test "a drift of nothing gives the same messages as none" with scenarios {
-  set_time_limit(120s)
-  with_server(example_file, () => {
-    plain = send("a", [request("release", 1, example_release)])
-    for drift in ["\{}", `{"east":0,"north":0}`, "null"] {
-      expect send("a", [in_wind(drift, example_release)]) == plain
-    }
-  })
-}
-
-test "a bad drift is refused, and leaves its call's number free" with scenarios {
-  with_server(open_sea_file(), () => {
-    (type_name, fields) = each(("release", sea_release), ("trace", sea_trace))
-    bad_drifts = [
-      `{"east":501}`,
-      `{"north":-501}`,
-      `{"east":0.5}`,
-      `{"east":"5"}`,
-      `{"east":null}`,
-      `{"speed":5}`,
-      "[5,0]",
-    ]
-
-    for drift in bad_drifts {
-      replies = send("a", [in_wind(drift, fields, type_name), credit(1, 1)])
-      expect types(replies) == "refused"
-      expect json.parse(replies[0]).at("reason").text().contains("wind_drift")
-    }
-
-    strongest = send("a", [in_wind(`{"east":500,"north":-500}`, fields, type_name)])
-    expect table_of(strongest).counts == Counts { at_sea: 100 }
   })
 }

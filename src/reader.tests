@@ -2,7 +2,6 @@
 // only at what's streamed, and works out what's right from the survey.
 import random
 import ./bay { Bay, SettlingAges, Survey, max_days }
-import ./chart { CellMeters }
 import ./connections { Link, Score, Table }
 import ./counts { Counts }
 import ./course { Course }
@@ -10,8 +9,8 @@ import ./random_bays { is_on_chart, random_survey, random_wind, reachable, site_
 import ./sites { SiteId, SiteSurvey }
 import ./stream { Stream }
 import ./study { ParticleCount, Plan, Sighting }
-import ./tide { Direction, FrameSurvey, Speed, TideSurvey }
-import ./wind { DriftSpeed, Wind, calm }
+import ./tide { Direction, FrameSurvey, TideSurvey }
+import ./wind { Wind, calm }
 
 // Each day's particles, and the table.
 pub data Watched { days: List<List<Sighting>>, table: Table }
@@ -276,61 +275,4 @@ test "the fastest tide doesn't get a particle through a diagonal wall" {
   wind = each(calm, Wind { east: 500, north: 500 })
   table = sketch.watch_and_check(:forward, each(0..10), wind).table
   expect table.links.any(link => link.bed == "west bed")
-}
-
-// Follows a particle for an hour along a strip of open water, which runs north or else east, and
-// checks how far it's shown to have gone.
-fn check_hour_in_open_water(
-  cell_meters: CellMeters,
-  current: Speed,
-  drift: DriftSpeed,
-  runs_north: Bool,
-  direction: Direction,
-) {
-  meters = direction.sign * (Int(current) + drift) * 3600 / 1000
-  middle = meters.abs() / cell_meters + 3
-  (east, north) = if runs_north { (0, 1) } else { (1, 0) }
-  (columns, rows) = (1 + east * 2 * middle, 1 + north * 2 * middle)
-  frame = FrameSurvey {
-    east: List.filled(rows, List.filled(columns, Speed(east * current))),
-    north: List.filled(rows, List.filled(columns, Speed(north * current))),
-  }
-
-  at = (east * middle * cell_meters, north * middle * cell_meters)
-  survey = Survey {
-    cell_meters,
-    coast: List.filled(rows, ".".repeat(columns)),
-    tide: TideSurvey { frame_seconds: 3600, frames: [frame], mixing_m2_per_s: 0.0 },
-    settling_age_hours: SettlingAges { from: 1, until: 1 },
-    beds: [SiteSurvey { name: "bed", at: [at] }],
-    rafts: [SiteSurvey { name: "raft", at: [at] }],
-  }
-
-  wind = Wind { east: DriftSpeed(east * drift), north: DriftSpeed(north * drift) }
-  course = Course { direction, start_seconds: 0, wind }
-  plan = Plan { course, seed: 1, sources: [0], particles_each: 1, last_day: 1 }
-  [[before], [after]] = watch(survey, plan).days else panic("expected two days of one particle")
-
-  // Positions are shown in whole meters, and the widest cells round away 0.6 m of a current.
-  expect (after.0 - before.0 - east * meters).abs() <= 2
-  expect (after.1 - before.1 - north * meters).abs() <= 2
-}
-
-test "in open water, a particle moves by the current and the whole of any drift" (
-  any_cell_meters: CellMeters,
-  any_current: Speed,
-  drift: DriftSpeed,
-  runs_north: Bool,
-  direction: Direction,
-) {
-  cell_meters = CellMeters(each(any_cell_meters, any_cell_meters % 50 + 1))
-  current = Speed(any_current % (cell_meters * 500 + 1))  // A bay with a faster one is refused.
-  check_hour_in_open_water(cell_meters, current, drift, runs_north, direction)
-}
-
-test "the strongest wind is whole, even with the fastest current that a bay can have" {
-  cell_meters = CellMeters(each(1, 2, 40, 1000, 100_000))
-  current = Speed(min(cell_meters * 500, 20_000))
-  drift = DriftSpeed(each(-500, 500))
-  check_hour_in_open_water(cell_meters, current, drift, each(false, true), each(Direction.all))
 }

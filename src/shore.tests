@@ -1,9 +1,12 @@
 import random
+import server/scenarios
 import ./bay { AgeHours, SettlingAges, Survey }
+import ./client { in_wind, ranking, send }
 import ./counts { Counts }
+import ./main { with_server }
 import ./random_bays { is_on_chart, is_water, random_survey, square_at }
 import ./reader { release_in }
-import ./samples { still_shore, still_tide }
+import ./samples { example_file, still_shore, still_tide }
 import ./tide { Mixing, Tide }
 import ./wind { DriftSpeed }
 
@@ -215,4 +218,12 @@ test "no wind holds larvae at an island" (along: Strength, any_across: DriftSpee
   north = DriftSpeed(each(along, along - 1, any_across % along))
   wind = turn.wind(Wind { east: along, north })
   expect release_in(turn.survey(survey), wind, 20).table.counts == Counts { at_sea: 20 }
+}
+
+test "a trace in a wind doesn't slide along the example's shores" with scenarios {
+  with_server(example_file, () => {
+    fields = `"seed":1,"raft":"Seal","particles":1000,"credit":99`
+    expect ranking(send("a", [in_wind(`{"east":-5}`, fields, "trace")]))
+      == ["Long Sand 269", "North Cove 187", "Church Rocks 143"]
+  })
 }
