@@ -2,16 +2,13 @@
 import json
 import math { tau }
 import random { Rng }
-import ./bay { SettlingAges, Survey }
+import ./bay { Survey }
 import ./chart { CellMeters }
 import ./random_bays { random_survey }
 import ./reader { release_in }
-import ./samples { example_file }
-import ./sites { SiteSurvey }
+import ./samples { EvenBay, even_tide, example_file, open_coast, site_at }
 import ./study { Day }
-import ./tide {
-  Direction, FrameSurvey, Tide, TideSurvey, follow, frame_of, open_water, survey_of, unaveraged,
-}
+import ./tide { Direction, Tide, TideSurvey, follow, frame_of, open_water, survey_of, unaveraged }
 import ./wind { DriftSpeed, Wind, calm }
 
 // How many meters a current has gone by this time, if it changes evenly from one speed to the next.
@@ -50,8 +47,8 @@ fn EvenTide.random(edit rng: Rng) -> EvenTide {
 }
 
 fn EvenTide.tide(self) -> Tide {
-  frames = List.filled_by(@east.size, at => frame_of(1, (_, _) => (@east[at], @north[at])))
-  Tide.new(open_water(@cell_meters, 1), survey_of(frames, frame_seconds: @frame_seconds))
+  currents = List.filled_by(@east.size, at => (@east[at], @north[at]))
+  Tide.new(open_water(@cell_meters, 1), even_tide(["."], currents, @frame_seconds))
 }
 
 // Returns how many meters a point ends from where it should, along the worse axis.
@@ -171,21 +168,17 @@ fn gone_east(
   day: Day,
   wind: Wind = calm,
 ) -> List<Int> {
-  frames = speeds.map(east => FrameSurvey {
-    east: List.filled(3, List.filled(400, Speed(east))),
-    north: List.filled(3, List.filled(400, 0)),
-  })
-
-  survey = Survey {
+  bay = EvenBay {
     cell_meters,
-    coast: List.filled(3, ".".repeat(400)),
-    tide: TideSurvey { frame_seconds, frames, mixing_m2_per_s: 0.0 },
-    settling_age_hours: SettlingAges { from: 671, until: 672 },
-    beds: [SiteSurvey { name: "bed", at: [(200 * cell_meters, cell_meters)] }],
-    rafts: [SiteSurvey { name: "raft", at: [(0, 0)] }],
+    coast: open_coast(400, 3),
+    currents: speeds.map(east => (east, 0)),
+    frame_seconds,
+    ages: (671, 672),
+    beds: [site_at("bed", (200 * cell_meters, cell_meters))],
+    rafts: [site_at("raft", (0, 0))],
   }
 
-  days = release_in(survey, wind, 20).days
+  days = release_in(bay.survey(), wind, 20).days
   List.filled_by(20, at => days[day][at].0 - days[0][at].0)
 }
 

@@ -1,15 +1,16 @@
 // A checker of studies from a reader's side, and the tests that run it in generated bays. It looks
 // only at what's streamed, and works out what's right from the survey.
 import random
-import ./bay { Bay, SettlingAges, Survey, max_days }
+import ./bay { Bay, Survey, max_days }
 import ./connections { Link, Score, Table }
 import ./counts { Counts }
 import ./course { Course }
 import ./random_bays { is_on_chart, random_survey, random_wind, reachable, site_in, square_at }
+import ./samples { EvenBay, draw_coast, site_at }
 import ./sites { SiteId, SiteSurvey }
 import ./stream { Stream }
 import ./study { ParticleCount, Plan, Sighting }
-import ./tide { Direction, FrameSurvey, TideSurvey }
+import ./tide { Direction }
 import ./wind { Wind, calm }
 
 // Each day's particles, and the table.
@@ -101,11 +102,12 @@ pub fn check_table(
     journeys.push((plan.sources[at / plan.particles_each], target))
   }
 
+  is_trace = plan.course.direction is :backward
   var links = List<Link>()
   for from, source in sources {
     for to, target in targets {
       particles = journeys.count(journey => journey == (from, to))
-      (bed, raft) = if source.name.contains("bed") { (source, target) } else { (target, source) }
+      (bed, raft) = if is_trace { (target, source) } else { (source, target) }
       if particles > 0 {
         links.push(Link { bed: bed.name, raft: raft.name, particles })
       }
@@ -226,25 +228,22 @@ fn Sketch.is_land(self, cell: (Int, Int)) -> Bool {
 }
 
 fn Sketch.site(self, column: Column) -> SiteSurvey {
-  SiteSurvey { name: site_names[column], at: [(column * @cell_meters(), 2 * @cell_meters())] }
+  site_at(site_names[column], (column * @cell_meters(), 2 * @cell_meters()))
 }
 
 fn Sketch.survey(self) -> Survey {
-  frames = @currents.map(((east, north)) => FrameSurvey {
-    east: List.filled(side, List.filled(side, east)),
-    north: List.filled(side, List.filled(side, north)),
-  })
-
-  Survey {
+  bay = EvenBay {
     cell_meters: @cell_meters(),
-    coast: List.filled_by(side, line => {
-      List.filled_by(side, x => if @is_land((x, side - 1 - line)) { "#" } else { "." }).join("")
-    }),
-    tide: TideSurvey { frame_seconds: 5000, frames, mixing_m2_per_s: 10.0 * F64(@mixing) },
-    settling_age_hours: SettlingAges { from: min(@ages.0, @ages.1), until: max(@ages.0, @ages.1) },
+    coast: draw_coast(side, side, (column, row) => @is_land((column, row))),
+    currents: @currents.map(((east, north)) => (Int(east), Int(north))),
+    frame_seconds: 5000,
+    mixing: 10.0 * F64(@mixing),
+    ages: (min(@ages.0, @ages.1), max(@ages.0, @ages.1)),
     beds: [@site(0), @site(4)],
     rafts: [@site(1), @site(3)],
   }
+
+  bay.survey()
 }
 
 fn Sketch.watch_and_check(self, direction: Direction, seed: Int, wind: Wind) -> Watched {

@@ -1,8 +1,9 @@
 // Bays for the tests of several modules.
 import json
 import ./bay { Bay, SettlingAges, Survey }
-import ./sites { SiteSurvey }
-import ./tide { FrameSurvey, Mixing, Speed, TideSurvey }
+import ./chart { CellMeters }
+import ./sites { Name, SiteSurvey }
+import ./tide { FrameSeconds, FrameSurvey, Mixing, Speed, TideSurvey }
 
 // A channel 12 km long, whose water runs east. From the west it has the bed West, the raft Near,
 // the bed Middle and the raft Far, in the cells 0, 2, 6 and 8.
@@ -12,36 +13,87 @@ pub const example_file: Str = embed "../example/bay.json"
 
 pub fn strait() -> Bay { Bay.new(json.decode<Survey>(strait_file)) }
 
+// A bay that has the same current in every cell. `currents` has that current's speeds east and
+// north in each frame, and `ages` has the youngest and the oldest settling age, in hours.
+pub data EvenBay {
+  cell_meters: CellMeters,
+  coast: List<Text>,
+  currents: List<(Int, Int)> = [(0, 0)],
+  frame_seconds: FrameSeconds = 3600,
+  mixing: Mixing = 0.0,
+  ages: (Int, Int),
+  beds: List<SiteSurvey>,
+  rafts: List<SiteSurvey>,
+}
+
+pub fn EvenBay.survey(self) -> Survey {
+  Survey {
+    cell_meters: @cell_meters,
+    coast: @coast,
+    tide: even_tide(@coast, @currents, @frame_seconds, @mixing),
+    settling_age_hours: SettlingAges { from: @ages.0, until: @ages.1 },
+    beds: @beds,
+    rafts: @rafts,
+  }
+}
+
+pub fn even_tide(
+  coast: [Text],
+  currents: [(Int, Int)],
+  frame_seconds: FrameSeconds = 3600,
+  mixing: Mixing = 0.0,
+) -> TideSurvey {
+  frames = currents.map(((east, north)) => FrameSurvey {
+    east: List.filled(coast.size, List.filled(coast[0].size, Speed(east))),
+    north: List.filled(coast.size, List.filled(coast[0].size, Speed(north))),
+  })
+
+  TideSurvey { frame_seconds, frames, mixing_m2_per_s: mixing }
+}
+
+pub fn still_tide(coast: [Text], mixing: Mixing) -> TideSurvey {
+  even_tide(coast, [(0, 0)], mixing: mixing)
+}
+
+// Columns and rows count from 0 at the south-west.
+pub fn draw_coast(columns: Int, rows: Int, is_land: fn(Int, Int) -> Bool) -> List<Text> {
+  List.filled_by(rows, line => {
+    marks = List.filled_by(columns, x => if is_land(x, rows - 1 - line) { "#" } else { "." })
+    marks.join("")
+  })
+}
+
+pub fn open_coast(columns: Int, rows: Int) -> List<Text> { List.filled(rows, ".".repeat(columns)) }
+
+pub fn site_at(name: Name, point: (Int, Int)) -> SiteSurvey { SiteSurvey { name, at: [point] } }
+
 // One cell of still water with land all round, which has the bed Bed and the raft Raft. Larvae can
 // settle from 24 to 48 hours old.
 pub fn pond_file() -> Text {
-  var survey = json.decode<Survey>(strait_file)
-  survey.coast = ["###", "#.#", "###"]
-  survey.tide.mixing_m2_per_s = 0.0
-  survey.tide.frames[0].east = List.filled(3, List.filled(3, 0))
-  survey.tide.frames[0].north = List.filled(3, List.filled(3, 0))
-  survey.settling_age_hours = SettlingAges { from: 24, until: 48 }
-  survey.beds = [SiteSurvey { name: "Bed", at: [(1500, 1500)] }]
-  survey.rafts = [SiteSurvey { name: "Raft", at: [(1500, 1500)] }]
-  json.encode(survey)
+  pond = EvenBay {
+    cell_meters: 1000,
+    coast: ["###", "#.#", "###"],
+    ages: (24, 48),
+    beds: [site_at("Bed", (1500, 1500))],
+    rafts: [site_at("Raft", (1500, 1500))],
+  }
+
+  json.encode(pond.survey())
 }
 
 // 40 km of water each way, with no mixing and one current to the east. The bed Home is in the
 // middle, and the raft Far is 10 km east of it. Larvae can settle from 48 to 120 hours old.
 pub fn open_sea_file(current: Speed = 0) -> Text {
-  frame = FrameSurvey {
-    east: List.filled(40, List.filled(40, current)),
-    north: List.filled(40, List.filled(40, 0)),
+  sea = EvenBay {
+    cell_meters: 1000,
+    coast: open_coast(40, 40),
+    currents: [(current, 0)],
+    ages: (48, 120),
+    beds: [site_at("Home", (20_500, 20_500))],
+    rafts: [site_at("Far", (30_500, 20_500))],
   }
 
-  json.encode(Survey {
-    cell_meters: 1000,
-    coast: List.filled(40, ".".repeat(40)),
-    tide: TideSurvey { frame_seconds: 3600, frames: [frame], mixing_m2_per_s: 0.0 },
-    settling_age_hours: SettlingAges { from: 48, until: 120 },
-    beds: [SiteSurvey { name: "Home", at: [(20_500, 20_500)] }],
-    rafts: [SiteSurvey { name: "Far", at: [(30_500, 20_500)] }],
-  })
+  json.encode(sea.survey())
 }
 
 // The strait with no mixing, and a tide that turns every two days.
@@ -69,29 +121,21 @@ pub fn conveyor(from: Int, until: Int, middle_column: Int = 6) -> Bay {
 }
 
 // Still water of 40 by 20 cells of 500 meters, with land in the columns and rows that are chosen.
-// Larvae can settle from 12 to 96 hours old.
+// It has the bed Home and the raft Far, and larvae can settle from 12 to 96 hours old.
 pub fn still_shore(
   bed: (Int, Int),
   raft: (Int, Int),
   mixing: Mixing,
   is_land: fn(Int, Int) -> Bool,
 ) -> Survey {
-  coast = List.filled_by(20, line => {
-    List.filled_by(40, column => if is_land(column, 19 - line) { "#" } else { "." }).join("")
-  })
-
-  Survey {
+  shore = EvenBay {
     cell_meters: 500,
-    coast,
-    tide: still_tide(coast, mixing),
-    settling_age_hours: SettlingAges { from: 12, until: 96 },
-    beds: [SiteSurvey { name: "bed", at: [bed] }],
-    rafts: [SiteSurvey { name: "raft", at: [raft] }],
+    coast: draw_coast(40, 20, is_land),
+    mixing,
+    ages: (12, 96),
+    beds: [site_at("Home", bed)],
+    rafts: [site_at("Far", raft)],
   }
-}
 
-pub fn still_tide(coast: [Text], mixing: Mixing) -> TideSurvey {
-  still = List.filled(coast.size, List<Speed>.filled(coast[0].size, 0))
-  frame = FrameSurvey { east: still, north: still }
-  TideSurvey { frame_seconds: 3600, frames: [frame], mixing_m2_per_s: mixing }
+  shore.survey()
 }

@@ -6,7 +6,7 @@ import ./counts { Counts }
 import ./main { with_server }
 import ./random_bays { is_on_chart, is_water, random_survey, square_at }
 import ./reader { release_in }
-import ./samples { example_file, still_shore, still_tide }
+import ./samples { draw_coast, example_file, still_shore, still_tide }
 import ./tide { Mixing, Tide }
 import ./wind { DriftSpeed }
 
@@ -79,14 +79,9 @@ fn Turn.survey(self, survey: Survey) -> Survey {
   var turned = copy survey
   (columns, rows) = (survey.coast[0].size, survey.coast.size)
   (across, up) = if @exchanges { (rows, columns) } else { (columns, rows) }
-  turned.coast = List.filled_by(up, line => {
-    marks = List.filled_by(across, x => {
-      (column, row) = if @exchanges { (up - 1 - line, x) } else { (x, up - 1 - line) }
-      square = (if @mirrors { columns - 1 - column } else { column }, row)
-      if is_water(survey.coast, square) { "." } else { "#" }
-    })
-
-    marks.join("")
+  turned.coast = draw_coast(across, up, (x, y) => {
+    (column, row) = if @exchanges { (y, x) } else { (x, y) }
+    not is_water(survey.coast, (if @mirrors { columns - 1 - column } else { column }, row))
   })
 
   turned.tide = still_tide(turned.coast, survey.tide.mixing_m2_per_s)

@@ -1,6 +1,5 @@
 import json
 import server/scenarios
-import ./bay { SettlingAges, Survey }
 import ./chart { CellMeters, Point }
 import ./client {
   catches, catching, credit, daily_counts, daily_particles, example_release, for_call, in_wind,
@@ -10,10 +9,9 @@ import ./counts { Counts }
 import ./course { Course }
 import ./main { with_server }
 import ./reader { watch }
-import ./samples { example_file, open_sea_file }
-import ./sites { SiteSurvey }
+import ./samples { EvenBay, example_file, open_coast, open_sea_file, site_at }
 import ./study { Plan, Sighting }
-import ./tide { Direction, FrameSurvey, Speed, TideSurvey }
+import ./tide { Direction, Speed }
 
 const day_ms = 86_400_000
 
@@ -67,26 +65,21 @@ fn check_hour_in_open_water(
   meters = direction.sign * (Int(current) + drift) * 3600 / 1000
   middle = meters.abs() / cell_meters + 3
   (east, north) = if runs_north { (0, 1) } else { (1, 0) }
-  (columns, rows) = (1 + east * 2 * middle, 1 + north * 2 * middle)
-  frame = FrameSurvey {
-    east: List.filled(rows, List.filled(columns, Speed(east * current))),
-    north: List.filled(rows, List.filled(columns, Speed(north * current))),
-  }
-
   at = (east * middle * cell_meters, north * middle * cell_meters)
-  survey = Survey {
+  strip = EvenBay {
     cell_meters,
-    coast: List.filled(rows, ".".repeat(columns)),
-    tide: TideSurvey { frame_seconds: 3600, frames: [frame], mixing_m2_per_s: 0.0 },
-    settling_age_hours: SettlingAges { from: 1, until: 1 },
-    beds: [SiteSurvey { name: "bed", at: [at] }],
-    rafts: [SiteSurvey { name: "raft", at: [at] }],
+    coast: open_coast(1 + east * 2 * middle, 1 + north * 2 * middle),
+    currents: [(east * current, north * current)],
+    ages: (1, 1),
+    beds: [site_at("bed", at)],
+    rafts: [site_at("raft", at)],
   }
 
   wind = Wind { east: DriftSpeed(east * drift), north: DriftSpeed(north * drift) }
   course = Course { direction, start_seconds: 0, wind }
   plan = Plan { course, seed: 1, sources: [0], particles_each: 1, last_day: 1 }
-  [[before], [after]] = watch(survey, plan).days else panic("expected two days of one particle")
+  days = watch(strip.survey(), plan).days
+  [[before], [after]] = days else panic("expected two days of one particle")
 
   // Positions are shown in whole meters, and the widest cells round away 0.6 m of a current.
   expect (after.0 - before.0 - east * meters).abs() <= 2
