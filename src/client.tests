@@ -84,18 +84,22 @@ pub fn daily_counts(lines: [Text]) -> List<Counts> {
 pub fn daily_particles(lines: [Text]) -> List<List<Sighting>> {
   lines
     .filter(line => types([line]) == "positions")
-    .map(line => { json.decode<Positions>(line).particles })
+    .map(line => json.decode<Positions>(line).particles)
 }
 
 pub fn table_of(lines: [Text]) -> Table { json.decode<Table>(lines[lines.size - 1]) }
 
-pub fn ranking(lines: [Text]) -> List<Text> {
-  table_of(lines).ranking.map(score => "{score.name} {score.particles}")
+pub fn links(table: Table) -> List<Text> {
+  table.links.map(link => "{link.bed} {link.raft} {link.particles}")
+}
+
+pub fn ranking(table: Table) -> List<Text> {
+  table.ranking.map(score => "{score.name} {score.particles}")
 }
 
 // The ranking, with how many of the larvae that reached each raft it caught.
-pub fn catches(lines: [Text]) -> List<Text> {
-  table_of(lines).ranking.map(score => {
+pub fn catches(table: Table) -> List<Text> {
+  table.ranking.map(score => {
     "{score.name} {score.particles}/{score.reached else panic("a layout's rafts have reached")}"
   })
 }

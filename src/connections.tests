@@ -1,4 +1,5 @@
 import random
+import ./client { links, ranking }
 import ./samples { conveyor }
 import ./tide { Direction }
 
@@ -13,14 +14,6 @@ fn table_after(bay: Bay, direction: Direction, sources: [SiteId]) -> Table {
   }
 
   Table.of(bay, course, particles)
-}
-
-fn links(table: Table) -> List<Text> {
-  table.links.map(link => "{link.bed} {link.raft} {link.particles}")
-}
-
-fn ranking(table: Table) -> List<Text> {
-  table.ranking.map(score => "{score.name} {score.particles}")
 }
 
 test "the strongest link and the best raft come first, and ties keep the bay's order" {

@@ -22,6 +22,14 @@ fn plain_distance(speeds: [Int], frame_seconds: Int, seconds: Int) -> F64 {
   (in_frames + in_rest) / 1000.0
 }
 
+// The speeds in each frame of one cycle of a smooth tide.
+fn sine_speeds(frames: Size, top: Int) -> List<Int> {
+  List.filled_by(frames, at => {
+    speed = F64(top) * (tau * F64(at) / F64(frames)).sin()
+    speed.round().to_int() else panic("a sine is bounded")
+  })
+}
+
 // A tide that's the same in every cell, with its speeds in each frame.
 data EvenTide { cell_meters: CellMeters, frame_seconds: Int, east: List<Int>, north: List<Int> }
 
@@ -85,10 +93,7 @@ test "in open water, each day ends within 2 mm/s of where the frames and the dri
 
 test "a smooth tide of 12.4 hours is accepted and followed, however fast and finely framed" {
   (size, top, cell_meters) = (each(3, 4, 12, 31, 62, 372), each(1000, 20_000), each(2000, 100_000))
-  east = List.filled_by(size, at => {
-    (F64(top) * (tau * F64(at) / F64(size)).sin()).round().to_int() else panic("a sine is bounded")
-  })
-
+  east = sine_speeds(size, top)
   tide = EvenTide { cell_meters, frame_seconds: 44_640 / size, east, north: east.reversed() }
   expect top > 1000 or not tide.tide().is_averaged
   for minute in 0..744 by 37 {
@@ -192,10 +197,7 @@ test "a quick tide takes nothing from a wind's drift" {
 }
 
 test "a smooth tide carries larvae as far as its frames say" {
-  sine = List.filled_by(50, at => {
-    (1000.0 * (tau * F64(at) / 50.0).sin()).round().to_int() else panic("a sine is bounded")
-  })
-
+  sine = sine_speeds(50, 1000)
   expect gone_east(2000, 900, sine, 28).all(meters => (meters - 6704).abs() <= 50)
   expect gone_east(2000, 11_178, [0, 1000, 0, -1000], 28).all(meters => (meters - 1010).abs() <= 50)
 }

@@ -3,7 +3,7 @@ import random
 import server/scenarios
 import ./bay { Survey }
 import ./client {
-  catches, catching, credit, daily_counts, example_release, for_call, ranking, request, send,
+  catches, catching, credit, daily_counts, example_release, for_call, links, ranking, request, send,
   small_release, table_of, types, with_rafts,
 }
 import ./counts { Counts }
@@ -195,7 +195,8 @@ test "the bay's own rafts, by name, give the study that no layout does" with sce
     named = send("a", [with_rafts([heron, otter, tern, seal])])
     expect named[..named.size - 1] == plain[..plain.size - 1]
     expect table_of(named).links == table_of(plain).links
-    expect catches(named) == ["Otter 963/963", "Heron 778/778", "Tern 254/254", "Seal 121/121"]
+    expect catches(table_of(named))
+      == ["Otter 963/963", "Heron 778/778", "Tern 254/254", "Seal 121/121"]
     expect not plain[plain.size - 1].contains("reached")
   })
 }
@@ -205,17 +206,18 @@ test "a raft that's moved in one call stays where it is in another" with scenari
     move = with_rafts([heron, otter, tern, `{"name":"Seal","at":[[8750,4250]]}`])
     lines = send("a", [move, request("release", 2, example_release)])
     moved = for_call(1, lines)
-    expect ranking(moved) == ["Seal 917", "Otter 832", "Tern 314", "Heron 99"]
+    expect ranking(table_of(moved)) == ["Seal 917", "Otter 832", "Tern 314", "Heron 99"]
     expect (table_of(moved).counts.expired, table_of(moved).counts.at_sea) == (187, 651)
-    expect ranking(for_call(2, lines)) == ["Otter 963", "Heron 778", "Tern 254", "Seal 121"]
+    expect ranking(table_of(for_call(2, lines)))
+      == ["Otter 963", "Heron 778", "Tern 254", "Seal 121"]
   })
 }
 
 test "a new raft can take a left-out raft's cell, and the bay never hears of it" with scenarios {
   with_server(example_file, () => {
     lines = send("a", [with_rafts([in_herons_cell])])
-    expect ranking(lines) == ["New 1320"]
-    expect table_of(lines).links.map(link => "{link.bed} {link.raft} {link.particles}")
+    expect ranking(table_of(lines)) == ["New 1320"]
+    expect links(table_of(lines))
       == ["Long Sand New 575", "Church Rocks New 568", "North Cove New 177"]
 
     expect send("a", [`{"type":"describe","call":1}`])[0]
@@ -309,25 +311,28 @@ test "rafts that only watch are ranked by the larvae that reach them" with scena
     lines = send("a", [with_rafts([watchers, trial])])
     expect table_of(lines).counts == Counts { expired: 2122, at_sea: 878 }
     expect table_of(lines).links == []
-    expect catches(lines)
+    expect catches(table_of(lines))
       == ["Trial 0/1639", "Heron 0/1320", "Otter 0/1297", "Tern 0/397", "Seal 0/168"]
 
     too_young = send("a", [with_rafts([watchers, trial], example_release + `,"days":13`)])
-    expect catches(too_young) == ["Heron 0/0", "Otter 0/0", "Tern 0/0", "Seal 0/0", "Trial 0/0"]
+    expect catches(table_of(too_young))
+      == ["Heron 0/0", "Otter 0/0", "Tern 0/0", "Seal 0/0", "Trial 0/0"]
   })
 }
 
 test "a raft that only watches hides nothing from another" with scenarios {
   with_server(example_file, () => {
-    expect catches(send("a", [with_rafts([catching("Heron", 0), catching("Otter", 100)])]))
-      == ["Otter 1297/1297", "Heron 0/778"]
-    expect ranking(send("a", [with_rafts([heron, otter])])) == ["Otter 973", "Heron 778"]
+    expect catches(table_of(send("a", [
+      with_rafts([catching("Heron", 0), catching("Otter", 100)]),
+    ]))) == ["Otter 1297/1297", "Heron 0/778"]
+    expect ranking(table_of(send("a", [with_rafts([heron, otter])]))) == ["Otter 973", "Heron 778"]
   })
 }
 
 test "a larva that's let by at the oldest age has reached the raft, and expires" with scenarios {
   with_server(pond_file().replace(`"from":24`, `"from":48`), () => {
     lines = send("a", [with_rafts([catching("Raft", 0)])])
-    expect catches(lines) == ["Raft 0/1000"] and table_of(lines).counts == Counts { expired: 1000 }
+    expect catches(table_of(lines)) == ["Raft 0/1000"]
+      and table_of(lines).counts == Counts { expired: 1000 }
   })
 }

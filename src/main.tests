@@ -3,9 +3,7 @@
 import json
 import tasks
 import server/scenarios { run_command, wait }
-import ./client {
-  credit, daily_particles, for_call, ranking, receive, request, send, small_release, types,
-}
+import ./client { credit, daily_particles, for_call, receive, request, send, small_release, types }
 import ./course { Course }
 import ./random_bays { random_survey }
 import ./samples { strait_file, turning_strait_file }

@@ -6,7 +6,7 @@ import ./connections { Link, Score, Table }
 import ./counts { Counts }
 import ./course { Course }
 import ./random_bays { is_on_chart, random_survey, random_wind, reachable, site_in, square_at }
-import ./samples { EvenBay, draw_coast, site_at }
+import ./samples { EvenBay, draw_coast, plan_for, site_at }
 import ./sites { SiteId, SiteSurvey }
 import ./stream { Stream }
 import ./study { ParticleCount, Plan, Sighting }
@@ -41,7 +41,7 @@ pub fn watch(survey: Survey, plan: Plan) -> Watched {
   }
 }
 
-fn counts_of(day: [Sighting]) -> Counts {
+pub fn counts_of(day: [Sighting]) -> Counts {
   Counts {
     drifting: day.count(shown => shown.2 is :drifting),
     settled: day.count(shown => shown.2 is :settled),
@@ -133,9 +133,7 @@ pub fn watch_and_check(survey: Survey, plan: Plan) -> Watched {
 
 // Releases larvae from the first bed, with seed 1.
 pub fn release_in(survey: Survey, wind: Wind, particles_each: ParticleCount = 1000) -> Watched {
-  course = Course { direction: :forward, start_seconds: 0, wind }
-  plan = Plan { course, seed: 1, sources: [0], particles_each, last_day: max_days }
-  watch_and_check(survey, plan)
+  watch_and_check(survey, plan_for([0], particles_each, wind: wind))
 }
 
 // Releases up to 12 particles from each of some sources, in any order and at any minute.
@@ -247,9 +245,7 @@ fn Sketch.survey(self) -> Survey {
 }
 
 fn Sketch.watch_and_check(self, direction: Direction, seed: Int, wind: Wind) -> Watched {
-  course = Course { direction, start_seconds: 0, wind }
-  plan = Plan { course, seed, sources: [0, 1], particles_each: 4, last_day: max_days }
-  watch_and_check(@survey(), plan)
+  watch_and_check(@survey(), plan_for([0, 1], 4, seed, direction: direction, wind: wind))
 }
 
 test "particles keep to the water that they can reach, and the table is of those shown" (

@@ -1,9 +1,12 @@
-// Bays for the tests of several modules.
+// Bays and plans for the tests of several modules.
 import json
-import ./bay { Bay, SettlingAges, Survey }
+import ./bay { Bay, SettlingAges, Survey, max_days }
 import ./chart { CellMeters }
-import ./sites { Name, SiteSurvey }
-import ./tide { FrameSeconds, FrameSurvey, Mixing, Speed, TideSurvey }
+import ./course { Course }
+import ./sites { Name, SiteId, SiteSurvey }
+import ./study { Day, ParticleCount, Plan }
+import ./tide { Direction, FrameSeconds, FrameSurvey, Mixing, Speed, TideSurvey }
+import ./wind { Wind, calm }
 
 // A channel 12 km long, whose water runs east. From the west it has the bed West, the raft Near,
 // the bed Middle and the raft Far, in the cells 0, 2, 6 and 8.
@@ -138,4 +141,17 @@ pub fn still_shore(
   }
 
   shore.survey()
+}
+
+// A study that starts at the tide's first frame, with the bay's own sites.
+pub fn plan_for(
+  take sources: List<SiteId>,
+  particles_each: ParticleCount,
+  seed: Int = 1,
+  last_day: Day = max_days,
+  direction: Direction = :forward,
+  wind: Wind = calm,
+) -> Plan {
+  course = Course { direction, start_seconds: 0, wind }
+  Plan { course, seed, sources, particles_each, last_day }
 }

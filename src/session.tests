@@ -1,10 +1,6 @@
-import ./course { Course }
-import ./samples { conveyor, strait }
+import ./samples { conveyor, plan_for, strait }
 
-fn plan_for(seed: Int, particles_each: Int = 2) -> Plan {
-  course = Course { direction: :forward, start_seconds: 0 }
-  Plan { course, seed, sources: [0, 1], particles_each, last_day: 2 }
-}
+const small_plan = plan_for([0, 1], 2, last_day: 2)
 
 // Takes every turn that has credit, and returns a word for each.
 fn Session.work(edit self) -> Text {
@@ -22,7 +18,7 @@ fn Session.work(edit self) -> Text {
 
 test "each credit pays for one day, and the table is free" {
   var session = Session.new(Frozen.of(conveyor(60, 96)))
-  session.open(1, plan_for(1), 0)
+  session.open(1, small_plan, 0)
   expect session.work() == ""
 
   session.grant(1, 2)
@@ -37,32 +33,35 @@ test "each credit pays for one day, and the table is free" {
 
 test "calls take turns by the batch, and one that's paused holds up no other" {
   var session = Session.new(Frozen.of(strait()))
-  session.open(1, plan_for(1), 0)
-  session.open(2, plan_for(1, particles_each: 1000), 1)
-  session.open(3, plan_for(1), 1)
+  session.open(1, small_plan, 0)
+  session.open(2, Plan { ..small_plan, particles_each: 1000 }, 1)
+  session.open(3, small_plan, 1)
   expect session.work() == "2:p0 3:p0 2:p0 3:d0 2:p0 2:d0"
 }
 
 test "an open call's number can't be used again until it ends" {
   var session = Session.new(Frozen.of(strait()))
-  session.open(1, plan_for(1), 3)
-  expect session.open(1, plan_for(2), 0) fails :call_in_use
+  session.open(1, small_plan, 3)
+  expect session.open(1, Plan { ..small_plan, seed: 2 }, 0) fails :call_in_use
 
   _ = session.work()
-  session.open(1, plan_for(2), 0)
+  session.open(1, Plan { ..small_plan, seed: 2 }, 0)
 }
 
 test "a session has room for 64 calls and 200,000 particles, and canceling frees it" {
   var session = Session.new(Frozen.of(strait()))
-  for call in 0..64 { session.open(call, plan_for(1), 0) }
-  expect session.open(64, plan_for(1), 0) fails :too_many_calls
+  for call in 0..64 { session.open(call, small_plan, 0) }
+  expect session.open(64, small_plan, 0) fails :too_many_calls
 
   for call in 0..64 { session.cancel(call) }
-  for call in 0..2 { session.open(call, plan_for(1, particles_each: 50_000), 0) }
-  expect session.open(2, plan_for(1, particles_each: 1), 0) fails :too_many_particles
+  for call in 0..2 {
+    session.open(call, Plan { ..small_plan, particles_each: 50_000 }, 0)
+  }
+
+  expect session.open(2, Plan { ..small_plan, particles_each: 1 }, 0) fails :too_many_particles
 
   session.cancel(0)
-  session.open(2, plan_for(1, particles_each: 1), 0)
+  session.open(2, Plan { ..small_plan, particles_each: 1 }, 0)
 }
 
 type FewCalls = Int where 0 <= it <= 2
@@ -73,12 +72,14 @@ test "a study's updates are the same however it's paced, and whatever runs besid
 ) {
   bay = Frozen.of(strait())
   var session = Session.new(bay), seen = List.filled(4, List<Update>())
-  for call in 0..3 { session.open(call, plan_for(call), 0) }
+  for call in 0..3 { session.open(call, Plan { ..small_plan, seed: call }, 0) }
   for action in actions {
     match action {
       :grant(call, credit) => session.grant(call, credit)
       :turn => if session.take_turn() is some((call, update)) { seen[call].push(update) }
-      :open_another => if not session.calls.has(3) { session.open(3, plan_for(3), 2) }
+      :open_another => if not session.calls.has(3) {
+        session.open(3, Plan { ..small_plan, seed: 3 }, 2)
+      }
       :cancel_another => session.cancel(3)
     }
   }
@@ -88,7 +89,7 @@ test "a study's updates are the same however it's paced, and whatever runs besid
 
   for call in 0..3 {
     var alone = Session.new(bay), expected = List<Update>()
-    alone.open(0, plan_for(call), 3)
+    alone.open(0, Plan { ..small_plan, seed: call }, 3)
     while alone.take_turn() is some((_, update)) { expected.push(update) }
     expect seen[call] == expected and expected.last() is some(:table(_))
   }

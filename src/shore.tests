@@ -1,7 +1,7 @@
 import random
 import server/scenarios
 import ./bay { AgeHours, SettlingAges, Survey }
-import ./client { in_wind, ranking, send }
+import ./client { in_wind, ranking, send, table_of }
 import ./counts { Counts }
 import ./main { with_server }
 import ./random_bays { is_on_chart, is_water, random_survey, square_at }
@@ -218,7 +218,7 @@ test "no wind holds larvae at an island" (along: Strength, any_across: DriftSpee
 test "a trace in a wind doesn't slide along the example's shores" with scenarios {
   with_server(example_file, () => {
     fields = `"seed":1,"raft":"Seal","particles":1000,"credit":99`
-    expect ranking(send("a", [in_wind(`{"east":-5}`, fields, "trace")]))
+    expect ranking(table_of(send("a", [in_wind(`{"east":-5}`, fields, "trace")])))
       == ["Long Sand 269", "North Cove 187", "Church Rocks 143"]
   })
 }

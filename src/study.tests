@@ -1,15 +1,6 @@
-import ./samples { conveyor, strait }
+import ./reader { counts_of }
+import ./samples { conveyor, plan_for, strait }
 import ./tide { Direction }
-
-fn plan_for(
-  take sources: List<SiteId>,
-  particles_each: ParticleCount,
-  seed: Int = 1,
-  last_day: Day = max_days,
-  direction: Direction = :forward,
-) -> Plan {
-  Plan { course: Course { direction, start_seconds: 0 }, seed, sources, particles_each, last_day }
-}
 
 data WholeDay { particles: List<Sighting>, counts: Counts }
 
@@ -43,12 +34,7 @@ test "a study stops at its last day, with particles still drifting" {
 
 test "each day's counts are of the particles that it showed" (seed: Int, direction: Direction) {
   for day in run(strait(), plan_for([0, 1], 5, seed, direction: direction)) {
-    expect day.counts == Counts {
-      drifting: day.particles.count(shown => shown.2 is :drifting),
-      settled: day.particles.count(shown => shown.2 is :settled),
-      expired: day.particles.count(shown => shown.2 is :expired),
-      at_sea: day.particles.count(shown => shown.2 is :at_sea),
-    }
+    expect day.counts == counts_of(day.particles)
   }
 }
 

@@ -6,11 +6,10 @@ import ./client {
   ranking, request, send, table_of, types, with_rafts,
 }
 import ./counts { Counts }
-import ./course { Course }
 import ./main { with_server }
 import ./reader { watch }
-import ./samples { EvenBay, example_file, open_coast, open_sea_file, site_at }
-import ./study { Plan, Sighting }
+import ./samples { EvenBay, example_file, open_coast, open_sea_file, plan_for, site_at }
+import ./study { Sighting }
 import ./tide { Direction, Speed }
 
 const day_ms = 86_400_000
@@ -76,8 +75,7 @@ fn check_hour_in_open_water(
   }
 
   wind = Wind { east: DriftSpeed(east * drift), north: DriftSpeed(north * drift) }
-  course = Course { direction, start_seconds: 0, wind }
-  plan = Plan { course, seed: 1, sources: [0], particles_each: 1, last_day: 1 }
+  plan = plan_for([0], 1, last_day: 1, direction: direction, wind: wind)
   days = watch(strip.survey(), plan).days
   [[before], [after]] = days else panic("expected two days of one particle")
 
@@ -149,7 +147,7 @@ test "a wind carries larvae to a raft, alone or with the current" with scenarios
   with_server(open_sea_file(current), () => {
     lines = send("a", [in_wind(drift, sea_release)])
     expect daily_counts(lines) == drifting_until(3, Counts { settled: 100 })
-    expect ranking(lines) == ["Far 100"]
+    expect ranking(table_of(lines)) == ["Far 100"]
   })
 }
 
@@ -164,7 +162,7 @@ test "a wind isn't left over for the next call with its number" with scenarios {
 test "a wind carries larvae past a layout's raft that lets them by" with scenarios {
   with_server(open_sea_file(), () => {
     lines = send("a", [with_rafts([catching("Far", 0)], sea_release + `,"wind_drift":{"east":50}`)])
-    expect catches(lines) == ["Far 0/100"]
+    expect catches(table_of(lines)) == ["Far 0/100"]
     expect daily_counts(lines) == drifting_until(5, Counts { at_sea: 100 })
   })
 }
@@ -173,7 +171,7 @@ test "a trace goes back against the wind" with scenarios {
   with_server(open_sea_file(), () => {
     westerly = send("a", [in_wind(`{"east":50}`, sea_trace, "trace")])
     expect daily_counts(westerly) == drifting_until(3, Counts { settled: 100 })
-    expect ranking(westerly) == ["Home 100"]
+    expect ranking(table_of(westerly)) == ["Home 100"]
 
     easterly = send("a", [in_wind(`{"east":-50}`, sea_trace, "trace")])
     expect daily_counts(easterly) == drifting_until(3, Counts { at_sea: 100 })
@@ -188,7 +186,8 @@ test "a light westerly puts Heron ahead, in its own call alone" with scenarios {
     [first, second, ..] = table_of(for_call(1, lines)).ranking else panic("expected four rafts")
     expect first.name == "Heron" and 1420 <= first.particles <= 1770
     expect second.name == "Otter" and 500 <= second.particles <= 800
-    expect ranking(for_call(2, lines)) == ["Otter 963", "Heron 778", "Tern 254", "Seal 121"]
+    expect ranking(table_of(for_call(2, lines)))
+      == ["Otter 963", "Heron 778", "Tern 254", "Seal 121"]
   })
 }
 
