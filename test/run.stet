@@ -10,6 +10,10 @@ import tasks
 
 const strait: Str = embed "../src/strait.json"
 
+// These add up to a connection's limit of 200,000 particles.
+const max_calls = 64
+const particles_per_call = 3125
+
 fn main() {
   (server, port) = start_server(strait, settings.port("PORT") else panic("PORT isn't set"))
   check_largest_study(port)
@@ -62,56 +66,48 @@ fn check_busy_core() {
   stop_server(server)
 }
 
-// A connection can use all of its calls and particles, each with a layout that fills its line, in
-// a bay of a million cells whose one raft covers half of them.
+// Each call has a layout that fills its line, in a bay whose one raft covers half of its cells.
 fn check_largest_layouts() {
-  (server, port) = start_server(large_bay(), 0)
   watchers = List.filled_by(99, id => {
     at = List.filled_by(70, column => "[{column},{id}]").join(",")
     "\{\"name\":\"{id}\",\"at\":[{at}],\"catch_percent\":0}"
   })
 
-  fields =
-    "\"seed\":1,\"particles_per_bed\":3125,\"rafts\":[\{\"name\":\"Vast\"},{watchers.join(",")}]"
-  var client = Client.new(port)
-  for call in 0..64 {
-    client.send("\{\"type\":\"release\",\"call\":{call},{fields}}")
-    if not is_of_type(client.read_line(), "started") { panic("a layout was refused") }
-  }
-
-  for call in 0..64 {
-    client.send("\{\"type\":\"credit\",\"call\":{call},\"days\":9}")
-  }
-
-  for _ in 0..64 {
-    scores = client.next_table().at("ranking").items().list()
+  rafts = "\"rafts\":[\{\"name\":\"Vast\"},{watchers.join(",")}]"
+  for table in fill_a_connection(_ => rafts) {
+    scores = table.at("ranking").items().list()
     reached = scores.map(score => score.at("reached").int())
-    if scores.size != 100 or reached.sum() < 3125 { panic("wrong ranking") }
+    if scores.size != 100 or reached.sum() < particles_per_call { panic("wrong ranking") }
   }
-
-  stop_server(server)
 }
 
-// A connection can use all of its calls and particles in a bay of a million cells, each in its own
-// wind. These cut the step from ten minutes to a second, and blow every larva out to sea.
+// Each call has its own wind. These cut the step from ten minutes to a second, and blow every larva
+// out to sea.
 fn check_many_winds() {
+  for table in fill_a_connection(call => "\"wind_drift\":\{\"east\":{call - 500}}") {
+    if table.at("counts").at("at_sea").int() != particles_per_call { panic("wrong counts") }
+  }
+}
+
+// Uses all of a connection's calls and particles at once, in a bay of a million cells, and returns
+// the tables. `field_for` gives the JSON of one more field for each call's release.
+fn fill_a_connection(field_for: fn(Int) -> Text) -> List<json.Doc> {
   (server, port) = start_server(large_bay(), 0)
   var client = Client.new(port)
-  for call in 0..64 {
-    fields = "\"seed\":1,\"particles_per_bed\":3125,\"wind_drift\":\{\"east\":{call - 500}}"
+  for call in 0..max_calls {
+    fields = "\"seed\":1,\"particles_per_bed\":{particles_per_call},{field_for(call)}"
     client.send("\{\"type\":\"release\",\"call\":{call},{fields}}")
-    if not is_of_type(client.read_line(), "started") { panic("a wind was refused") }
+    reply = client.read_line()
+    if not is_of_type(reply, "started") { panic("a release was refused: {reply}") }
   }
 
-  for call in 0..64 {
+  for call in 0..max_calls {
     client.send("\{\"type\":\"credit\",\"call\":{call},\"days\":9}")
   }
 
-  for _ in 0..64 {
-    if client.next_table().at("counts").at("at_sea").int() != 3125 { panic("wrong counts") }
-  }
-
+  tables = List.filled_by(max_calls, _ => client.next_table())
   stop_server(server)
+  tables
 }
 
 // Still water, in which larvae mix for a day.
