@@ -150,8 +150,13 @@ test "one cell that could creep has the whole tide averaged" {
   expect Tide.new(open_water(2000, 3), survey_of(frames, frame_seconds: 900)).is_averaged
 }
 
+// A generated test once found that this bay was averaged or not by the order of its frames. They're
+// 250 seconds apart, so whole minutes from one frame aren't whole minutes from the next, and only
+// some of those starts creep.
 test "whether a tide is averaged doesn't depend on which frame comes first" {
   survey = random_survey(256)
+  expect survey.tide.frame_seconds == 250  // It's still that bay.
+
   (chart, frames) = (Chart.new(survey.cell_meters, survey.coast), survey.tide.frames)
   first = each(0..frames.size)
   turned = TideSurvey { ..survey.tide, frames: frames[first..] + frames[..first] }

@@ -14,7 +14,10 @@ import ./tide { Direction, Speed }
 
 const day_ms = 86_400_000
 
-type StepMs = Int where 500 <= it <= 600_000
+// This has every length of a step, and also those that a step can't have since they don't divide an
+// hour.
+type PushMs = Int where 500 <= it <= 600_000
+
 type AgeMs = Int where 0 <= it <= 366 * day_ms
 
 // Adds up the pushes of a particle's first steps, and returns the meters east and north.
@@ -43,7 +46,7 @@ test "no push goes beyond the wind's reach" (
   wind: Wind,
   cell_meters: CellMeters,
   age_ms: AgeMs,
-  step_ms: StepMs,
+  step_ms: PushMs,
 ) {
   chart = Chart.new(cell_meters, ["."])
   push = wind.push(chart, age_ms, step_ms)
