@@ -76,15 +76,25 @@ pub fn for_call(call: Int, lines: [Text]) -> List<Text> {
   lines.filter(line => json.parse(line).at("call").int() == call)
 }
 
+// The lines have to be one refusal, and nothing else.
+pub fn reason_in(lines: [Text]) -> Text {
+  expect types(lines) == "refused"
+  json.parse(lines[0]).at("reason").text()
+}
+
 pub fn daily_counts(lines: [Text]) -> List<Counts> {
   lines.filter(line => types([line]) == "day").map(line => json.decode<DayEnd>(line).counts)
 }
 
-// Each day has to fit in one message.
 pub fn daily_particles(lines: [Text]) -> List<List<Sighting>> {
-  lines
-    .filter(line => types([line]) == "positions")
-    .map(line => json.decode<Positions>(line).particles)
+  var days = List<List<Sighting>>()
+  for line in lines.filter(line => line.starts_with(`{"type":"positions"`)) {
+    positions = json.decode<Positions>(line)
+    if positions.first == 0 { days.push([]) }
+    days[positions.day].extend(positions.particles)
+  }
+
+  days
 }
 
 pub fn table_of(lines: [Text]) -> Table { json.decode<Table>(lines[lines.size - 1]) }

@@ -2,8 +2,11 @@
 import json
 import math { tau }
 import random { Rng }
+import server/scenarios
 import ./bay { Survey }
 import ./chart { CellMeters }
+import ./client { daily_particles, in_wind, send }
+import ./main { with_server }
 import ./random_bays { random_survey }
 import ./reader { release_in }
 import ./samples { EvenBay, even_tide, example_file, open_coast, site_at }
@@ -168,7 +171,7 @@ test "the example's tide can't creep" {
   expect not Tide.new(Chart.new(survey.cell_meters, survey.coast), survey.tide).is_averaged
 }
 
-// Whole releases in tides that go to and fro along 400 by 3 cells of water, with no mixing.
+// Whole studies in tides that go to and fro along 400 by 3 cells of water, with no mixing.
 
 // Returns how many meters east each of 20 particles has gone on a day.
 fn gone_east(
@@ -205,4 +208,26 @@ test "a smooth tide carries larvae as far as its frames say" {
   sine = sine_speeds(50, 1000)
   expect gone_east(2000, 900, sine, 28).all(meters => (meters - 6704).abs() <= 50)
   expect gone_east(2000, 11_178, [0, 1000, 0, -1000], 28).all(meters => (meters - 1010).abs() <= 50)
+}
+
+test "a trace through a quick tide goes back by just the wind's drift" with scenarios {
+  bay = EvenBay {
+    cell_meters: 2000,
+    coast: open_coast(400, 3),
+    currents: [(1000, 0), (-1000, 0)],
+    frame_seconds: 900,
+    ages: (671, 672),
+    beds: [site_at("Home", (1, 1))],
+    rafts: [site_at("Far", (401_000, 3000))],
+  }
+
+  with_server(json.encode(bay.survey()), () => {
+    fields = `"seed":1,"raft":"Far","particles":20,"start_minute":7,"days":2,"credit":3`
+    days = daily_particles(send("a", [in_wind(`{"east":-50}`, fields, "trace")]))
+    expect days[2].size == 20
+    for at, (east, north, state) in days[2] {
+      expect state is :drifting and (east - days[0][at].0 - 8640).abs() <= 5
+      expect north == days[0][at].1
+    }
+  })
 }

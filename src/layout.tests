@@ -3,15 +3,15 @@ import random
 import server/scenarios
 import ./bay { Survey }
 import ./client {
-  catches, catching, credit, daily_counts, example_release, for_call, links, ranking, request, send,
-  small_release, table_of, types, with_rafts,
+  catches, catching, credit, daily_counts, daily_particles, example_release, for_call, links,
+  ranking, reason_in, request, send, small_release, table_of, types, with_rafts,
 }
 import ./counts { Counts }
 import ./main { with_server }
 import ./random_bays { edited, random_layout, random_survey, random_wind, site_in, square_at }
 import ./reader { Watched, check_table, check_tracks, random_plan, watch }
 import ./samples { example_file, pond_file, strait }
-import ./study { Plan, Positions }
+import ./study { Plan }
 
 // A raft in the strait's channel, with a point in each of these columns.
 fn moored(name: Name, columns: [Int]) -> Entry {
@@ -249,13 +249,38 @@ test "a bad layout is refused with the reason, and leaves its call's number free
 
     for (rafts, reason) in cases {
       replies = send("a", [with_rafts([rafts]), credit(1, 1)])
-      expect types(replies) == "refused"
-      expect json.parse(replies[0]).at("reason").text().contains(reason)
+      expect reason_in(replies).contains(reason)
     }
 
     trace = request("trace", 1, "\"seed\":1,\"raft\":\"Heron\",\"particles\":1,\"rafts\":[{heron}]")
     expect types(send("a", [trace])) == "refused"
     expect types(send("a", [with_rafts([heron], small_release)])) == "started"
+  })
+}
+
+test "a layout's refusal gives a name just as it was sent" with scenarios {
+  with_server(() => {
+    name = each("Near", "a \"b\"\t\\ é")
+    (at, fault) = each(
+      ("[]", "needs at least one point"),
+      ("[[0,0]]", "has a point that's on land or off the chart"),
+    )
+    raft = "\{\"name\":{json.quote(name)},\"at\":{at}}"
+    expect reason_in(send("a", [with_rafts([raft])])) == "{name} {fault}"
+    expect reason_in(send("a", [with_rafts([raft, raft])])) == "{name} is listed twice"
+
+    over_far = "\{\"name\":{json.quote(name)},\"at\":[[8500,1500]]}"
+    expect reason_in(send("a", [with_rafts([`{"name":"Far"}`, over_far])]))
+      == "Far and {name} are in the same cell"
+  })
+}
+
+test "a raft whose points are null lies where the bay has it" with scenarios {
+  with_server(() => {
+    fields = small_release + `,"credit":99`
+    by_name = send("a", [with_rafts([`{"name":"Far"}`], fields)])
+    expect types(by_name).ends_with("table")
+    expect send("a", [with_rafts([`{"name":"Far","at":null}`], fields)]) == by_name
   })
 }
 
@@ -274,12 +299,9 @@ test "a larva that's let by is never taken, however long it stays" with scenario
 // Returns the numbers of the example's particles that were shown settled in Otter's cell.
 fn settled_on_otter(lines: [Text]) -> Set<Int> {
   var numbers = Set<Int>()
-  for line in lines.filter(line => line.starts_with(`{"type":"positions"`)) {
-    positions = json.decode<Positions>(line)
-    for at, (east, north, state) in positions.particles {
-      if state is :settled and (east / 500, north / 500) == (21, 4) {
-        numbers.add(positions.first + at)
-      }
+  for day in daily_particles(lines) {
+    for number, (east, north, state) in day {
+      if state is :settled and (east / 500, north / 500) == (21, 4) { numbers.add(number) }
     }
   }
 
@@ -322,9 +344,8 @@ test "rafts that only watch are ranked by the larvae that reach them" with scena
 
 test "a raft that only watches hides nothing from another" with scenarios {
   with_server(example_file, () => {
-    expect catches(table_of(send("a", [
-      with_rafts([catching("Heron", 0), catching("Otter", 100)]),
-    ]))) == ["Otter 1297/1297", "Heron 0/778"]
+    lines = send("a", [with_rafts([catching("Heron", 0), catching("Otter", 100)])])
+    expect catches(table_of(lines)) == ["Otter 1297/1297", "Heron 0/778"]
     expect ranking(table_of(send("a", [with_rafts([heron, otter])]))) == ["Otter 973", "Heron 778"]
   })
 }

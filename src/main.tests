@@ -3,11 +3,13 @@
 import json
 import tasks
 import server/scenarios { run_command, wait }
-import ./client { credit, daily_particles, for_call, receive, request, send, small_release, types }
+import ./client {
+  credit, daily_particles, for_call, reason_in, receive, request, send, small_release, types,
+}
 import ./course { Course }
 import ./random_bays { random_survey }
-import ./samples { strait_file, turning_strait_file }
-import ./sites { SiteId }
+import ./samples { site_at, strait_file, turning_strait_file }
+import ./sites { SiteId, SiteSurvey }
 import ./study { Plan, Study, Update }
 import ./wind { Wind, calm }
 
@@ -19,6 +21,8 @@ pub fn with_server(bay_file: Str = strait_file, scenario: fn()) {
     scenario,
   )
 }
+
+// Studies and calls.
 
 test "the server describes its bay" with scenarios {
   with_server(() => {
@@ -97,6 +101,15 @@ test "a study can start at the latest minute, with any seed" with scenarios {
   })
 }
 
+test "null beds and rafts count as left out" with scenarios {
+  with_server(() => {
+    fields = small_release + `,"credit":99`
+    plain = send("a", [request("release", 1, fields)])
+    expect types(plain).ends_with("table")
+    expect send("a", [request("release", 1, fields + `,"beds":null,"rafts":null`)]) == plain
+  })
+}
+
 test "a study that's paused for a day, among others, comes out as it does alone" with scenarios {
   with_server(() => {
     alone = send("a", [request("release", 1, small_release + `,"credit":100`)])
@@ -147,6 +160,8 @@ test "a connection can't touch another's calls" with scenarios {
   })
 }
 
+// Refusals.
+
 test "a release that can't be run is refused, with the reason" with scenarios {
   with_server(() => {
     (fields, reason) = each(
@@ -159,8 +174,24 @@ test "a release that can't be run is refused, with the reason" with scenarios {
       (`"particles_per_bed":1,"credit":-1`, "credit"),
     )
     replies = send("a", [request("release", 1, `"seed":1,` + fields), credit(1, 1)])
-    expect types(replies) == "refused"
-    expect json.parse(replies[0]).at("reason").text().contains(reason)
+    expect reason_in(replies).contains(reason)
+  })
+}
+
+test "a release is refused for its layout, then its beds, then its size, then its call"
+    with scenarios {
+  with_server(() => {
+    expect types(send("a", [request("release", 1, small_release)])) == "started"
+
+    too_many = `"seed":1,"particles_per_bed":100000`
+    bad_beds = too_many + `,"beds":["West","Middle","Nope"]`
+    (fields, reason) = each(
+      (bad_beds + `,"rafts":[]`, "a layout must have 1 to 100 rafts"),
+      (bad_beds, "there's no bed named Nope"),
+      (too_many, "a study can have at most 100000 particles"),
+      (small_release, "that call is already open"),
+    )
+    expect reason_in(send("a", [request("release", 1, fields)])) == reason
   })
 }
 
@@ -190,6 +221,20 @@ test "a bad request is refused, and the connection carries on" with scenarios {
   })
 }
 
+// Bad bays.
+
+// Starts the server on a bay that it has to refuse with exit code 2, and returns its error.
+fn error_at_start(bay_file: Str) -> Text {
+  var error = ""
+  scenarios.run(main, autostart: false, files: [("bay.json", bay_file.bytes)], () => {
+    result = run_command("--listen 127.0.0.1:8090 --bay bay.json")
+    expect result.exit_code == 2
+    error = result.stderr
+  })
+
+  error
+}
+
 test "the server doesn't start with a bad bay, and says why" with scenarios {
   (good, bad, reason) = each(
     ("............", "...", "coast[1] must be as long as the first line"),
@@ -199,17 +244,32 @@ test "the server doesn't start with a bad bay, and says why" with scenarios {
     (`"until": 96`, `"until": 35`, "can't be before from"),
     (`"rafts"`, `"raft"`, "raft"),
   )
-  scenarios.run(
-    main,
-    autostart: false,
-    files: [("bay.json", strait_file.replace(good, bad).bytes)],
-    () => {
-      result = run_command("--listen 127.0.0.1:8090 --bay bay.json")
-      expect result.exit_code == 2
-      expect result.stderr.contains(reason)
-    },
-  )
+  expect error_at_start(strait_file.replace(good, bad)).contains(reason)
 }
+
+test "the server doesn't start with bad rafts, and says which" with scenarios {
+  near = site_at("Near", (2500, 1500))
+  cases: List<(List<SiteSurvey>, Text)> = [
+    ([near, site_at("Near", (8500, 1500))], `"Near" is listed twice`),
+    ([near, SiteSurvey { name: "Far", at: [] }], `"Far" needs at least one point`),
+    ([near, site_at("Far", (2999, 1000))], `"Near" and Far are in the same cell`),
+    ([], "there must be 1 to 10000 beds, and 1 to 10000 rafts"),
+  ]
+
+  (rafts, reason) = each(cases)
+  survey = Survey { ..json.decode<Survey>(strait_file), rafts }
+  expect error_at_start(json.encode(survey)).trim_end().ends_with(": {reason}")
+}
+
+test "the server doesn't start with frames that are too close for their cells" with scenarios {
+  var survey = json.decode<Survey>(strait_file)
+  survey.cell_meters = 10_000
+  survey.tide.frame_seconds = 5
+  error = error_at_start(json.encode(survey))
+  expect error.trim_end().ends_with(": tide.frame_seconds is too short for cells this wide")
+}
+
+// Generated conversations, against a model of credit.
 
 type Two = Int where 0 <= it <= 1
 type Few = Int where 0 <= it <= 3

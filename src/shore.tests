@@ -1,7 +1,8 @@
+import json
 import random
 import server/scenarios
 import ./bay { AgeHours, SettlingAges, Survey }
-import ./client { in_wind, ranking, send, table_of }
+import ./client { catches, catching, daily_counts, in_wind, ranking, send, table_of, with_rafts }
 import ./counts { Counts }
 import ./main { with_server }
 import ./random_bays { is_on_chart, is_water, random_survey, square_at }
@@ -215,10 +216,22 @@ test "no wind holds larvae at an island" (along: Strength, any_across: DriftSpee
   expect release_in(turn.survey(survey), wind, 20).table.counts == Counts { at_sea: 20 }
 }
 
+// Shores in requests to the server.
+
 test "a trace in a wind doesn't slide along the example's shores" with scenarios {
   with_server(example_file, () => {
     fields = `"seed":1,"raft":"Seal","particles":1000,"credit":99`
     expect ranking(table_of(send("a", [in_wind(`{"east":-5}`, fields, "trace")])))
       == ["Long Sand 269", "North Cove 187", "Church Rocks 143"]
+  })
+}
+
+test "larvae that slide along a shore reach a layout's raft, and go on to sea" with scenarios {
+  survey = still_shore((750, 750), (10_750, 3250), 0.0, (column, row) => row <= column / 4)
+  with_server(json.encode(survey), () => {
+    fields = `"seed":1,"particles_per_bed":1000,"credit":99,"wind_drift":{"east":100}`
+    lines = send("a", [with_rafts([catching("Far", 0)], fields)])
+    expect catches(table_of(lines)) == ["Far 0/1000"]
+    expect daily_counts(lines).size == 4 and table_of(lines).counts == Counts { at_sea: 1000 }
   })
 }

@@ -157,6 +157,29 @@ test "a line that names no call closes the connection" with scenarios {
   })
 }
 
+test "the largest call is answered, and a larger one closes the connection" with scenarios {
+  with_server(() => {
+    [answer] = send("a", [`{"type":"describe","call":9007199254740991}`]) else panic("one reply")
+    expect answer.starts_with(`{"type":"bay","call":9007199254740991,`)
+
+    reply = write_bytes("a", `{"type":"describe","call":9007199254740992}` + "\n", 1s)
+    expect reply.bytes() == goodbye("that isn't a request") + "\n"
+    expect reply.is_closed()
+  })
+}
+
+test "a last request with no newline gets no reply" with scenarios {
+  with_server(() => {
+    first = `{"type":"describe","call":1}`
+    [answer] = send("a", [first]) else panic("one reply")
+
+    socket = net.connect("127.0.0.1", 8090)
+    socket.add((first + "\n" + `{"type":"describe","call":2}`).bytes)
+    Net.shutdown(socket)
+    expect read_to_end(socket) == "{answer}\n"
+  })
+}
+
 test "a client is told when its line is too long, or it has been silent" with scenarios {
   with_server(() => {
     expect send("a", [" ".repeat(65_537)]) == [goodbye("that line is too long")]

@@ -1,9 +1,8 @@
-import json
 import server/scenarios
 import ./chart { CellMeters, Point }
 import ./client {
   catches, catching, credit, daily_counts, daily_particles, example_release, for_call, in_wind,
-  ranking, request, send, table_of, types, with_rafts,
+  links, ranking, reason_in, request, send, table_of, with_rafts,
 }
 import ./counts { Counts }
 import ./main { with_server }
@@ -186,11 +185,31 @@ test "a light westerly puts Heron ahead, in its own call alone" with scenarios {
   with_server(example_file, () => {
     westerly = in_wind(`{"east":5}`, example_release)
     lines = send("a", [westerly, request("release", 2, example_release)])
-    [first, second, ..] = table_of(for_call(1, lines)).ranking else panic("expected four rafts")
-    expect first.name == "Heron" and 1420 <= first.particles <= 1770
-    expect second.name == "Otter" and 500 <= second.particles <= 800
+    table = table_of(for_call(1, lines))
+    expect ranking(table) == ["Heron 1588", "Otter 680", "Tern 28", "Seal 5"]
+    expect table.counts == Counts { settled: 2301, expired: 693, at_sea: 6 }
     expect ranking(table_of(for_call(2, lines)))
       == ["Otter 963", "Heron 778", "Tern 254", "Seal 121"]
+  })
+}
+
+test "in a light easterly, most of Seal's larvae are from North Cove" with scenarios {
+  set_time_limit(120s)
+  with_server(example_file, () => {
+    table = table_of(send("a", [in_wind(`{"east":-5}`, example_release)]))
+    expect links(table).filter(link => link.contains("Seal"))
+      == ["North Cove Seal 194", "Church Rocks Seal 58", "Long Sand Seal 27"]
+  })
+}
+
+test "a stronger westerly piles larvae at the bay's head" with scenarios {
+  set_time_limit(120s)
+  with_server(example_file, () => {
+    lines = send("a", [in_wind(`{"east":20}`, example_release)])
+    expect table_of(lines).counts == Counts { expired: 3000 }
+
+    last_day = daily_particles(lines).last() else panic("expected some days")
+    expect last_day.count(((east, north, _)) => (east / 500, north / 500) == (22, 8)) == 2794
   })
 }
 
@@ -219,8 +238,7 @@ test "a bad drift is refused, and leaves its call's number free" with scenarios 
 
     for drift in bad_drifts {
       replies = send("a", [in_wind(drift, fields, type_name), credit(1, 1)])
-      expect types(replies) == "refused"
-      expect json.parse(replies[0]).at("reason").text().contains("wind_drift")
+      expect reason_in(replies).contains("wind_drift")
     }
 
     strongest = send("a", [in_wind(`{"east":500,"north":-500}`, fields, type_name)])
