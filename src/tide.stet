@@ -2,6 +2,7 @@
 // small for the currents to show.
 import json { Json }
 import random { Rng }
+import ./blend { blend, mix, sample, whole }
 import ./chart { Cell, Chart, Point, Shift, units_per_cell }
 import ./creep { could_creep }
 import ./wind { Wind, calm, strongest, units_at }
@@ -419,52 +420,5 @@ fn Tide.mean_current(self, chart: Chart, at: Point, from_ms: Int, step_ms: StepM
   Shift {
     east: mix(first.east, middle.east, last.east, first_weight, last_weight),
     north: mix(first.north, middle.north, last.north, first_weight, last_weight),
-  }
-}
-
-// This rounds just once, and to the nearest unit, since a unit in a step can be as much as 1 mm/s.
-fn mix(first: Int, middle: Int, last: Int, first_weight: Int, last_weight: Int) -> Int {
-  proved require first_weight >= 0 and last_weight >= 0 and first_weight + last_weight <= whole
-  claim min(first, min(middle, last)) <= result <= max(first, max(middle, last))
-
-  change = (first - middle) * first_weight + (last - middle) * last_weight
-  middle + (change + whole / 2).floor_div(whole)
-}
-
-// Blends the four cells whose centers are around a point. The cells at the chart's edge also stand
-// for the sea beyond them.
-fn sample(chart: Chart, frame: [Shift], at: Point) -> Shift {
-  claim every reach: Int {
-    if (every shift in frame { shift.is_within(reach) }) { result.is_within(reach) }
-  }
-
-  claim every steady: Shift {
-    if (every shift in frame { shift == steady }) { result == steady }
-  }
-
-  offset = Point { x: at.x - units_per_cell / 2, y: at.y - units_per_cell / 2 }
-  Cell { column, row } = offset.cell()
-  (west, east) = (column.clamp(0, chart.columns - 1), (column + 1).clamp(0, chart.columns - 1))
-  south = chart.index_of(Cell { column: 0, row: row.clamp(0, chart.rows - 1) })
-  north = chart.index_of(Cell { column: 0, row: (row + 1).clamp(0, chart.rows - 1) })
-  eastness = offset.x.floor_mod(units_per_cell)
-  blend(
-    blend(frame[south + west], frame[south + east], eastness),
-    blend(frame[north + west], frame[north + east], eastness),
-    offset.y.floor_mod(units_per_cell),
-  )
-}
-
-// A weight of 0 gives all of `a`, and one of `whole` would give all of `b`.
-const whole = units_per_cell
-
-fn blend(a: Shift, b: Shift, weight: Int) -> Shift {
-  proved require 0 <= weight <= whole
-  claim min(a.east, b.east) <= result.east <= max(a.east, b.east)
-  claim min(a.north, b.north) <= result.north <= max(a.north, b.north)
-
-  Shift {
-    east: a.east + (b.east - a.east) * weight / whole,
-    north: a.north + (b.north - a.north) * weight / whole,
   }
 }
