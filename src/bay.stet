@@ -2,7 +2,8 @@
 import json { Json }
 import ./chart { CellMeters, Chart }
 import ./sites { SiteSurvey, Sites }
-import ./tide { Direction, Tide, TideSurvey }
+import ./tide { Direction, Tide }
+import ./tide_survey { TideSurvey }
 
 pub const max_days = 366
 

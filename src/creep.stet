@@ -5,7 +5,8 @@
 // end. The step then misses by bend * d² / 2F, where the bend is the frame's speed, twice over,
 // taken from those of its two neighbors. Misses mostly cancel, unless steps and frames keep time.
 import ./chart { Chart, units_per_cell }
-import ./tide { FrameSeconds, Speed, StepSeconds }
+import ./tide { StepSeconds }
+import ./tide_survey { FrameSeconds, Speed }
 import ./wind { strongest }
 
 const day = 86_400

@@ -11,7 +11,8 @@ import ./random_bays { random_survey }
 import ./reader { release_in }
 import ./samples { EvenBay, even_tide, example_file, open_coast, site_at }
 import ./study { Day }
-import ./tide { Direction, Tide, TideSurvey, follow, frame_of, open_water, survey_of, unaveraged }
+import ./tide { Direction, Tide, follow, frame_of, open_water, survey_of, unaveraged }
+import ./tide_survey { TideSurvey }
 import ./wind { DriftSpeed, Wind, calm }
 
 // How many meters a current has gone by this time, if it changes evenly from one speed to the next.

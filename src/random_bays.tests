@@ -4,7 +4,7 @@ import random { Rng }
 import ./bay { SettlingAges, Survey }
 import ./layout { Entry, Percent }
 import ./sites { SiteSurvey }
-import ./tide { FrameSurvey, Speed, TideSurvey }
+import ./tide_survey { FrameSurvey, Speed, TideSurvey }
 import ./wind { DriftSpeed, Wind }
 
 // A cell's column from the west, and its row from the south.

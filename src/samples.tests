@@ -5,7 +5,8 @@ import ./chart { CellMeters }
 import ./course { Course }
 import ./sites { Name, SiteId, SiteSurvey }
 import ./study { Day, ParticleCount, Plan }
-import ./tide { Direction, FrameSeconds, FrameSurvey, Mixing, Speed, TideSurvey }
+import ./tide { Direction }
+import ./tide_survey { FrameSeconds, FrameSurvey, Mixing, Speed, TideSurvey }
 import ./wind { Wind, calm }
 
 // A channel 12 km long, whose water runs east. From the west it has the bed West, the raft Near,

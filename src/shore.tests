@@ -8,7 +8,8 @@ import ./main { with_server }
 import ./random_bays { is_on_chart, is_water, random_survey, square_at }
 import ./reader { release_in }
 import ./samples { draw_coast, example_file, still_shore, still_tide }
-import ./tide { Mixing, Tide }
+import ./tide { Tide }
+import ./tide_survey { Mixing }
 import ./wind { DriftSpeed }
 
 // In cells of 10 km, land is east of the middle cell, and only the north side is open.

@@ -1,31 +1,15 @@
 // How the water moves: the supplied currents, a study's wind, and the mixing by eddies that are too
 // small for the currents to show.
-import json { Json }
 import random { Rng }
 import ./blend { blend, mix, sample, whole }
 import ./chart { Cell, Chart, Point, Shift, units_per_cell }
 import ./creep { could_creep }
+import ./tide_survey { BadTide, FrameSeconds, Mixing, Speed, TideSurvey, check_frames, fastest }
 import ./wind { Wind, calm, strongest, units_at }
 
 const max_step_seconds = 600
 const min_step_ms = 500
 const half_cell = units_per_cell / 2
-
-// In millimeters a second. The fastest tidal race on Earth runs at about half of the limit.
-pub type Speed = Int where -20_000 <= it <= 20_000
-
-pub type FrameSeconds = Int where 1 <= it <= 366 * 86_400
-pub type Mixing = F64 where 0.0 <= it <= 10_000.0
-
-// The current at the center of each cell at one time, in grids that are laid out like the coast.
-pub data FrameSurvey is Json { east: List<List<Speed>>, north: List<List<Speed>> }
-
-// The frames are evenly spaced in time, and after the last one they start again.
-pub data TideSurvey is Json {
-  frame_seconds: FrameSeconds,
-  frames: List<FrameSurvey>,
-  mixing_m2_per_s: Mixing,
-}
 
 // A step divides an hour, so every day and every settling age ends exactly on one.
 pub type StepSeconds = Int where 1 <= it <= max_step_seconds and 3600 % it == 0
@@ -63,19 +47,6 @@ pub type Flow {
   pub readonly mixing_reach: Int,
 }
 
-pub type BadTide = no_frames | wrong_shape(frame: Int) | too_fast | too_frequent
-
-pub BadTide is Shown {
-  fn text(self) -> LogLine {
-    match self {
-      :no_frames => "tide.frames can't be empty"
-      :wrong_shape(frame) => "tide.frames[{frame}] must have grids of the same shape as the coast"
-      :too_fast => "the currents and the mixing can't go over half a cell in one second"
-      :too_frequent => "tide.frame_seconds is too short for cells this wide"
-    }
-  }
-}
-
 // In every frame, each cell of water has the survey's current.
 pub spec fn Tide.is_from(self, chart: Chart, survey: TideSurvey) -> Bool {
   @frames.size == survey.frames.size and every at, frame in survey.frames {
@@ -99,19 +70,7 @@ spec fn is_at_speed(chart: Chart, units: Int, step: Int, speed: Int) -> Bool {
 pub fn Tide.new(chart: Chart, survey: TideSurvey) -> Tide fails BadTide {
   claim if succeeds { result.is_from(chart, survey) }
 
-  if survey.frames.is_empty() { fail BadTide.no_frames }
-  var speeds = List<List<(Speed, Speed)>>()
-  for at, frame in survey.frames {
-    invariant speeds.size == at
-    invariant every done in 0..at {
-      fits(chart, survey.frames[done].east)
-        and fits(chart, survey.frames[done].north)
-        and are_speeds_of(speeds[done], chart, survey.frames[done], chart.rows)
-    }
-
-    speeds.push(speeds_in_water(chart, frame) else fail BadTide.wrong_shape(at))
-  }
-
+  speeds = check_frames(chart, survey.frames)
   top_speed = fastest(speeds)
   step_seconds = longest_step(chart, survey, top_speed) else fail BadTide.too_fast
 
@@ -146,65 +105,6 @@ fn Tide.whole_steps(self, chart: Chart) -> List<StepSeconds> {
   }
 
   steps
-}
-
-// Returns each cell's speeds east and north, which are 0 on land whatever the frame says. Returns
-// none if the frame doesn't fit the chart.
-fn speeds_in_water(chart: Chart, frame: FrameSurvey) -> List<(Speed, Speed)>? {
-  claim if result is some(speeds) {
-    fits(chart, frame.east)
-      and fits(chart, frame.north)
-      and are_speeds_of(speeds, chart, frame, chart.rows)
-  }
-
-  if not (fits(chart, frame.east) and fits(chart, frame.north)) { return none }
-  var speeds = List<(Speed, Speed)>()
-  for line in 0..chart.rows {
-    invariant are_speeds_of(speeds, chart, frame, line)
-
-    for column in 0..chart.columns {
-      is_land = chart.is_land(Cell { column, row: chart.rows - 1 - line })
-      speeds.push(
-        if is_land { (0, 0) } else { (frame.east[line][column], frame.north[line][column]) }
-      )
-    }
-  }
-
-  speeds
-}
-
-// These are the speeds of the frame's first lines.
-spec fn are_speeds_of(
-  speeds: [(Speed, Speed)],
-  chart: Chart,
-  frame: FrameSurvey,
-  lines: Int,
-) -> Bool {
-  speeds.size == lines * chart.columns and every line in 0..lines {
-    every column in 0..chart.columns {
-      line * chart.columns + column < speeds.size
-        and (chart.is_land(Cell { column, row: chart.rows - 1 - line })
-          or speeds[line * chart.columns + column]
-            == (frame.east[line][column], frame.north[line][column]))
-    }
-  }
-}
-
-fn fits(chart: Chart, grid: [List<Speed>]) -> Bool {
-  grid.size == chart.rows and grid.all(line => line.size == chart.columns)
-}
-
-fn fastest(frames: [List<(Speed, Speed)>]) -> Int {
-  claim every frame in frames {
-    every speeds in frame { speeds.0.abs() <= result and speeds.1.abs() <= result }
-  }
-
-  var speed = 0
-  for frame in frames {
-    for (east, north) in frame { speed = max(speed, max(east.abs(), north.abs())) }
-  }
-
-  speed
 }
 
 // In one step, neither the current nor the mixing may go over half a cell. So a particle can't skip

@@ -1,6 +1,7 @@
 import ./bay { Survey }
 import ./chart { CellMeters }
 import ./random_bays { is_water, random_survey }
+import ./tide_survey { FrameSurvey }
 import ./wind { calm }
 
 pub fn open_water(cell_meters: Int, size: Size) -> Chart {

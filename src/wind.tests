@@ -9,7 +9,8 @@ import ./main { with_server }
 import ./reader { watch }
 import ./samples { EvenBay, example_file, open_coast, open_sea_file, plan_for, site_at }
 import ./study { Sighting }
-import ./tide { Direction, Speed }
+import ./tide { Direction }
+import ./tide_survey { Speed }
 
 const day_ms = 86_400_000
 
