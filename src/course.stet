@@ -3,7 +3,8 @@ import ./bay { Bay }
 import ./chart { Cell }
 import ./layout { Layout }
 import ./sites { SiteId }
-import ./tide { Direction, Flow, StepMs }
+import ./step { StepMs }
+import ./tide { Direction, Flow }
 import ./wind { Wind, calm }
 
 // Which way time runs for a study's particles, from how long after the tide's first frame, and in
@@ -18,7 +19,7 @@ pub data Course {
 
 pub fn Course.flow(self, bay: Bay) -> Flow { bay.tide.flow(bay.chart, @wind) }
 
-pub fn Course.step_ms(self, bay: Bay) -> StepMs { bay.tide.step_ms(bay.chart, @wind) }
+pub fn Course.step_ms(self, bay: Bay) -> StepMs { bay.tide.calm_step.ms_in_wind(bay.chart, @wind) }
 
 pub spec fn Course.is_in_target(self, bay: Bay, id: Int, cell: Cell) -> Bool {
   if @layout is some(layout) { return layout.covering(bay, cell) == id }

@@ -5,9 +5,12 @@
 // end. The step then misses by bend * d² / 2F, where the bend is the frame's speed, twice over,
 // taken from those of its two neighbors. Misses mostly cancel, unless steps and frames keep time.
 import ./chart { Chart, units_per_cell }
-import ./tide { StepSeconds }
+import ./step { CalmStep, StepMs }
 import ./tide_survey { FrameSeconds, Speed }
 import ./wind { strongest }
+
+// This module counts in seconds, as frames do.
+type Seconds = Int where 1 <= it <= 600
 
 const day = 86_400
 
@@ -18,15 +21,16 @@ const max_daily_millimeters = 2 * day - 1100
 // which only makes its studies a little slower.
 const max_work = 1 << 30
 
-// Whether a day of steps could go wrong by over 2 mm/s in any cell, from any start. `steps` has
-// each length that a wind can give, beginning with the tide's own.
+// Whether a day of steps could go wrong by over 2 mm/s in any cell, from any start and in any
+// wind.
 pub fn could_creep(
   chart: Chart,
   frames: [List<(Speed, Speed)>],
   frame_seconds: FrameSeconds,
   top_speed: Int,
-  steps: [StepSeconds],
+  calm_step: CalmStep,
 ) -> Bool {
+  steps = steps_in_winds(chart, calm_step)
   allowed = max_daily_millimeters - daily_rounding(chart, top_speed, steps[0])
   var tried = Set<List<Int>>(), work = 0
   for cell in 0..frames[0].size {
@@ -46,10 +50,22 @@ pub fn could_creep(
   false
 }
 
+// The steps that winds can give, beginning with the calm one. One of half a second is left out,
+// since no frame falls inside it.
+fn steps_in_winds(chart: Chart, calm_step: CalmStep) -> List<Seconds> {
+  shortest_ms = calm_step.ms_in_wind(chart, strongest)
+  var steps = List<Seconds>()
+  for seconds in reverse shortest_ms.ceil_div(1000)..=calm_step.ms / 1000 {
+    if StepMs.of(seconds * 1000) is not none { steps.push(seconds) }
+  }
+
+  steps
+}
+
 // The most millimeters that rounding takes in a day. A step loses under a unit as its frames are
 // stored, and another as they're blended. The blend's weight and a wind's shorter step lose a few
 // millionths of the fastest that the current and a wind can go.
-fn daily_rounding(chart: Chart, top_speed: Int, step: StepSeconds) -> Int {
+fn daily_rounding(chart: Chart, top_speed: Int, step: Seconds) -> Int {
   by_units = 2 * chart.cell_meters * 1000 * (day / step)
   by_speed = 6 * (top_speed + strongest.east) * day
   (by_units + by_speed).ceil_div(units_per_cell)
@@ -64,7 +80,7 @@ fn bends_of(frames: [List<(Speed, Speed)>], speed: fn([(Speed, Speed)]) -> Int) 
 
 // A quick limit on a day's miss in millimeters, which clears nearly every real tide. The bends of a
 // whole cycle add up to 0, so those of one sign are half of their sizes.
-fn miss_if_none_cancel(bends: [Int], frame_seconds: FrameSeconds, step: StepSeconds) -> Int {
+fn miss_if_none_cancel(bends: [Int], frame_seconds: FrameSeconds, step: Seconds) -> Int {
   frames = day.ceil_div(frame_seconds)
   by_cycles = frames.ceil_div(bends.size) * bends.sum(bend => bend.abs()) / 2
   by_frames = frames * (bends.map(bend => bend.abs()).max() else panic("a tide has frames"))
@@ -73,7 +89,7 @@ fn miss_if_none_cancel(bends: [Int], frame_seconds: FrameSeconds, step: StepSeco
 
 // Returns the most millimeters that a day's steps miss by, from any start. One day is enough, since
 // a study's later days, and a trace's, are the first days of other starts.
-fn worst_miss(bends: [Int], frame_seconds: FrameSeconds, step: StepSeconds) -> Int {
+fn worst_miss(bends: [Int], frame_seconds: FrameSeconds, step: Seconds) -> Int {
   cycle = bends.size * frame_seconds
   spacing = start_spacing(frame_seconds)
   var worst = 0
@@ -97,7 +113,7 @@ fn worst_miss(bends: [Int], frame_seconds: FrameSeconds, step: StepSeconds) -> I
 }
 
 // About how many times `worst_miss` goes around its inner loops.
-fn work_of(bends: [Int], frame_seconds: FrameSeconds, step: StepSeconds) -> Int {
+fn work_of(bends: [Int], frame_seconds: FrameSeconds, step: Seconds) -> Int {
   cycle = bends.size * frame_seconds
   step / start_spacing(frame_seconds).gcd(step) * ((cycle + day) / frame_seconds + cycle / step)
 }

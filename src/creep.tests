@@ -110,7 +110,7 @@ test "a smooth tide of 12.4 hours is accepted and followed, however fast and fin
 fn EvenTide.worst_halfway_miss(self) -> F64 {
   (chart, halfway) = (open_water(@cell_meters, 1), unaveraged(@tide()))
   var winds = List.filled_by(501, east => Wind { east: DriftSpeed(east) })
-  winds.dedup_by(wind => halfway.step_ms(chart, wind))
+  winds.dedup_by(wind => halfway.calm_step.ms_in_wind(chart, wind))
   cycle = @east.size * @frame_seconds
   var worst = 0.0
   for wind in winds {

@@ -15,7 +15,7 @@ import ./particle {
   Particle, are_twins, day_ms, takes_no_more, twin_is_caught_too, twins_keep_together,
 }
 import ./sites { SiteId }
-import ./tide { StepMs }
+import ./step { StepMs }
 
 pub const max_particles = 100_000
 

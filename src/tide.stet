@@ -4,41 +4,29 @@ import random { Rng }
 import ./blend { blend, mix, sample, whole }
 import ./chart { Cell, Chart, Point, Shift, units_per_cell }
 import ./creep { could_creep }
-import ./tide_survey { BadTide, FrameSeconds, Mixing, Speed, TideSurvey, check_frames, fastest }
-import ./wind { Wind, calm, strongest, units_at }
-
-const max_step_seconds = 600
-const min_step_ms = 500
-const half_cell = units_per_cell / 2
-
-// A step divides an hour, so every day and every settling age ends exactly on one.
-pub type StepSeconds = Int where 1 <= it <= max_step_seconds and 3600 % it == 0
-pub type StepMs = Int where min_step_ms <= it <= max_step_seconds * 1000 and 3_600_000 % it == 0
+import ./step { CalmStep, StepMs, half_cell, to_units }
+import ./tide_survey { BadTide, FrameSeconds, Speed, TideSurvey, check_frames, fastest }
+import ./wind { Wind, calm, units_at }
 
 pub table Direction | sign: Int {
   forward           | 1
   backward          | -1
 }
 
-// A frame holds how far each cell's current goes in one step, and none goes beyond `current_reach`.
-// In a tide that `is_averaged`, a step takes the current's mean and not its halfway value.
+// A frame holds how far each cell's current goes in the calm step. In a tide that `is_averaged`, a
+// step takes the current's mean and not its halfway value.
 pub type Tide {
-  pub readonly step_seconds: StepSeconds,
+  pub readonly calm_step: CalmStep,
+  pub readonly is_averaged: Bool,
   frame_seconds: FrameSeconds,
   frames: List<List<Shift>>,
-  current_reach: Int,
-  mixing_reach: Int,
-  pub readonly is_averaged: Bool = false,
 } where not frames.is_empty()
-  // In one step, neither the current nor the mixing goes over half a cell.
   claim every frame in @frames {
-    every shift in frame { shift.is_within(@current_reach) }
+    every shift in frame { shift.is_within(@calm_step.current_reach) }
   }
 
-  claim 0 <= @current_reach <= half_cell and 0 <= @mixing_reach <= half_cell
-
   // No step skips a frame.
-  claim @step_seconds <= @frame_seconds
+  claim @calm_step.ms <= @frame_seconds * 1000
 
 // A tide's steps in one study's wind, which may be shorter than its own.
 pub type Flow {
@@ -54,17 +42,17 @@ pub spec fn Tide.is_from(self, chart: Chart, survey: TideSurvey) -> Bool {
       every column in 0..chart.columns {
         shift = @frames[at][line * chart.columns + column]
         chart.is_land(Cell { column, row: chart.rows - 1 - line })
-          or (is_at_speed(chart, shift.east, @step_seconds, frame.east[line][column])
-            and is_at_speed(chart, shift.north, @step_seconds, frame.north[line][column]))
+          or (is_at_speed(chart, shift.east, @calm_step.ms, frame.east[line][column])
+            and is_at_speed(chart, shift.north, @calm_step.ms, frame.north[line][column]))
       }
     }
   }
 }
 
 // Going this many units in a step is within 1 mm/s of the speed, which is as fine as a survey is.
-spec fn is_at_speed(chart: Chart, units: Int, step: Int, speed: Int) -> Bool {
-  (speed - 1) * step * units_per_cell < units * chart.cell_meters * 1000
-    and units * chart.cell_meters * 1000 < (speed + 1) * step * units_per_cell
+spec fn is_at_speed(chart: Chart, units: Int, step_ms: Int, speed: Int) -> Bool {
+  (speed - 1) * step_ms * units_per_cell < units * chart.cell_meters * 1_000_000
+    and units * chart.cell_meters * 1_000_000 < (speed + 1) * step_ms * units_per_cell
 }
 
 pub fn Tide.new(chart: Chart, survey: TideSurvey) -> Tide fails BadTide {
@@ -72,78 +60,27 @@ pub fn Tide.new(chart: Chart, survey: TideSurvey) -> Tide fails BadTide {
 
   speeds = check_frames(chart, survey.frames)
   top_speed = fastest(speeds)
-  step_seconds = longest_step(chart, survey, top_speed) else fail BadTide.too_fast
-
-  // Even 1 mm/s has to go somewhere in a step.
-  if to_units(chart, step_seconds) == 0 { fail BadTide.too_frequent }
-
+  calm_step = CalmStep.new(chart, survey, top_speed)
   frames = speeds.map(frame => frame.map(((east, north)) => Shift {
-    east: to_units(chart, east * step_seconds),
-    north: to_units(chart, north * step_seconds),
+    east: to_units(chart, east * calm_step.ms),
+    north: to_units(chart, north * calm_step.ms),
   }))
 
-  current_reach = to_units(chart, top_speed * step_seconds)
   prove every speed: Speed {
-    if speed.abs() <= top_speed {
-      (speed * step_seconds * units_per_cell / (chart.cell_meters * 1000)).abs() <= current_reach
-    }
+    units = speed * calm_step.ms * units_per_cell / (chart.cell_meters * 1_000_000)
+    if speed.abs() <= top_speed { units.abs() <= calm_step.current_reach }
   }
 
-  mixing_reach = to_units(chart, mixing_millimeters(survey.mixing_m2_per_s, step_seconds))
-  frame_seconds = survey.frame_seconds
-  var tide = Tide { step_seconds, frame_seconds, frames, current_reach, mixing_reach }
-  tide.is_averaged = could_creep(chart, speeds, frame_seconds, top_speed, tide.whole_steps(chart))
-  tide
-}
-
-// The steps that winds can give, longest first. One of half a second is left out, since no frame
-// falls inside it.
-fn Tide.whole_steps(self, chart: Chart) -> List<StepSeconds> {
-  var steps = List<StepSeconds>()
-  for seconds in reverse @step_ms(chart, strongest).ceil_div(1000)..=@step_seconds {
-    if StepSeconds.of(seconds) is some(step) { steps.push(step) }
-  }
-
-  steps
-}
-
-// In one step, neither the current nor the mixing may go over half a cell. So a particle can't skip
-// a raft's cell. Nor may a step skip a frame.
-fn longest_step(chart: Chart, survey: TideSurvey, top_speed: Int) -> StepSeconds? {
-  claim if result is some(step) {
-    step <= survey.frame_seconds
-      and top_speed * step <= chart.cell_meters * 500
-      and mixing_millimeters(survey.mixing_m2_per_s, step) <= chart.cell_meters * 500
-  }
-
-  half_cell_millimeters = chart.cell_meters * 500
-  for seconds in reverse 1..=min(survey.frame_seconds, max_step_seconds) {
-    step = StepSeconds.of(seconds) else continue
-    farthest = max(top_speed * step, mixing_millimeters(survey.mixing_m2_per_s, step))
-    if farthest <= half_cell_millimeters { return step }
-  }
-
-  none
-}
-
-// A diffusivity K adds 2Kt to the variance along each axis, and an even spread from -a to a has a
-// variance of a²/3. This returns the a that matches.
-fn mixing_millimeters(mixing: Mixing, step: StepSeconds) -> Size {
-  (1000.0 * (6.0 * mixing * F64(step)).sqrt()).round().to_int() else panic("mixing is bounded")
-}
-
-fn to_units(chart: Chart, millimeters: Int) -> Int {
-  claim if millimeters.abs() <= chart.cell_meters * 500 { result.abs() <= half_cell }
-
-  millimeters * units_per_cell / (chart.cell_meters * 1000)
+  is_averaged = could_creep(chart, speeds, survey.frame_seconds, top_speed, calm_step)
+  Tide { calm_step, is_averaged, frame_seconds: survey.frame_seconds, frames }
 }
 
 // In the flow's step, neither the current with the wind nor the mixing goes over half a cell.
 pub spec fn Tide.suits(self, chart: Chart, flow: Flow) -> Bool {
-  @is_short_enough(chart, flow.wind, flow.step_ms)
-    and flow.step_ms <= @step_seconds * 1000
+  @calm_step.is_short_enough(chart, flow.wind, flow.step_ms)
+    and flow.step_ms <= @calm_step.ms
     and 0 <= flow.mixing_reach <= half_cell
-    and (flow.wind != calm or flow.step_ms == @step_seconds * 1000)
+    and (flow.wind != calm or flow.step_ms == @calm_step.ms)
 }
 
 // The shift would stay within this many units if its wind's push were turned any other way.
@@ -163,38 +100,17 @@ pub spec fn Flow.has_room_for_any_push(
 }
 
 pub fn Tide.flow(self, chart: Chart, wind: Wind) -> Flow {
-  claim result.wind == wind and result.step_ms == @step_ms(chart, wind) and @suits(chart, result)
-  claim if wind == calm { result.mixing_reach == @mixing_reach }
+  claim result.wind == wind
+    and result.step_ms == @calm_step.ms_in_wind(chart, wind)
+    and @suits(chart, result)
+  claim if wind == calm { result.mixing_reach == @calm_step.mixing_reach }
 
-  step_ms = @step_ms(chart, wind)
+  step_ms = @calm_step.ms_in_wind(chart, wind)
 
   // The mixing's variance goes with the time, so its reach goes with the square root of that.
-  mixing_reach = @scale(@mixing_reach * @mixing_reach, step_ms).isqrt()
+  mixing_reach =
+    @calm_step.scale(@calm_step.mixing_reach * @calm_step.mixing_reach, step_ms).isqrt()
   Flow { wind, step_ms, mixing_reach }
-}
-
-// Returns the longest step, up to the tide's own, in which the current and the wind together go at
-// most half a cell. Neither goes over that in a second, so half a second is always short enough.
-pub fn Tide.step_ms(self, chart: Chart, wind: Wind) -> StepMs {
-  claim result <= @step_seconds * 1000 and @is_short_enough(chart, wind, result)
-  claim if wind == calm { result == @step_seconds * 1000 }
-
-  for seconds in reverse 1..=@step_seconds {
-    step_ms = StepMs.of(seconds * 1000) else continue
-    if @is_short_enough(chart, wind, step_ms) { return step_ms }
-  }
-
-  min_step_ms
-}
-
-fn Tide.is_short_enough(self, chart: Chart, wind: Wind, step_ms: StepMs) -> Bool {
-  @scale(@current_reach, step_ms) + wind.reach(chart, step_ms) <= half_cell
-}
-
-// Scales an amount for the tide's own step to one of this length.
-fn Tide.scale(self, amount: Int, step_ms: StepMs) -> Int {
-  own_ms = @step_seconds * 1000
-  if step_ms == own_ms { amount } else { amount * step_ms / own_ms }
 }
 
 // Every cell has the same current in every frame, which goes this far in the tide's own step.
@@ -213,7 +129,7 @@ pub spec fn Tide.units_in_step(
   drift: Int,
   age_ms: Int,
 ) -> Int {
-  current * flow.step_ms / (@step_seconds * 1000)
+  current * flow.step_ms / @calm_step.ms
     + units_at(chart, drift, age_ms + flow.step_ms)
     - units_at(chart, drift, age_ms)
 }
@@ -263,7 +179,7 @@ pub fn Tide.shift(
 
 // Returns how far a current and the wind go together, in the step that begins at this age.
 inline fn Tide.with_wind(self, chart: Chart, flow: Flow, age_ms: Int, current: Shift) -> Shift {
-  proved require @suits(chart, flow) and current.is_within(@current_reach)
+  proved require @suits(chart, flow) and current.is_within(@calm_step.current_reach)
   claim result.is_within(half_cell)
   claim flow.has_room_for_any_push(chart, age_ms, :forward, result, half_cell)
   claim result.east == @units_in_step(chart, flow, current.east, flow.wind.east, age_ms)
@@ -273,17 +189,19 @@ inline fn Tide.with_wind(self, chart: Chart, flow: Flow, age_ms: Int, current: S
   if flow.wind == calm { return current }
 
   push = flow.wind.push(chart, age_ms, flow.step_ms)
-  prove @scale(current.east, flow.step_ms).abs() <= @scale(@current_reach, flow.step_ms)
-  prove @scale(current.north, flow.step_ms).abs() <= @scale(@current_reach, flow.step_ms)
+  prove @calm_step.scale(current.east, flow.step_ms).abs()
+    <= @calm_step.scale(@calm_step.current_reach, flow.step_ms)
+  prove @calm_step.scale(current.north, flow.step_ms).abs()
+    <= @calm_step.scale(@calm_step.current_reach, flow.step_ms)
   Shift {
-    east: @scale(current.east, flow.step_ms) + push.east,
-    north: @scale(current.north, flow.step_ms) + push.north,
+    east: @calm_step.scale(current.east, flow.step_ms) + push.east,
+    north: @calm_step.scale(current.north, flow.step_ms) + push.north,
   }
 }
 
 // Blends the two frames around a time. The tide repeats both ways, so the time may be negative.
 fn Tide.current(self, chart: Chart, at: Point, milliseconds: Int) -> Shift {
-  claim result.is_within(@current_reach)
+  claim result.is_within(@calm_step.current_reach)
   claim every steady: Shift {
     if @is_steady(steady) { result == steady }
   }
@@ -299,7 +217,7 @@ fn Tide.current(self, chart: Chart, at: Point, milliseconds: Int) -> Shift {
 // than the time between frames, so it has a share of three at most.
 fn Tide.mean_current(self, chart: Chart, at: Point, from_ms: Int, step_ms: StepMs) -> Shift {
   proved require step_ms <= @frame_seconds * 1000
-  claim result.is_within(@current_reach)
+  claim result.is_within(@calm_step.current_reach)
   claim every steady: Shift {
     if @is_steady(steady) { result == steady }
   }

@@ -1,7 +1,7 @@
 import ./bay { Survey }
 import ./chart { CellMeters }
 import ./random_bays { is_water, random_survey }
-import ./tide_survey { FrameSurvey }
+import ./tide_survey { FrameSurvey, Mixing }
 import ./wind { calm }
 
 pub fn open_water(cell_meters: Int, size: Size) -> Chart {
@@ -30,7 +30,7 @@ pub fn survey_of(
   TideSurvey { frame_seconds, frames, mixing_m2_per_s: mixing }
 }
 
-fn steady(speed: Int) -> List<FrameSurvey> { [frame_of(2, (_, _) => (0, speed))] }
+pub fn steady(speed: Int) -> List<FrameSurvey> { [frame_of(2, (_, _) => (0, speed))] }
 
 // The same tide, with steps that take the halfway current even if that creeps.
 pub fn unaveraged(tide: Tide) -> Tide { Tide { ..tide, is_averaged: false } }
@@ -46,7 +46,7 @@ pub fn follow(
   seed: Int = 0,
   wind: Wind = calm,
 ) -> (Int, Int) {
-  var at = Point { x: to_units(chart, from.0 * 1000), y: to_units(chart, from.1 * 1000) }
+  var at = Point { x: to_units(chart, from.0 * 1_000_000), y: to_units(chart, from.1 * 1_000_000) }
   var rng = random.new(seed)
   flow = tide.flow(chart, wind)
   for step in 0..seconds * 1000 / flow.step_ms {
@@ -60,24 +60,6 @@ pub fn follow(
 
 fn is_within(meters: Int, a: (Int, Int), b: (Int, Int)) -> Bool {
   (a.0 - b.0).abs() <= meters and (a.1 - b.1).abs() <= meters
-}
-
-test "the step is the longest that goes at most half a cell, and skips no frame" {
-  chart = open_water(100, 2)
-  expect Tide.new(chart, survey_of(steady(0))).step_seconds == 600
-  expect Tide.new(chart, survey_of(steady(-500))).step_seconds == 100
-  expect Tide.new(chart, survey_of(steady(501))).step_seconds == 90
-  expect Tide.new(chart, survey_of(steady(0), mixing: 10.0)).step_seconds == 40
-  expect Tide.new(chart, survey_of(steady(0), frame_seconds: 7)).step_seconds == 6
-}
-
-test "a wind shortens the step only if it and the current would go over half a cell" {
-  chart = open_water(100, 2)
-  tide = Tide.new(chart, survey_of(steady(400)))
-  expect tide.step_ms(chart, calm) == 120_000
-  expect tide.step_ms(chart, Wind { east: 16, north: -16 }) == 120_000
-  expect tide.step_ms(chart, Wind { north: 17 }) == 100_000
-  expect tide.step_ms(chart, Wind { east: -500 }) == 50_000
 }
 
 test "a tide that doesn't suit its chart is refused" {
@@ -111,7 +93,7 @@ test "a wind's drift is added to the current, and a trace goes back against both
 test "the strongest wind is added to the fastest current that the narrowest cells can have" {
   chart = open_water(1, 2)
   (tide, wind) = (Tide.new(chart, survey_of(steady(500))), Wind { east: -500, north: 500 })
-  expect tide.step_ms(chart, wind) == 500
+  expect tide.calm_step.ms_in_wind(chart, wind) == 500
   expect follow(chart, tide, (1, 1), 0, 100, wind: wind) == (-49, 101)
 }
 
@@ -165,7 +147,8 @@ test "mixing spreads points as its diffusivity says" {
 test "mixing is as strong in a wind that shortens the step" {
   chart = open_water(200, 2)
   (tide, wind) = (Tide.new(chart, survey_of(steady(0), mixing: 2.0)), Wind { east: 500 })
-  expect (tide.step_ms(chart, calm), tide.step_ms(chart, wind)) == (600_000, 200_000)
+  expect (tide.calm_step.ms_in_wind(chart, calm), tide.calm_step.ms_in_wind(chart, wind))
+    == (600_000, 200_000)
 
   ends = List.filled_by(2000, seed => follow(chart, tide, (0, 0), 0, 3600, seed: seed, wind: wind))
   expect 13_000 < ends.sum(end => (end.0 - 1800).pow(2)) / 2000 < 15_800

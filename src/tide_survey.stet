@@ -104,7 +104,7 @@ fn fits(chart: Chart, grid: [List<Speed>]) -> Bool {
   grid.size == chart.rows and grid.all(line => line.size == chart.columns)
 }
 
-pub fn fastest(frames: [List<(Speed, Speed)>]) -> Int {
+pub fn fastest(frames: [List<(Speed, Speed)>]) -> Size {
   claim every frame in frames {
     every speeds in frame { speeds.0.abs() <= result and speeds.1.abs() <= result }
   }

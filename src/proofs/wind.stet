@@ -17,10 +17,10 @@ spec fn is_carried(
   from: Point,
   to: Point,
 ) -> Bool {
-  own_ms = bay.tide.step_seconds * 1000
-  east = steps * (current.east * flow.step_ms / own_ms)
+  calm_ms = bay.tide.calm_step.ms
+  east = steps * (current.east * flow.step_ms / calm_ms)
     + units_at(bay.chart, flow.wind.east, steps * flow.step_ms)
-  north = steps * (current.north * flow.step_ms / own_ms)
+  north = steps * (current.north * flow.step_ms / calm_ms)
     + units_at(bay.chart, flow.wind.north, steps * flow.step_ms)
   (to.x - from.x - direction.sign * east).abs() <= steps * flow.mixing_reach
     and (to.y - from.y - direction.sign * north).abs() <= steps * flow.mixing_reach
