@@ -1,8 +1,9 @@
 // All that the association supplies. It's checked once, when the server starts, and never changes.
 import json { Json }
 import ./chart { CellMeters, Chart }
+import ./flow { Direction }
 import ./sites { SiteSurvey, Sites }
-import ./tide { Direction, Tide }
+import ./tide { Tide }
 import ./tide_survey { TideSurvey }
 
 pub const max_days = 366

@@ -1,7 +1,7 @@
 import random
 import ./client { links, ranking }
+import ./flow { Direction }
 import ./samples { conveyor }
-import ./tide { Direction }
 
 // Releases one particle from each of the sources, and gives it ten days.
 fn table_after(bay: Bay, direction: Direction, sources: [SiteId]) -> Table {

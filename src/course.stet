@@ -1,10 +1,10 @@
 // What a study's particles drift through, and where they can settle.
 import ./bay { Bay }
 import ./chart { Cell }
+import ./flow { Direction, Flow }
 import ./layout { Layout }
 import ./sites { SiteId }
 import ./step { StepMs }
-import ./tide { Direction, Flow }
 import ./wind { Wind, calm }
 
 // Which way time runs for a study's particles, from how long after the tide's first frame, and in
@@ -17,7 +17,7 @@ pub data Course {
   layout: Layout? = none,
 } where layout is none or direction is :forward
 
-pub fn Course.flow(self, bay: Bay) -> Flow { bay.tide.flow(bay.chart, @wind) }
+pub fn Course.flow(self, bay: Bay) -> Flow { Flow.new(bay.chart, bay.tide, @wind) }
 
 pub fn Course.step_ms(self, bay: Bay) -> StepMs { bay.tide.calm_step.ms_in_wind(bay.chart, @wind) }
 

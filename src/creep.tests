@@ -6,12 +6,13 @@ import server/scenarios
 import ./bay { Survey }
 import ./chart { CellMeters }
 import ./client { daily_particles, in_wind, send }
+import ./flow { Direction, follow }
 import ./main { with_server }
 import ./random_bays { random_survey }
 import ./reader { release_in }
 import ./samples { EvenBay, even_tide, example_file, open_coast, site_at }
 import ./study { Day }
-import ./tide { Direction, Tide, follow, frame_of, open_water, survey_of, unaveraged }
+import ./tide { Tide, frame_of, open_water, survey_of, unaveraged }
 import ./tide_survey { TideSurvey }
 import ./wind { DriftSpeed, Wind, calm }
 

@@ -6,9 +6,9 @@ import random { Rng }
 import ./bay { Bay }
 import ./chart { Cell, Point, Shift, units_per_cell }
 import ./course { Course }
+import ./flow { Direction, Flow }
 import ./shore { with_slide }
 import ./sites { SiteId }
-import ./tide { Direction, Flow }
 import ./wind { units_at }
 
 const hour_ms = 3_600_000
@@ -102,16 +102,16 @@ spec fn drift_after(
   age_ms = (steps - 1) * flow.step_ms
   now = start_seconds * 1000 + direction.sign * age_ms
   if age_ms > Int.max_value() or not Int.min_value() <= now <= Int.max_value() { return none }
-  if not bay.tide.suits(bay.chart, flow) { return none }
+  if not flow.suits(bay.chart, bay.tide) { return none }
   before.next(bay, flow, direction, now, age_ms)
 }
 
 // To a claim, this is none if the step wouldn't return.
 fn Drift.next(self, bay: Bay, flow: Flow, direction: Direction, now: Int, age_ms: Int) -> Drift? {
-  proved require bay.tide.suits(bay.chart, flow)
+  proved require flow.suits(bay.chart, bay.tide)
 
   var rng = copy @rng
-  water = bay.tide.shift(bay.chart, flow, @position, now, age_ms, direction, edit rng)
+  water = flow.shift(bay.chart, bay.tide, @position, now, age_ms, direction, edit rng)
   shift = with_slide(bay.chart, flow, direction, @position, age_ms, water)
   Drift { position: bay.chart.carry(@position, shift), rng }
 }
@@ -228,7 +228,7 @@ fn Particle.step(edit self, bay: Bay, course: Course, flow: Flow) {
   }
 
   now = course.start_seconds * 1000 + course.direction.sign * @age_ms
-  water = bay.tide.shift(bay.chart, flow, @position, now, @age_ms, course.direction, edit @rng)
+  water = flow.shift(bay.chart, bay.tide, @position, now, @age_ms, course.direction, edit @rng)
   shift = with_slide(bay.chart, flow, course.direction, @position, @age_ms, water)
   @position = bay.chart.carry(@position, shift)
   @track = proof_only(@track + [@position])

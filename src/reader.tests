@@ -5,12 +5,12 @@ import ./bay { Bay, Survey, max_days }
 import ./connections { Link, Score, Table }
 import ./counts { Counts }
 import ./course { Course }
+import ./flow { Direction }
 import ./random_bays { is_on_chart, random_survey, random_wind, reachable, site_in, square_at }
 import ./samples { EvenBay, draw_coast, plan_for, site_at }
 import ./sites { SiteId, SiteSurvey }
 import ./stream { Stream }
 import ./study { ParticleCount, Plan, Sighting }
-import ./tide { Direction }
 import ./wind { Wind, calm }
 
 // Each day's particles, and the table.

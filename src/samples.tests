@@ -3,9 +3,9 @@ import json
 import ./bay { Bay, SettlingAges, Survey, max_days }
 import ./chart { CellMeters }
 import ./course { Course }
+import ./flow { Direction }
 import ./sites { Name, SiteId, SiteSurvey }
 import ./study { Day, ParticleCount, Plan }
-import ./tide { Direction }
 import ./tide_survey { FrameSeconds, FrameSurvey, Mixing, Speed, TideSurvey }
 import ./wind { Wind, calm }
 

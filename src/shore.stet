@@ -1,6 +1,6 @@
 // How a wind slides larvae around the steps that a chart makes of a slanting shore.
 import ./chart { Cell, Chart, Point, Shift, units_per_cell }
-import ./tide { Direction, Flow }
+import ./flow { Direction, Flow }
 import ./wind { Wind, calm }
 
 table Heading | east: Int | north: Int {
@@ -24,7 +24,7 @@ pub fn with_slide(
   shift: Shift,
 ) -> Shift {
   proved require shift.is_within(units_per_cell)
-  proved require flow.has_room_for_any_push(chart, age_ms, direction, shift, units_per_cell)
+  proved require flow.leaves_room_to_slide(chart, age_ms, direction, shift, units_per_cell)
   claim result.is_within(units_per_cell)
 
   // Only a larva in a release with a wind slides, and only beside land.

@@ -27,7 +27,7 @@ fn slid(
 ) -> Int {
   chart = Chart.new(10_000, coast)
   tide = Tide.new(chart, still_tide(coast, mixing))
-  flow = tide.flow(chart, wind)
+  flow = Flow.new(chart, tide, wind)
   start = Point {
     x: 2 * units_per_cell - 1,
     y: units_per_cell + meters_north * units_per_cell / 10_000,
@@ -35,7 +35,7 @@ fn slid(
 
   var at = start, rng = random.new(seed)
   for age_ms in 0..6 * 3_600_000 by flow.step_ms {
-    water = tide.shift(chart, flow, at, direction.sign * age_ms, age_ms, direction, edit rng)
+    water = flow.shift(chart, tide, at, direction.sign * age_ms, age_ms, direction, edit rng)
     at = chart.carry(at, with_slide(chart, flow, direction, at, age_ms, water))
   }
 

@@ -1,6 +1,6 @@
+import ./flow { Direction }
 import ./reader { counts_of }
 import ./samples { conveyor, plan_for, strait }
-import ./tide { Direction }
 
 data WholeDay { particles: List<Sighting>, counts: Counts }
 

@@ -5,11 +5,11 @@ import ./client {
   links, ranking, reason_in, request, send, table_of, with_rafts,
 }
 import ./counts { Counts }
+import ./flow { Direction }
 import ./main { with_server }
 import ./reader { watch }
 import ./samples { EvenBay, example_file, open_coast, open_sea_file, plan_for, site_at }
 import ./study { Sighting }
-import ./tide { Direction }
 import ./tide_survey { Speed }
 
 const day_ms = 86_400_000
