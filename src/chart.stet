@@ -128,8 +128,8 @@ pub spec fn Chart.is_one_move(self, from: Point, to: Point) -> Bool {
     and -units_per_cell <= to.y - from.y <= units_per_cell
 }
 
-// Returns where a shift carries something that floats. If land is in the way, it slides along the
-// shore by one part of the shift, the larger if it can, or else it stays where it is.
+// Returns where a shift carries something that floats. If land is in the way, it goes by just one
+// part of the shift, the larger if it can, or else it stays where it is.
 pub fn Chart.carry(self, from: Point, shift: Shift) -> Point {
   claim if not @is_land(from.cell()) { @no_land_between(from, result) }
   claim result.x == from.x or result.x == from.x + shift.east

@@ -27,7 +27,7 @@ test "open water carries a point the whole way, even off the chart" {
   expect carried(["..", ".."], (5, 5), (-7, 1)) == (-2, 6)
 }
 
-test "a point slides along a shore" {
+test "a point goes along a shore by the part of its shift that isn't blocked" {
   expect carried(["##", ".."], (5, 5), (2, 9)) == (7, 5)
   expect carried([".#", ".#"], (5, 5), (9, 2)) == (5, 7)
 }

@@ -1,5 +1,5 @@
-// One larva, and the rules for what becomes of it.
-part proofs/particle, proofs/wind
+// One larva, and what becomes of it. proofs/lawful has the rules that it's proved to keep.
+part proofs/lawful, proofs/twins, proofs/wind
 
 import bitset { BitSet }
 import random { Rng }
@@ -16,16 +16,13 @@ pub const day_ms = 24 * hour_ms
 
 pub type Fate = drifting | settled(SiteId) | expired | at_sea
 
-// All that decides where a particle drifts next, besides the bay, the wind and the time.
-pub data Drift { position: Point, rng: Rng }
-
 // Going backward, a particle starts at a raft and settles on a bed. Its age is then how long ago it
 // was there, which is the age at which a larva from that bed would have reached the raft.
 //
 // Each particle has its own generator, so its track doesn't depend on when any other is moved.
 // `luck` decides which of a layout's rafts would catch it, and `reached` has those that it has
-// reached. `track` has where it was released, and where it was after each step. `released` is how
-// it began to drift.
+// reached. `track` has where it was released, and where it was after each step. `released` is where
+// it began, with its generator as it was then.
 pub type Particle {
   pub readonly source: SiteId,
   pub readonly luck: u64,
@@ -34,128 +31,8 @@ pub type Particle {
   pub readonly fate: Fate = :drifting,
   pub readonly reached: BitSet = BitSet.new(),
   pub readonly track: ProofOnly<List<Point>>,
-  pub readonly released: ProofOnly<Drift>,
+  pub readonly released: ProofOnly<FreeParticle>,
   rng: Rng,
-}
-
-pub spec fn Particle.is_lawful(self, bay: Bay, course: Course) -> Bool {
-  @came_by_water(bay, course)
-    and @has_earned_its_fate(bay, course)
-    and @drifted_freely(bay, course.flow(bay), course.direction, course.start_seconds)
-    and @stopped_when_due(bay, course)
-    and @knows_what_it_reached(bay, course)
-}
-
-// The particle got from its source to where it is by one move for each step of its age, and none of
-// those moves crossed land or skipped a cell.
-pub spec fn Particle.came_by_water(self, bay: Bay, course: Course) -> Bool {
-  sources = bay.sources(course.direction).all
-  @track.size >= 1
-    and (@track.size - 1) * course.step_ms(bay) == @age_ms
-    and @source < sources.size
-    and sources[@source].cells.has(@track[0].cell())
-    and @track[@track.size - 1] == @position
-    and every at in 1..@track.size { bay.chart.is_one_move(@track[at - 1], @track[at]) }
-}
-
-// The particle isn't on land, and its place and age bear out its fate.
-pub spec fn Particle.has_earned_its_fate(self, bay: Bay, course: Course) -> Bool {
-  cell = @position.cell()
-  (youngest, oldest) = (bay.settling_ages.from * hour_ms, bay.settling_ages.until * hour_ms)
-  match @fate {
-    :drifting => bay.chart.is_water(cell) and @age_ms < oldest
-    :settled(site) => bay.chart.is_water(cell)
-      and course.is_in_target(bay, site, cell)
-      and youngest <= @age_ms <= oldest
-    :expired => bay.chart.is_water(cell) and @age_ms >= oldest
-    :at_sea => not bay.chart.has(cell)
-  }
-}
-
-// The particle's track is the start of the one that it would have if nothing ever stopped it. No
-// layout has any part in that.
-spec fn Particle.drifted_freely(
-  self,
-  bay: Bay,
-  flow: Flow,
-  direction: Direction,
-  start_seconds: Int,
-) -> Bool {
-  (every at, point in @track {
-    drift_after(bay, flow, direction, start_seconds, @released, at) is some(drift)
-      and drift.position == point
-  })
-    and drift_after(bay, flow, direction, start_seconds, @released, @track.size - 1) is some(latest)
-    and latest.rng == @rng
-}
-
-spec fn drift_after(
-  bay: Bay,
-  flow: Flow,
-  direction: Direction,
-  start_seconds: Int,
-  released: Drift,
-  steps: Int,
-) -> Drift? {
-  if steps <= 0 { return released }
-  before = try drift_after(bay, flow, direction, start_seconds, released, steps - 1)
-  age_ms = (steps - 1) * flow.step_ms
-  now = start_seconds * 1000 + direction.sign * age_ms
-  if age_ms > Int.max_value() or not Int.min_value() <= now <= Int.max_value() { return none }
-  if not flow.suits(bay.chart, bay.tide) { return none }
-  before.next(bay, flow, direction, now, age_ms)
-}
-
-// To a claim, this is none if the step wouldn't return.
-fn Drift.next(self, bay: Bay, flow: Flow, direction: Direction, now: Int, age_ms: Int) -> Drift? {
-  proved require flow.suits(bay.chart, bay.tide)
-
-  var rng = copy @rng
-  water = flow.shift(bay.chart, bay.tide, @position, now, age_ms, direction, edit rng)
-  shift = with_slide(bay.chart, flow, direction, @position, age_ms, water)
-  Drift { position: bay.chart.carry(@position, shift), rng }
-}
-
-// A particle reaches a site when it ends a step in one of its cells, at an age to settle.
-spec fn reaches(bay: Bay, course: Course, site: Int, position: Point, age_ms: Int) -> Bool {
-  bay.settling_ages.from * hour_ms <= age_ms <= bay.settling_ages.until * hour_ms
-    and course.is_in_target(bay, site, position.cell())
-}
-
-// A particle that ends a step here is on the chart, isn't too old, and isn't caught.
-spec fn drifts_on(bay: Bay, course: Course, luck: u64, position: Point, age_ms: Int) -> Bool {
-  bay.chart.has(position.cell())
-    and age_ms < bay.settling_ages.until * hour_ms
-    and is_uncaught(bay, course, luck, position, age_ms)
-}
-
-spec fn is_uncaught(bay: Bay, course: Course, luck: u64, position: Point, age_ms: Int) -> Bool {
-  every site: SiteId {
-    not (reaches(bay, course, site, position, age_ms) and course.catches(site, luck))
-  }
-}
-
-// The particle went on after each step but its last. It has settled just if it was caught there.
-spec fn Particle.stopped_when_due(self, bay: Bay, course: Course) -> Bool {
-  (every at in 1..@track.size - 1 {
-    drifts_on(bay, course, @luck, @track[at], at * course.step_ms(bay))
-  })
-    and if @track.size <= 1 {
-      @fate is :drifting
-    } else if @fate is :settled(site) {
-      reaches(bay, course, site, @position, @age_ms) and course.catches(site, @luck)
-    } else {
-      is_uncaught(bay, course, @luck, @position, @age_ms)
-    }
-}
-
-// In a layout, `reached` has just the rafts that the particle reached at the end of some step.
-spec fn Particle.knows_what_it_reached(self, bay: Bay, course: Course) -> Bool {
-  course.layout is none or every site: SiteId {
-    @reached.has(site) == any at in 1..@track.size {
-      reaches(bay, course, site, @track[at], at * course.step_ms(bay))
-    }
-  }
 }
 
 // Releases a particle anywhere in its source's cells, with equal chance.
@@ -176,13 +53,13 @@ pub fn Particle.new(bay: Bay, course: Course, source: SiteId, take rng: Rng) -> 
     y: cell.row * units_per_cell + rng.below(units_per_cell),
   }
 
-  spec drift = Drift { position, rng }
+  spec free = FreeParticle { position, rng }
   Particle {
     source,
     luck,
     position,
     track: proof_only([position]),
-    released: proof_only(drift),
+    released: proof_only(free),
     rng,
   }
 }

@@ -48,26 +48,26 @@ pub proof fn moves_by_current_and_drift(
     particle.position,
   )
 
-  free_drift_is_carried(
+  free_particle_is_carried(
     bay, flow, course.direction, course.start_seconds, particle.released, current, steps,
   )
 }
 
-proof fn free_drift_is_carried(
+proof fn free_particle_is_carried(
   bay: Bay,
   flow: Flow,
   direction: Direction,
   start_seconds: Int,
-  released: Drift,
+  released: FreeParticle,
   current: Shift,
   steps: Size,
 ) {
   require is_open_and_steady(bay, current)
-  claim if drift_after(bay, flow, direction, start_seconds, released, steps) is some(drift) {
-    is_carried(bay, flow, direction, current, steps, released.position, drift.position)
+  claim if free_after(bay, flow, direction, start_seconds, released, steps) is some(free) {
+    is_carried(bay, flow, direction, current, steps, released.position, free.position)
   }
 
   if steps > 0 {
-    free_drift_is_carried(bay, flow, direction, start_seconds, released, current, steps - 1)
+    free_particle_is_carried(bay, flow, direction, start_seconds, released, current, steps - 1)
   }
 }
