@@ -94,16 +94,6 @@ fn Particle.step(edit self, bay: Bay, course: Course, flow: Flow) {
   claim @luck == old @luck and @released == old @released
   claim @age_ms == old @age_ms + course.step_ms(bay)
 
-  // A particle of the right age doesn't miss a site that it has reached, unless that's a raft
-  // which lets it by.
-  claim every id: SiteId {
-    if course.is_in_target(bay, id, @position.cell())
-        and course.catches(id, @luck)
-        and bay.settling_ages.from * hour_ms <= @age_ms <= bay.settling_ages.until * hour_ms {
-      @fate == :settled(id)
-    }
-  }
-
   now = course.start_seconds * 1000 + course.direction.sign * @age_ms
   water = flow.shift(bay.chart, bay.tide, @position, now, @age_ms, course.direction, edit @rng)
   shift = with_slide(bay.chart, flow, course.direction, @position, @age_ms, water)

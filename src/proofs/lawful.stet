@@ -55,6 +55,7 @@ spec fn is_uncaught(bay: Bay, course: Course, luck: u64, position: Point, age_ms
 }
 
 // The particle went on after each step but its last. It has settled just if it was caught there.
+// No two sites share a cell, so one of the right age never misses a site that would catch it.
 spec fn Particle.stopped_when_due(self, bay: Bay, course: Course) -> Bool {
   (every at in 1..@track.size - 1 {
     drifts_on(bay, course, @luck, @track[at], at * course.step_ms(bay))
