@@ -4,7 +4,7 @@ import json { Json }
 import siphash
 import ./bay { Bay }
 import ./chart { Cell }
-import ./sites { Name, SiteId }
+import ./sites { BadSite, Name, SiteId }
 
 const max_rafts = 100
 
@@ -88,23 +88,14 @@ pub type Layout {
   claim every _, id in @by_cell { id < @rafts.size }
   claim every _, id in @by_bay_id { id < @rafts.size }
 
-pub type BadLayout =
-  | wrong_count
-  | repeated_name(Text)
-  | unknown_raft(Text)
-  | no_points(Text)
-  | not_in_water(Text)
-  | shared_cell(Text, Text)
+pub type BadLayout = wrong_count | unknown_raft(Text) | bad_site(BadSite)
 
 pub BadLayout is Shown {
   fn text(self) -> Text {
     match self {
       :wrong_count => "a layout must have 1 to {max_rafts} rafts"
-      :repeated_name(name) => "{name} is listed twice"
       :unknown_raft(name) => "there's no raft named {name}, so it needs points in at"
-      :no_points(name) => "{name} needs at least one point"
-      :not_in_water(name) => "{name} has a point that's on land or off the chart"
-      :shared_cell(first, second) => "{first} and {second} are in the same cell"
+      :bad_site(why) => why.unquoted_text()
     }
   }
 }
@@ -123,14 +114,15 @@ pub fn Layout.new(bay: Bay, entries: [Entry]) -> Layout fails BadLayout {
   claim if succeeds { result.is_from(bay, entries) }
 
   if not 1 <= entries.size <= max_rafts { fail BadLayout.wrong_count }
-  ids = number(entries)
-  by_bay_id = find_in_bay(bay, entries)
-  by_cell = moor(bay, entries, by_bay_id)
+  ids = check_and_index_names(entries)
+  by_bay_id = check_and_index_bay_rafts(bay, entries)
+  by_cell = check_and_index_cells(bay, entries, by_bay_id)
   rafts = entries.map(entry => Raft { name: entry.name, catch_percent: entry.catch_percent })
   Layout { rafts, ids, by_cell, by_bay_id }
 }
 
-fn number(entries: [Entry]) -> Map<Text, SiteId> fails BadLayout {
+// Refuses a name that's repeated, and otherwise returns the id for each name.
+fn check_and_index_names(entries: [Entry]) -> Map<Text, SiteId> fails BadLayout {
   require entries.size <= max_rafts
   claim succeeds == are_named_apart(entries)
   claim if succeeds {
@@ -143,7 +135,7 @@ fn number(entries: [Entry]) -> Map<Text, SiteId> fails BadLayout {
     invariant every done in 0..id { ids.get(entries[done].name) == done }
     invariant every name, done in ids { done < id and entries[done].name == name }
 
-    if ids.has(entry.name) { fail BadLayout.repeated_name(entry.name) }
+    if ids.has(entry.name) { fail BadLayout.bad_site(:repeated_name(entry.name)) }
     ids[entry.name] = id
   }
 
@@ -164,8 +156,9 @@ spec fn are_found(bay: Bay, entries: [Entry], count: Int, by_bay_id: Map<SiteId,
     }
 }
 
-// Finds the rafts that have no points.
-fn find_in_bay(bay: Bay, entries: [Entry]) -> Map<SiteId, SiteId> fails BadLayout {
+// Refuses a raft with no points that the bay doesn't have. Otherwise returns the layout's id for
+// each such raft, by its id in the bay.
+fn check_and_index_bay_rafts(bay: Bay, entries: [Entry]) -> Map<SiteId, SiteId> fails BadLayout {
   require entries.size <= max_rafts
   proved require are_named_apart(entries)
   claim if succeeds { are_found(bay, entries, entries.size, result) }
@@ -202,9 +195,13 @@ spec fn are_moored(
   }) and every cell, id in by_cell { id < entries.size and entries[id].covers(bay, cell) }
 }
 
-// Gives the rafts that have points their cells, which no other raft may cover.
-fn moor(bay: Bay, entries: [Entry], by_bay_id: Map<SiteId, SiteId>) -> Map<Cell, SiteId>
-    fails BadLayout {
+// Refuses a raft whose points are missing, out of the water or in another raft's cell. Otherwise
+// returns the id of the raft in each cell that has a point.
+fn check_and_index_cells(
+  bay: Bay,
+  entries: [Entry],
+  by_bay_id: Map<SiteId, SiteId>,
+) -> Map<Cell, SiteId> fails BadLayout {
   require entries.size <= max_rafts
   proved require are_found(bay, entries, entries.size, by_bay_id)
   claim if succeeds { are_moored(bay, entries, entries.size, result, by_bay_id) }
@@ -215,7 +212,7 @@ fn moor(bay: Bay, entries: [Entry], by_bay_id: Map<SiteId, SiteId>) -> Map<Cell,
     invariant are_moored(bay, entries, id, by_cell, by_bay_id)
 
     points = entry.at else continue
-    if points.is_empty() { fail BadLayout.no_points(entry.name) }
+    if points.is_empty() { fail BadLayout.bad_site(:no_points(entry.name)) }
     for done, (east, north) in points {
       invariant are_moored(bay, entries, id, by_cell, by_bay_id)
       invariant every point in points[..done] {
@@ -224,9 +221,9 @@ fn moor(bay: Bay, entries: [Entry], by_bay_id: Map<SiteId, SiteId>) -> Map<Cell,
       }
 
       cell = bay.chart.cell_at_meters(east, north)
-      if not bay.chart.is_water(cell) { fail BadLayout.not_in_water(entry.name) }
+      if not bay.chart.is_water(cell) { fail BadLayout.bad_site(:not_in_water(entry.name)) }
       if owner(bay, by_cell, by_bay_id, cell) is some(other) and other != id {
-        fail BadLayout.shared_cell(entries[other].name, entry.name)
+        fail BadLayout.bad_site(:shared_cell(entries[other].name, entry.name))
       }
 
       by_cell[cell] = id

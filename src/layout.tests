@@ -43,23 +43,26 @@ test "a raft may lie over a bed, or where one that was left out or moved used to
 
 test "two rafts can't share a cell, whichever is listed first" {
   (near, new) = (Entry { name: "Near" }, moored("New", [3, 2]))
-  expect channel([near, new]) fails BadLayout.shared_cell("Near", "New")
-  expect channel([new, near]) fails BadLayout.shared_cell("Near", "New")
-  expect channel([new, moored("Far", [3])]) fails BadLayout.shared_cell("New", "Far")
+  expect channel([near, new]) fails BadLayout.bad_site(:shared_cell("Near", "New"))
+  expect channel([new, near]) fails BadLayout.bad_site(:shared_cell("Near", "New"))
+  expect channel([new, moored("Far", [3])]) fails BadLayout.bad_site(:shared_cell("New", "Far"))
+}
+
+test "two rafts can't have the same name" {
+  entries = [Entry { name: "Near" }, moored("Near", [5])]
+  expect channel(entries) fails BadLayout.bad_site(:repeated_name("Near"))
 }
 
 test "every point has to be in the water" {
   point = each((500, 500), (-1, 1500), (12_000, 1500), (Int.min_value(), Int.max_value()))
-  expect channel([Entry { name: "New", at: [(500, 1500), point] }]) fails BadLayout.not_in_water(
-    "New"
-  )
+  new = Entry { name: "New", at: [(500, 1500), point] }
+  expect channel([new]) fails BadLayout.bad_site(:not_in_water("New"))
 }
 
 expect channel([]) fails BadLayout.wrong_count
 expect channel(List.filled(101, Entry { name: "Near" })) fails BadLayout.wrong_count
-expect channel([Entry { name: "Near" }, moored("Near", [5])]) fails BadLayout.repeated_name("Near")
 expect channel([Entry { name: "West" }]) fails BadLayout.unknown_raft("West")
-expect channel([moored("Near", [])]) fails BadLayout.no_points("Near")
+expect channel([moored("Near", [])]) fails BadLayout.bad_site(:no_points("Near"))
 
 test "a raft catches its share of larvae, whatever another raft did with them" {
   percent = each(0, 1, 30, 99, 100)

@@ -19,21 +19,45 @@ pub type Sites { pub readonly all: List<Site>, ids: Map<Text, SiteId>, by_cell: 
   claim every id, site in @all { @ids.get(site.name) == id }
   claim every name, id in @ids { id < @all.size and @all[id].name == name }
 
-pub type BadSites =
-  | wrong_count
+// What can be wrong with one site, in the bay's file or in a layout.
+pub type BadSite =
   | repeated_name(Text)
   | no_points(Text)
   | not_in_water(Text)
   | shared_cell(Text, Text)
 
+// This is for the log, which puts quotation marks around some names.
+pub BadSite is Shown {
+  fn text(self) -> LogLine {
+    match self {
+      :repeated_name(name) | :no_points(name) | :not_in_water(name) => "{name} {@complaint()}"
+      :shared_cell(first, second) => "{first} and {second} {@complaint()}"
+    }
+  }
+}
+
+// This is for a client, which gets each name just as it sent it.
+pub fn BadSite.unquoted_text(self) -> Text {
+  match self {
+    :repeated_name(name) | :no_points(name) | :not_in_water(name) => "{name} {@complaint()}"
+    :shared_cell(first, second) => "{first} and {second} {@complaint()}"
+  }
+}
+
+table BadSite.complaint(self) -> LogLine {
+  :repeated_name(_)  => "is listed twice"
+  :no_points(_)      => "needs at least one point"
+  :not_in_water(_)   => "has a point that's on land or off the chart"
+  :shared_cell(_, _) => "are in the same cell"
+}
+
+pub type BadSites = wrong_count | bad_site(BadSite)
+
 pub BadSites is Shown {
   fn text(self) -> LogLine {
     match self {
       :wrong_count => "there must be 1 to {max_sites} beds, and 1 to {max_sites} rafts"
-      :repeated_name(name) => "{name} is listed twice"
-      :no_points(name) => "{name} needs at least one point"
-      :not_in_water(name) => "{name} has a point that's on land or off the chart"
-      :shared_cell(first, second) => "{first} and {second} are in the same cell"
+      :bad_site(why) => why.text()
     }
   }
 }
@@ -76,7 +100,7 @@ pub fn Sites.new(chart: Chart, surveys: [SiteSurvey]) -> Sites fails BadSites {
   for id, survey in surveys {
     invariant all.size == id and by_cell.size == chart.columns * chart.rows
 
-    if ids.has(survey.name) { fail BadSites.repeated_name(survey.name) }
+    if ids.has(survey.name) { fail BadSites.bad_site(:repeated_name(survey.name)) }
     ids[survey.name] = id
 
     site = locate(chart, survey)
@@ -95,7 +119,10 @@ pub fn Sites.new(chart: Chart, surveys: [SiteSurvey]) -> Sites fails BadSites {
       }
 
       edit owner = by_cell[chart.index_of(cell)]
-      if owner is some(other) { fail BadSites.shared_cell(all[other].name, site.name) }
+      if owner is some(other) {
+        fail BadSites.bad_site(:shared_cell(all[other].name, site.name))
+      }
+
       owner = id
     }
 
@@ -117,11 +144,11 @@ fn locate(chart: Chart, survey: SiteSurvey) -> Site fails BadSites {
     invariant every cell: Cell { cells.has(cell) == wanted[..done].has(cell) }
 
     cell = chart.cell_at_meters(east, north)
-    if not chart.is_water(cell) { fail BadSites.not_in_water(survey.name) }
+    if not chart.is_water(cell) { fail BadSites.bad_site(:not_in_water(survey.name)) }
     cells.add(cell)
   }
 
-  if cells.is_empty() { fail BadSites.no_points(survey.name) }
+  if cells.is_empty() { fail BadSites.bad_site(:no_points(survey.name)) }
   Site { name: survey.name, cells: cells.keys() }
 }
 

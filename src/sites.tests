@@ -21,14 +21,14 @@ test "a site covers the cells that hold its points" {
 
 test "a site has to be in the water" {
   point = each((50, 150), (-1, 0), (0, -1), (300, 0), (100, 200), (Int.min_value(), 0))
-  expect Sites.new(cove(), [site("a", [(0, 0), point])]) fails :not_in_water("a")
+  expect Sites.new(cove(), [site("a", [(0, 0), point])]) fails :bad_site(:not_in_water("a"))
 }
 
 test "sites have names and cells of their own" {
   first = site("a", [(0, 0)])
-  expect Sites.new(cove(), [first, site("a", [(100, 0)])]) fails :repeated_name("a")
-  expect Sites.new(cove(), [first, site("b", [(50, 50)])]) fails :shared_cell("a", "b")
+  expect Sites.new(cove(), [first, site("a", [(100, 0)])]) fails :bad_site(:repeated_name("a"))
+  expect Sites.new(cove(), [first, site("b", [(50, 50)])]) fails :bad_site(:shared_cell("a", "b"))
 }
 
 expect Sites.new(cove(), []) fails :wrong_count
-expect Sites.new(cove(), [site("a", [])]) fails :no_points("a")
+expect Sites.new(cove(), [site("a", [])]) fails :bad_site(:no_points("a"))
