@@ -66,7 +66,7 @@ pub spec fn is_ranking_of(
         and score.particles == particles.count(particle => particle.fate == :settled(site))
         and (score.reached is none) == (course.layout is none)
         and if score.reached is some(reached) {
-          reached == particles.count(particle => particle.reached.has(site))
+          reached == particles.count(particle => particle.has_reached(site))
         }
     })
     and every later in 0..ranking.size {
@@ -107,7 +107,7 @@ fn rank(bay: Bay, course: Course, particles: [Particle]) -> List<Score> {
     reached: Int? = if course.layout is none {
       none
     } else {
-      particles.count(particle => particle.reached.has(site))
+      particles.count(particle => particle.has_reached(site))
     }
 
     Score { name: course.target_name(bay, site), particles: 0, reached }

@@ -20,18 +20,18 @@ pub type Fate = drifting | settled(SiteId) | expired | at_sea
 // was there, which is the age at which a larva from that bed would have reached the raft.
 //
 // Each particle has its own generator, so its track doesn't depend on when any other is moved.
-// `luck` decides which of a layout's rafts would catch it, and `reached` has those that it has
-// reached. `track` has where it was released, and where it was after each step. `released` is where
-// it began, with its generator as it was then.
+// `luck` decides which of a layout's rafts would catch it, and `let_by` has those that it has
+// reached and that didn't. `track` has where it was released, and where it was after each step.
+// `released` is where it began, with its generator as it was then.
 pub type Particle {
   pub readonly source: SiteId,
   pub readonly luck: u64,
   pub readonly position: Point,
   pub readonly age_ms: Int = 0,
   pub readonly fate: Fate = :drifting,
-  pub readonly reached: BitSet = BitSet.new(),
   pub readonly track: ProofOnly<List<Point>>,
   pub readonly released: ProofOnly<FreeParticle>,
+  let_by: BitSet = BitSet.new(),
   rng: Rng,
 }
 
@@ -101,13 +101,16 @@ fn Particle.step(edit self, bay: Bay, course: Course, flow: Flow) {
   @track = proof_only(@track + [@position])
   @age_ms += flow.step_ms
 
-  site = site_reached(bay, course, @position, @age_ms)
-  if site is some(id) and course.layout is not none { @reached.add(id) }
-  @fate = if site is some(id) and course.catches(id, @luck) {
-    :settled(id)
-  } else {
-    fate_if_uncaught(bay, @position, @age_ms)
+  if site_reached(bay, course, @position, @age_ms) is some(site) {
+    if course.catches(site, @luck) {
+      @fate = :settled(site)
+      return
+    }
+
+    @let_by.add(site)
   }
+
+  @fate = fate_if_uncaught(bay, @position, @age_ms)
 }
 
 // Returns the site that a particle reaches by ending a step here, at this age.
@@ -120,4 +123,8 @@ fn site_reached(bay: Bay, course: Course, position: Point, age_ms: Int) -> SiteI
 fn fate_if_uncaught(bay: Bay, position: Point, age_ms: Int) -> Fate {
   if not bay.chart.has(position.cell()) { return :at_sea }
   if age_ms >= bay.settling_ages.until * hour_ms { :expired } else { :drifting }
+}
+
+pub fn Particle.has_reached(self, site: SiteId) -> Bool {
+  @fate == :settled(site) or @let_by.has(site)
 }

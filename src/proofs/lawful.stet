@@ -69,10 +69,10 @@ spec fn Particle.stopped_when_due(self, bay: Bay, course: Course) -> Bool {
     }
 }
 
-// In a layout, `reached` has just the rafts that the particle reached at the end of some step.
+// `has_reached` is true of just the sites that the particle reached at the end of some step.
 spec fn Particle.knows_what_it_reached(self, bay: Bay, course: Course) -> Bool {
-  course.layout is none or every site: SiteId {
-    @reached.has(site) == any at in 1..@track.size {
+  every site: SiteId {
+    @has_reached(site) == any at in 1..@track.size {
       reaches(bay, course, site, @track[at], at * course.step_ms(bay))
     }
   }
