@@ -59,7 +59,7 @@ pub fn Bay.sources(self, direction: Direction) -> read Sites {
 }
 
 // Where particles can settle.
-pub fn Bay.targets(self, direction: Direction) -> read Sites {
+pub fn Bay.destinations(self, direction: Direction) -> read Sites {
   match direction {
     :forward => @rafts
     :backward => @beds

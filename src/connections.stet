@@ -35,8 +35,8 @@ pub spec fn are_links_of(links: [Link], bay: Bay, course: Course, particles: [Pa
 
 spec fn Link.journey(self, bay: Bay, course: Course) -> Journey? {
   match course.direction {
-    :forward => (try bay.beds.find(@bed), try course.find_target(bay, @raft))
-    :backward => (try bay.rafts.find(@raft), try course.find_target(bay, @bed))
+    :forward => (try bay.beds.find(@bed), try course.targets(bay).find(@raft))
+    :backward => (try bay.rafts.find(@raft), try course.targets(bay).find(@bed))
   }
 }
 
@@ -57,12 +57,13 @@ pub spec fn is_ranking_of(
   course: Course,
   particles: [Particle],
 ) -> Bool {
-  ranking.size == course.target_count(bay)
-    and (every site in 0..course.target_count(bay) {
-      any score in ranking { score.name == course.target_name(bay, site) }
+  targets = course.targets(bay)
+  ranking.size == targets.all.size
+    and (every site in 0..targets.all.size {
+      any score in ranking { score.name == targets.all[site].name }
     })
     and (every score in ranking {
-      course.find_target(bay, score.name) is some(site)
+      targets.find(score.name) is some(site)
         and score.particles == particles.count(particle => particle.fate == :settled(site))
         and (score.reached is none) == (course.layout is none)
         and if score.reached is some(reached) {
@@ -75,8 +76,9 @@ pub spec fn is_ranking_of(
 }
 
 spec fn Score.comes_before(self, other: Score, bay: Bay, course: Course) -> Bool {
-  course.find_target(bay, @name) is some(site)
-    and course.find_target(bay, other.name) is some(other_site)
+  targets = course.targets(bay)
+  targets.find(@name) is some(site)
+    and targets.find(other.name) is some(other_site)
     and (other.particles, other.reached else 0, site) < (@particles, @reached else 0, other_site)
 }
 
@@ -103,21 +105,22 @@ fn list_links(bay: Bay, course: Course, particles: [Particle]) -> List<Link> {
 fn rank(bay: Bay, course: Course, particles: [Particle]) -> List<Score> {
   claim is_ranking_of(result, bay, course, particles)
 
-  var scores = List.filled_by(course.target_count(bay), site => {
-    reached: Int? = if course.layout is none {
-      none
-    } else {
+  targets = course.targets(bay)
+  var scores = List.filled_by(targets.all.size, site => {
+    reached: Int? = if course.reports_reached() {
       particles.count(particle => particle.has_reached(site))
+    } else {
+      none
     }
 
-    Score { name: course.target_name(bay, site), particles: 0, reached }
+    Score { name: targets.all[site].name, particles: 0, reached }
   })
 
   spec unscored = scores
   for done, particle in particles {
-    invariant scores.size == course.target_count(bay)
+    invariant scores.size == targets.all.size
     invariant every site, score in scores {
-      score.name == course.target_name(bay, site)
+      score.name == targets.all[site].name
         and score.particles == particles[..done].count(each => each.fate == :settled(site))
         and score.reached == unscored[site].reached
     }
@@ -126,7 +129,7 @@ fn rank(bay: Bay, course: Course, particles: [Particle]) -> List<Score> {
   }
 
   // The scores are in the sites' order, which the sort keeps for ties.
-  prove every site, score in scores { course.find_target(bay, score.name) == site }
+  prove every site, score in scores { targets.find(score.name) == site }
   scores.sort_by(score => (-score.particles, -(score.reached else 0)))
   scores
 }
@@ -158,7 +161,7 @@ fn link(bay: Bay, course: Course, journey: Journey, particles: Int) -> Link {
   claim result.journey(bay, course) == journey and result.particles == particles
 
   source = bay.sources(course.direction).all[journey.0].name
-  target = course.target_name(bay, journey.1)
+  target = course.targets(bay).all[journey.1].name
   match course.direction {
     :forward => Link { bed: source, raft: target, particles }
     :backward => Link { bed: target, raft: source, particles }

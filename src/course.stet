@@ -5,6 +5,7 @@ import ./flow { Direction, Flow }
 import ./layout { Layout }
 import ./sites { SiteId }
 import ./step { StepMs }
+import ./targets { Targets }
 import ./wind { Wind, calm }
 
 // Which way time runs for a study's particles, from how long after the tide's first frame, and in
@@ -21,54 +22,37 @@ pub fn Course.flow(self, bay: Bay) -> Flow { Flow.new(bay.chart, bay.tide, @wind
 
 pub fn Course.step_ms(self, bay: Bay) -> StepMs { bay.tide.calm_step.ms_in_wind(bay.chart, @wind) }
 
-pub spec fn Course.is_in_target(self, bay: Bay, id: Int, cell: Cell) -> Bool {
-  if @layout is some(layout) { return layout.covering(bay, cell) == id }
-  sites = bay.targets(@direction).all
-  0 <= id < sites.size and sites[id].cells.has(cell)
+pub fn Course.targets(self, bay: Bay) -> read Targets {
+  if @layout is some(layout) { layout.rafts } else { bay.destinations(@direction).as_targets }
 }
 
-pub fn Course.target_count(self, bay: Bay) -> Int {
-  if @layout is some(layout) { return layout.rafts.size }
-  bay.targets(@direction).all.size
-}
-
-pub fn Course.target_name(self, bay: Bay, id: Int) -> Str {
-  require 0 <= id < @target_count(bay)
-
-  if @layout is some(layout) { return layout.rafts[id].name }
-  bay.targets(@direction).all[id].name
-}
-
-pub fn Course.find_target(self, bay: Bay, name: Str) -> SiteId? {
-  claim if result is some(id) { id < @target_count(bay) and @target_name(bay, id) == name }
-  claim every id in 0..@target_count(bay) {
-    if @target_name(bay, id) == name { result == id }
-  }
-
-  if @layout is some(layout) { return layout.find(name) }
-  bay.targets(@direction).find(name)
-}
-
+// Returns the target that covers a cell. The bay's sites are found in a grid of the whole chart,
+// which would be too large for each layout to have.
 pub fn Course.target_at(self, bay: Bay, cell: Cell) -> SiteId? {
   claim every id: Int { (result == id) == @is_in_target(bay, id, cell) }
 
   if @layout is some(layout) { return layout.covering(bay, cell) }
-  bay.targets(@direction).covering(bay.chart, cell)
+  bay.destinations(@direction).covering(bay.chart, cell)
 }
 
-// Whether a target takes a particle that has reached it. The bay's own sites take every one.
-pub fn Course.catches(self, id: SiteId, luck: u64) -> Bool {
+pub spec fn Course.is_in_target(self, bay: Bay, id: Int, cell: Cell) -> Bool {
+  if @layout is some(layout) { return layout.covering(bay, cell) == id }
+  sites = bay.destinations(@direction).all
+  0 <= id < sites.size and sites[id].cells.has(cell)
+}
+
+// Whether a target keeps a particle that has reached it.
+pub fn Course.catches(self, bay: Bay, id: SiteId, luck: u64) -> Bool {
+  // The bay's own sites keep every one.
   claim if @layout is some(layout) {
-    percent = layout.rafts[id].catch_percent
+    percent = layout.rafts.all[id].catch_percent
     if percent == 0 or percent == 100 { result == (percent == 100) }
   } else {
     result
   }
 
-  if @layout is some(layout) { layout.rafts[id].catches(luck) } else { true }
+  @targets(bay).all[id].catches(luck)
 }
 
-// This target would take a larva of the right age, with this luck, in this cell.
-pub spec fn Course.takes(self, bay: Bay, id: SiteId, cell: Cell, luck: u64) -> Bool {
-  @is_in_target(bay, id, cell) and @catches(id, luck)
-}
+// Whether the ranking says how many larvae reached each target.
+pub fn Course.reports_reached(self) -> Bool { @layout is not none }

@@ -1,14 +1,12 @@
 // The rafts that one release brings, in place of the bay's. A connection can hold many layouts, so
 // one takes only as much memory as its request, however large the chart or the bay's rafts are.
 import json { Json }
-import siphash
 import ./bay { Bay }
 import ./chart { Cell }
 import ./sites { BadSite, Name, SiteId }
+import ./targets { Percent, Target, Targets }
 
 const max_rafts = 100
-
-pub type Percent = Int where 0 <= it <= 100
 
 // A raft as a request has it. Without `at`, it's the bay's raft of that name, where that lies.
 pub data Entry is Json { name: Name, at: List<(Int, Int)>? = none, catch_percent: Percent = 100 }
@@ -53,40 +51,16 @@ spec fn lie_apart(bay: Bay, entries: [Entry]) -> Bool {
   }
 }
 
-pub data Raft { name: Name, catch_percent: Percent }
-
-// Whether this raft takes a larva that has reached it. The answer is the same on every visit, so a
-// larva has only one chance.
-pub fn Raft.catches(self, luck: u64) -> Bool {
-  claim if @catch_percent == 0 { not result }
-  claim if @catch_percent == 100 { result }
-
-  roll(luck, @name) < @catch_percent
-}
-
-// Returns a larva's draw at a raft. It goes by the raft's name, so it stays the same however the
-// rest of the layout is changed, and says nothing about the draw at any other raft.
-fn roll(luck: u64, name: Str) -> Int {
-  claim 0 <= result < 100
-
-  Int(siphash.siphash13([0; 16], luck, name.bytes) % 100)
-}
-
 // A raft's id is its position in the layout. `by_cell` has those that were given points, and
 // `by_bay_id` has those that lie where the bay has them.
 pub type Layout {
-  pub readonly rafts: List<Raft>,
-  ids: Map<Text, SiteId>,
+  pub readonly rafts: Targets,
   by_cell: Map<Cell, SiteId>,
   by_bay_id: Map<SiteId, SiteId>,
 }
-  // A name finds its own raft, so no two rafts have the same one.
-  claim every id, raft in @rafts { @ids.get(raft.name) == id }
-  claim every name, id in @ids { id < @rafts.size and @rafts[id].name == name }
-
-  claim @rafts.size <= max_rafts
-  claim every _, id in @by_cell { id < @rafts.size }
-  claim every _, id in @by_bay_id { id < @rafts.size }
+  claim @rafts.all.size <= max_rafts
+  claim every _, id in @by_cell { id < @rafts.all.size }
+  claim every _, id in @by_bay_id { id < @rafts.all.size }
 
 pub type BadLayout = wrong_count | unknown_raft(Text) | bad_site(BadSite)
 
@@ -102,10 +76,14 @@ pub BadLayout is Shown {
 
 // The rafts have the request's order, names and percents, and each covers just its own cells.
 pub spec fn Layout.is_from(self, bay: Bay, entries: [Entry]) -> Bool {
-  @rafts.size == entries.size and every id, entry in entries {
-    @rafts[id].name == entry.name
-      and @rafts[id].catch_percent == entry.catch_percent
-      and every cell: Cell { (@covering(bay, cell) == id) == entry.covers(bay, cell) }
+  are_listed(@rafts, entries) and every id, entry in entries {
+    every cell: Cell { (@covering(bay, cell) == id) == entry.covers(bay, cell) }
+  }
+}
+
+spec fn are_listed(rafts: Targets, entries: [Entry]) -> Bool {
+  rafts.all.size == entries.size and every id, entry in entries {
+    rafts.all[id].name == entry.name and rafts.all[id].catch_percent == entry.catch_percent
   }
 }
 
@@ -114,32 +92,27 @@ pub fn Layout.new(bay: Bay, entries: [Entry]) -> Layout fails BadLayout {
   claim if succeeds { result.is_from(bay, entries) }
 
   if not 1 <= entries.size <= max_rafts { fail BadLayout.wrong_count }
-  ids = check_and_index_names(entries)
+  rafts = check_and_index_names(entries)
   by_bay_id = check_and_index_bay_rafts(bay, entries)
   by_cell = check_and_index_cells(bay, entries, by_bay_id)
-  rafts = entries.map(entry => Raft { name: entry.name, catch_percent: entry.catch_percent })
-  Layout { rafts, ids, by_cell, by_bay_id }
+  Layout { rafts, by_cell, by_bay_id }
 }
 
-// Refuses a name that's repeated, and otherwise returns the id for each name.
-fn check_and_index_names(entries: [Entry]) -> Map<Text, SiteId> fails BadLayout {
+// Refuses a name that's repeated, and otherwise returns the rafts, which can be found by name.
+fn check_and_index_names(entries: [Entry]) -> Targets fails BadLayout {
   require entries.size <= max_rafts
   claim succeeds == are_named_apart(entries)
-  claim if succeeds {
-    (every id, entry in entries { result.get(entry.name) == id })
-      and every name, id in result { id < entries.size and entries[id].name == name }
-  }
+  claim if succeeds { are_listed(result, entries) }
 
-  var ids = Map<Text, SiteId>()
+  var rafts = Targets.new()
   for id, entry in entries {
-    invariant every done in 0..id { ids.get(entries[done].name) == done }
-    invariant every name, done in ids { done < id and entries[done].name == name }
+    invariant are_listed(rafts, entries[..id])
 
-    if ids.has(entry.name) { fail BadLayout.bad_site(:repeated_name(entry.name)) }
-    ids[entry.name] = id
+    raft = Target { name: entry.name, catch_percent: entry.catch_percent }
+    if not rafts.add(raft) { fail BadLayout.bad_site(:repeated_name(entry.name)) }
   }
 
-  ids
+  rafts
 }
 
 // This has the first `count` entries that have no points, and nothing else.
@@ -241,8 +214,6 @@ fn owner(
 ) -> SiteId? {
   by_cell.get(cell) else by_bay_id.get(try bay.rafts.covering(bay.chart, cell))
 }
-
-pub fn Layout.find(self, name: Str) -> SiteId? { @ids.get(name) }
 
 // Returns the raft that covers a cell of the bay that this layout was made for.
 pub fn Layout.covering(self, bay: Bay, cell: Cell) -> SiteId? {

@@ -1,5 +1,4 @@
 import json
-import random
 import server/scenarios
 import ./bay { Survey }
 import ./client {
@@ -63,24 +62,6 @@ expect channel([]) fails BadLayout.wrong_count
 expect channel(List.filled(101, Entry { name: "Near" })) fails BadLayout.wrong_count
 expect channel([Entry { name: "West" }]) fails BadLayout.unknown_raft("West")
 expect channel([moored("Near", [])]) fails BadLayout.bad_site(:no_points("Near"))
-
-test "a raft catches its share of larvae, whatever another raft did with them" {
-  percent = each(0, 1, 30, 99, 100)
-  (first_name, second_name) = each(("a", "b"), ("ab", "ba"), ("a", "a\0"))
-  first = Raft { name: first_name, catch_percent: 50 }
-  second = Raft { name: second_name, catch_percent: percent }
-  var rng = random.new(1)
-  lucks = List.filled_by(40_000, _ => rng.next())
-  was_caught = each(false, true)
-  group = lucks.filter(luck => first.catches(luck) == was_caught)
-
-  // Each count is within four standard deviations of its mean.
-  expect (group.size - 20_000).abs() <= 400
-  chance = F64(percent) / 100.0
-  mean = F64(group.size) * chance
-  caught = F64(group.count(luck => second.catches(luck)))
-  expect (caught - mean).abs() <= 4.0 * (mean * (1.0 - chance)).sqrt()
-}
 
 // Generated layouts, as a reader sees them.
 

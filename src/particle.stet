@@ -102,7 +102,7 @@ fn Particle.step(edit self, bay: Bay, course: Course, flow: Flow) {
   @age_ms += flow.step_ms
 
   if site_reached(bay, course, @position, @age_ms) is some(site) {
-    if course.catches(site, @luck) {
+    if course.catches(bay, site, @luck) {
       @fate = :settled(site)
       return
     }

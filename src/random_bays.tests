@@ -2,8 +2,9 @@
 // out from it without the server's code.
 import random { Rng }
 import ./bay { SettlingAges, Survey }
-import ./layout { Entry, Percent }
+import ./layout { Entry }
 import ./sites { SiteSurvey }
+import ./targets { Percent }
 import ./tide_survey { FrameSurvey, Speed, TideSurvey }
 import ./wind { DriftSpeed, Wind }
 

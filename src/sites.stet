@@ -1,6 +1,7 @@
 // The named places of one kind: either the spawning beds or the rafts.
 import json { Json }
 import ./chart { Cell, Chart }
+import ./targets { Target, Targets }
 
 pub const max_sites = 10_000
 
@@ -13,11 +14,17 @@ pub data SiteSurvey is Json { name: Name, at: List<(Int, Int)> }
 
 pub data Site { name: Name, cells: List<Cell> } where not cells.is_empty()
 
-pub type Sites { pub readonly all: List<Site>, ids: Map<Text, SiteId>, by_cell: List<SiteId?> }
-  // A name finds its own site, so no two sites have the same one.
-  claim @all.size <= max_sites
-  claim every id, site in @all { @ids.get(site.name) == id }
-  claim every name, id in @ids { id < @all.size and @all[id].name == name }
+// `as_targets` has the same sites as `all`, for a study whose particles can settle on them.
+pub type Sites {
+  pub readonly all: List<Site>,
+  pub readonly as_targets: Targets,
+  by_cell: List<SiteId?>,
+}
+  // The bay's own sites catch every particle that reaches them.
+  claim @as_targets.all.size == @all.size
+  claim every id, site in @all {
+    @as_targets.all[id].name == site.name and @as_targets.all[id].catch_percent == 100
+  }
 
 // What can be wrong with one site, in the bay's file or in a layout.
 pub type BadSite =
@@ -95,13 +102,13 @@ pub fn Sites.new(chart: Chart, surveys: [SiteSurvey]) -> Sites fails BadSites {
   claim if succeeds { result.fit(chart) and result.are_from(chart, surveys) }
 
   if not 1 <= surveys.size <= max_sites { fail BadSites.wrong_count }
-  var all = List<Site>(), ids = Map<Text, SiteId>()
+  var all = List<Site>(), as_targets = Targets.new()
   var by_cell = List<SiteId?>.filled(chart.columns * chart.rows, none)
   for id, survey in surveys {
     invariant all.size == id and by_cell.size == chart.columns * chart.rows
 
-    if ids.has(survey.name) { fail BadSites.bad_site(:repeated_name(survey.name)) }
-    ids[survey.name] = id
+    target = Target { name: survey.name, catch_percent: 100 }
+    if not as_targets.add(target) { fail BadSites.bad_site(:repeated_name(survey.name)) }
 
     site = locate(chart, survey)
     spec before = by_cell
@@ -129,7 +136,7 @@ pub fn Sites.new(chart: Chart, surveys: [SiteSurvey]) -> Sites fails BadSites {
     all.push(site)
   }
 
-  Sites { all, ids, by_cell }
+  Sites { all, as_targets, by_cell }
 }
 
 fn locate(chart: Chart, survey: SiteSurvey) -> Site fails BadSites {
@@ -160,7 +167,7 @@ pub fn Sites.find(self, name: Str) -> SiteId? {
     if site.name == name { result == id }
   }
 
-  @ids.get(name)
+  @as_targets.find(name)
 }
 
 // Returns the site that covers a cell of the chart that these sites were made with.

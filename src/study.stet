@@ -12,7 +12,7 @@ import ./counts { Counts }
 import ./course { Course }
 import ./layout { Entry }
 import ./particle {
-  Particle, are_twins, day_ms, takes_no_more, twin_is_caught_too, twins_keep_together,
+  Particle, are_twins, day_ms, catches_no_more, twin_is_caught_too, twins_keep_together,
 }
 import ./sites { SiteId }
 import ./step { StepMs }
@@ -297,7 +297,7 @@ pub spec fn Study.is_summed_up_by(self, table: Table) -> Bool {
     and are_links_of(table.links, @bay.value, @plan.course, @particles)
     and is_ranking_of(table.ranking, @bay.value, @plan.course, @particles)
     and every score in table.ranking {
-      @plan.course.find_target(@bay.value, score.name) is some(site)
+      @plan.course.targets(@bay.value).find(score.name) is some(site)
         and score.particles
           == @shown.count(shown => is_settled_on(shown, @bay.value, @plan.course, site))
     }

@@ -50,7 +50,7 @@ spec fn drifts_on(bay: Bay, course: Course, luck: u64, position: Point, age_ms: 
 
 spec fn is_uncaught(bay: Bay, course: Course, luck: u64, position: Point, age_ms: Int) -> Bool {
   every site: SiteId {
-    not (reaches(bay, course, site, position, age_ms) and course.catches(site, luck))
+    not (reaches(bay, course, site, position, age_ms) and course.catches(bay, site, luck))
   }
 }
 
@@ -63,7 +63,7 @@ spec fn Particle.stopped_when_due(self, bay: Bay, course: Course) -> Bool {
     and if @track.size <= 1 {
       @fate is :drifting
     } else if @fate is :settled(site) {
-      reaches(bay, course, site, @position, @age_ms) and course.catches(site, @luck)
+      reaches(bay, course, site, @position, @age_ms) and course.catches(bay, site, @luck)
     } else {
       is_uncaught(bay, course, @luck, @position, @age_ms)
     }

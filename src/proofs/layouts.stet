@@ -90,11 +90,11 @@ proof fn larva_is_still_caught(
   spec in_a = a.particles[larva]
   spec in_b = b.particles[larva]
   larva_has_a_twin(a, b, larva)
-  weakened_takes_no_more(a.bay.value, a.plan.course, before, b.plan.course, after, in_a.luck)
+  weakened_catches_no_more(a.bay.value, a.plan.course, before, b.plan.course, after, in_a.luck)
   twin_is_caught_too(a.bay.value, a.plan.course, in_a, raft_a, b.plan.course, in_b, raft_b)
 }
 
-proof fn weakened_takes_no_more(
+proof fn weakened_catches_no_more(
   bay: Bay,
   course_a: Course,
   before: [Entry],
@@ -105,5 +105,5 @@ proof fn weakened_takes_no_more(
   require course_a.layout is some(layout_a) and layout_a.is_from(bay, before)
   require course_b.layout is some(layout_b) and layout_b.is_from(bay, after)
   require is_weakened(after, before)
-  claim takes_no_more(bay, course_b, course_a, luck)
+  claim catches_no_more(bay, course_b, course_a, luck)
 }

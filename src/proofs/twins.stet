@@ -34,18 +34,24 @@ pub proof fn twins_keep_together(
   prove (a.age_ms < b.age_ms) == (a.track.size < b.track.size)
 }
 
-// Whatever one of course b's targets would take, so would one of course a's.
-pub spec fn takes_no_more(bay: Bay, course_b: Course, course_a: Course, luck: u64) -> Bool {
+// A larva of the right age and with this luck would settle on this site, by ending a step in this
+// cell.
+pub spec fn would_settle(bay: Bay, course: Course, site: SiteId, cell: Cell, luck: u64) -> Bool {
+  course.is_in_target(bay, site, cell) and course.catches(bay, site, luck)
+}
+
+// Wherever a larva would settle on course b, it would on course a.
+pub spec fn catches_no_more(bay: Bay, course_b: Course, course_a: Course, luck: u64) -> Bool {
   every site: SiteId {
     every cell: Cell {
-      if course_b.takes(bay, site, cell, luck) {
-        any other: SiteId { course_a.takes(bay, other, cell, luck) }
+      if would_settle(bay, course_b, site, cell, luck) {
+        any other: SiteId { would_settle(bay, course_a, other, cell, luck) }
       }
     }
   }
 }
 
-// Twin b gets as far as a, since nothing let a by that would take b. So it's caught there too.
+// Twin b gets as far as a, since nothing let a by that would catch b. So it's caught there too.
 pub proof fn twin_is_caught_too(
   bay: Bay,
   course_a: Course,
@@ -56,8 +62,9 @@ pub proof fn twin_is_caught_too(
   site_b: SiteId,
 ) {
   require are_twins(bay, course_a, a, course_b, b)
-    and takes_no_more(bay, course_b, course_a, a.luck)
-  require a.fate == :settled(site_a) and course_b.takes(bay, site_b, a.position.cell(), a.luck)
+    and catches_no_more(bay, course_b, course_a, a.luck)
+  require a.fate == :settled(site_a)
+    and would_settle(bay, course_b, site_b, a.position.cell(), a.luck)
   require b.fate is not :drifting or b.age_ms >= a.age_ms
   claim b.fate == :settled(site_b)
 
