@@ -16,9 +16,12 @@ const delivery_check_interval = 100ms
 const never_woken = tasks.Notify.new()
 
 pub const options: listener.Options = listener.Options {
+  // This is for silence between lines, and only until a client's first study. Then
+  // `keep_place_for_good` lifts it.
   idle_timeout: max_silence,
-  read_timeout: max_silence,
-  write_timeout: forever,  // Credit can't be taken back, so a client may pause by not reading.
+
+  read_timeout: max_silence,  // This is for silence partway through a line, and always holds.
+  write_timeout: forever,     // Credit can't be taken back, so a client may pause by not reading.
   shutdown_timeout: 4s,
 
   // Studies keep a core busy for minutes, so a new client takes turns with them and doesn't wait
@@ -56,6 +59,9 @@ pub fn handle_connection(edit connection: Connection, bay: Frozen<Bay>) {
 
   var session = Session.new(bay)
   loop {
+    connection.mark_idle()  // Between messages, a shutdown doesn't wait for the connection.
+    if not session.calls.is_empty() { keep_place_for_good(edit connection) }
+
     line = next_line(edit connection, session) catch :closed { break }
     if line is some(bytes) {
       reply = reply_to(edit session, bytes)
@@ -71,6 +77,14 @@ pub fn handle_connection(edit connection: Connection, bay: Frozen<Bay>) {
   wait_for_delivery(edit connection)
 }
 
+// Once it has started a study, a client is never closed for silence between lines, or to make room
+// for a newcomer. That lasts even after the table is sent, since it may not have read that far. TCP
+// keepalive drops one that has died.
+fn keep_place_for_good(edit connection: Connection) {
+  connection.idle_timeout = forever
+  connection.evict_when_full = :never
+}
+
 // The system keeps what a closed socket hasn't delivered for only a few minutes, and a client may
 // pause for longer.
 fn wait_for_delivery(edit connection: Connection) {
@@ -82,15 +96,6 @@ fn wait_for_delivery(edit connection: Connection) {
 
 // Returns none, without waiting, if there's work to do and no line has arrived.
 fn next_line(edit connection: Connection, session: Session) -> List<u8>? {
-  connection.mark_idle()  // Between messages, a shutdown doesn't wait for the connection.
-
-  // Once it has started a study, a client keeps its place for as long as it likes, even after the
-  // table is sent, since it may not have read that far. TCP keepalive drops one that has died.
-  if not session.calls.is_empty() {
-    connection.idle_timeout = forever
-    connection.evict_when_full = :never
-  }
-
   if session.has_work() {
     return connection.read_line_or(max_line_size, never_woken, () => true)
   }
