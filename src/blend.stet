@@ -1,8 +1,9 @@
 // Weighted means of currents, between cells or between frames.
 import ./chart { Cell, Chart, Point, Shift, units_per_cell }
 
-// Weights are whole numbers, out of this many.
-pub const whole = 1 << 20
+// Weights are whole numbers, out of this many. It's one cell, so that `weight_across_cell` needn't
+// scale anything.
+pub const whole = units_per_cell
 
 // A weight of 0 gives all of `a`, and one of `whole` gives all of `b`.
 pub fn blend(a: Shift, b: Shift, weight: Int) -> Shift {
@@ -27,8 +28,9 @@ pub fn mix(first: Int, middle: Int, last: Int, first_weight: Int, last_weight: I
 }
 
 // Blends the four cells whose centers are around a point. The cells at the chart's edge also stand
-// for the sea beyond them.
-pub fn sample(chart: Chart, frame: [Shift], at: Point) -> Shift {
+// for the sea beyond them. It's inline so that the frames of one step share the search for those
+// cells.
+pub inline fn sample(chart: Chart, frame: [Shift], at: Point) -> Shift {
   claim every reach: Int {
     if (every shift in frame { shift.is_within(reach) }) { result.is_within(reach) }
   }
@@ -52,5 +54,7 @@ pub fn sample(chart: Chart, frame: [Shift], at: Point) -> Shift {
 
 // How far across its cell a coordinate is, as a weight.
 fn weight_across_cell(units: Int) -> Int {
-  units.floor_mod(units_per_cell) * whole / units_per_cell
+  claim result * units_per_cell == units.floor_mod(units_per_cell) * whole
+
+  units.floor_mod(units_per_cell)
 }

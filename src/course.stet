@@ -1,4 +1,5 @@
 // What a study's particles drift through, and where they can settle.
+import hint
 import ./bay { Bay }
 import ./chart { Cell }
 import ./flow { Direction, Flow }
@@ -51,6 +52,7 @@ pub fn Course.catches(self, bay: Bay, id: SiteId, luck: u64) -> Bool {
     result
   }
 
+  hint.no_inline()  // Few steps need this, and its hash would slow the loop that makes them all.
   @targets(bay).all[id].catches(luck)
 }
 

@@ -101,16 +101,10 @@ fn Particle.step(edit self, bay: Bay, course: Course, flow: Flow) {
   @track = proof_only(@track + [@position])
   @age_ms += flow.step_ms
 
-  if site_reached(bay, course, @position, @age_ms) is some(site) {
-    if course.catches(bay, site, @luck) {
-      @fate = :settled(site)
-      return
-    }
-
-    @let_by.add(site)
-  }
-
   @fate = fate_if_uncaught(bay, @position, @age_ms)
+  if site_reached(bay, course, @position, @age_ms) is some(site) {
+    if course.catches(bay, site, @luck) { @fate = :settled(site) } else { @let_by.add(site) }
+  }
 }
 
 // Returns the site that a particle reaches by ending a step here, at this age.
