@@ -101,6 +101,9 @@ fn Particle.step(edit self, bay: Bay, course: Course, flow: Flow) {
   @track = proof_only(@track + [@position])
   @age_ms += flow.step_ms
 
+  // That's the move that `FreeParticle.next` makes.
+  prove @kept_to_its_free_track(bay, flow, course.direction, course.start_seconds)
+
   @fate = fate_if_uncaught(bay, @position, @age_ms)
   if site_reached(bay, course, @position, @age_ms) is some(site) {
     if course.catches(bay, site, @luck) { @fate = :settled(site) } else { @let_by.add(site) }
