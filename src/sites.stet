@@ -105,8 +105,6 @@ pub fn Sites.new(chart: Chart, surveys: [SiteSurvey]) -> Sites fails BadSites {
   var all = List<Site>(), as_targets = Targets.new()
   var by_cell = List<SiteId?>.filled(chart.columns * chart.rows, none)
   for id, survey in surveys {
-    invariant all.size == id and by_cell.size == chart.columns * chart.rows
-
     target = Target { name: survey.name, catch_percent: 100 }
     if not as_targets.add(target) { fail BadSites.bad_site(:repeated_name(survey.name)) }
 

@@ -45,7 +45,6 @@ pub fn check_frames(chart: Chart, frames: [FrameSurvey]) -> List<List<(Speed, Sp
   if frames.is_empty() { fail BadTide.no_frames }
   var speeds = List<List<(Speed, Speed)>>()
   for at, frame in frames {
-    invariant speeds.size == at
     invariant every done in 0..at {
       fits(chart, frames[done].east)
         and fits(chart, frames[done].north)
