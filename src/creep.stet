@@ -5,12 +5,12 @@
 // end. The step then misses by bend * d² / 2F, where the bend is the frame's speed, twice over,
 // taken from those of its two neighbors. Misses mostly cancel, unless steps and frames keep time.
 import ./chart { Chart, units_per_cell }
-import ./step { CalmStep, StepMs }
+import ./step { CalmStep, StepMs, max_step_ms }
 import ./tide_survey { FrameSeconds, Speed }
 import ./wind { strongest }
 
-// This module counts in seconds, as frames do.
-type Seconds = Int where 1 <= it <= 600
+// A step's length in this module, which counts in seconds as frames do.
+type Seconds = Int where 1 <= it <= max_step_ms / 1000
 
 const day = 86_400
 

@@ -20,8 +20,9 @@ pub type Sites {
   pub readonly as_targets: Targets,
   by_cell: List<SiteId?>,
 }
-  // The bay's own sites catch every particle that reaches them.
   claim @as_targets.all.size == @all.size
+
+  // Each keeps its name as a target, and catches every particle that reaches it.
   claim every id, site in @all {
     @as_targets.all[id].name == site.name and @as_targets.all[id].catch_percent == 100
   }

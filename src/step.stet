@@ -3,7 +3,7 @@ import ./chart { Chart, units_per_cell }
 import ./tide_survey { BadTide, Mixing, TideSurvey }
 import ./wind { Wind, calm }
 
-const max_step_ms = 600_000
+pub const max_step_ms = 600_000
 const min_step_ms = 500
 
 // Nothing may go farther than this in one step, so a particle can't skip a raft's cell.

@@ -1,9 +1,10 @@
 import ./chart { CellMeters }
 import ./flow { follow, is_within }
+import ./samples { open_coast }
 import ./tide_survey { FrameSurvey, Mixing }
 
 pub fn open_water(cell_meters: Int, size: Size) -> Chart {
-  Chart.new(cell_meters, List.filled(size, ".".repeat(size)))
+  Chart.new(cell_meters, open_coast(size, size))
 }
 
 // Builds a frame from the speeds east and north at each column and row.
