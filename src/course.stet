@@ -1,5 +1,4 @@
 // What a study's particles drift through, and where they can settle.
-import hint
 import ./bay { Bay }
 import ./chart { Cell }
 import ./flow { Direction, Flow }
@@ -52,7 +51,6 @@ pub fn Course.catches(self, bay: Bay, id: SiteId, luck: u64) -> Bool {
     result
   }
 
-  hint.no_inline()  // Few steps need this, and its hash would slow the loop that makes them all.
   @targets(bay).all[id].catches(luck)
 }
 

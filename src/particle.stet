@@ -105,9 +105,13 @@ fn Particle.step(edit self, bay: Bay, course: Course, flow: Flow) {
   prove @kept_to_its_free_track(bay, flow, course.direction, course.start_seconds)
 
   @fate = fate_if_uncaught(bay, @position, @age_ms)
-  if site_reached(bay, course, @position, @age_ms) is some(site) {
-    if course.catches(bay, site, @luck) { @fate = :settled(site) } else { @let_by.add(site) }
-  }
+  if site_reached(bay, course, @position, @age_ms) is some(site) { @meet(bay, course, site) }
+}
+
+// The site catches the particle, even at the oldest age, or else lets it by. Few steps need this,
+// and written inside `step` it slows them all.
+fn Particle.meet(edit self, bay: Bay, course: Course, site: SiteId) {
+  if course.catches(bay, site, @luck) { @fate = :settled(site) } else { @let_by.add(site) }
 }
 
 // Returns the site that a particle reaches by ending a step here, at this age.
